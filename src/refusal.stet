@@ -1,0 +1,4 @@
+// Why a request was refused. The client is sent `ERR` and the case's name, and nothing has changed.
+pub type Refusal =
+  | syntax    // The request is malformed.
+  | conflict  // The exposure was already offered, as a different picture.
