@@ -2,6 +2,7 @@
 // text, and each of its words is a piece.
 import codec
 import sha256
+import tasks
 import server/scenarios { power_loss, start, write_bytes }
 
 with scenarios
@@ -28,6 +29,47 @@ fn digests(picture: Str) -> Text {
 
 fn offer(connection: Str, exposure: Str, picture: Str) -> Text {
   send(connection, "OFFER sc1 {exposure} {digests(picture)}")
+}
+
+// The sheet's lines are separated by commas.
+fn revise(connection: Str, revision: Int, sheet: Str) -> Text {
+  send(connection, "SHEET sc1 {revision}\n{sheet.replace(", ", "\n")}\nEND")
+}
+
+// ## Sheets
+
+test "revisions go up by one, and a retry is harmless" {
+  with_server(() => {
+    expect send("ann", "SHOW sc1") == "ERR unknown"
+    expect revise("ann", 0, "passes key, hold a/1 2") == "ERR stale"
+    expect revise("ann", 2, "passes key, hold a/1 2") == "ERR stale"
+    for _ in 0..2 { expect revise("ann", 1, "passes key, hold a/1 2") == "OK 2" }
+    expect revise("ann", 1, "passes key, hold a/1 3") == "ERR stale"
+    expect revise("ann", 2, "passes key, hold a/1 3  # slower") == "OK 3"
+    expect revise("ann", 1, "passes key, hold a/1 2") == "ERR stale"
+    expect revise("ann", 3, "passes key, hold a/1 1, repeat 1 2 1") == "ERR sheet 3 range"
+    expect send("ann", "SHOW sc1") == "OK 2\npasses key\nhold a/1 3  # slower\nEND"
+  })
+}
+
+test "when animators revise a sheet at once, one succeeds and the others are told" {
+  with_server(() => {
+    replies = simulate(only: [], () => {
+      tasks.map_index(3, i => revise("animator-{i}", 1, "passes key, hold a/{i} 1"))
+    })
+
+    expect replies.sorted() == ["ERR stale", "ERR stale", "OK 1"]
+    winner = replies.find("OK 1") else panic("one succeeded")
+    expect send("ann", "SHOW sc1") == "OK 1\npasses key\nhold a/{winner} 1\nEND"
+  })
+}
+
+test "a sheet that's cut off isn't saved" {
+  with_server(() => {
+    expect send("ann", "SHEET sc1 1\npasses key\nhold a/1 2") == ""
+    scenarios.close("ann")
+    expect send("bo", "SHOW sc1") == "ERR unknown"
+  })
 }
 
 // ## Offers

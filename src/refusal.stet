@@ -2,3 +2,5 @@
 pub type Refusal =
   | syntax    // The request is malformed.
   | conflict  // The exposure was already offered, as a different picture.
+  | stale     // The revision isn't the one after the shot's current revision.
+  | unknown   // There's no such sheet.

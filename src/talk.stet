@@ -1,10 +1,13 @@
 // Handles one connection. A write is confirmed only once it's on disk.
+import cores
 import error
 import net
 import server/listener
 import server/rules
-import ./protocol { Request }
+import ./names { Name }
+import ./protocol
 import ./refusal { Refusal }
+import ./sheets
 import ./state { database }
 
 pub const options: listener.Options = listener.Options {
@@ -26,6 +29,7 @@ pub fn handle_connection(edit connection: listener.Connection) {
           // What follows may be the body of the bad request, and mustn't run as commands.
           if refusal is :syntax { return }
         }
+        sheets.BadSheet(bad) => connection.send("ERR sheet {bad.line_number} {bad.problem.name}\n")
         error.Error(failure) => {
           Log.line("can't use the store: {failure}")
           return connection.send("ERR down\n")
@@ -39,11 +43,35 @@ fn serve_request(edit connection: listener.Connection) {
   line = connection.read_line(protocol.max_line_size)
   request = protocol.parse_request(line) else fail Refusal.syntax
   match request {
+    :sheet(shot, revision) => receive_sheet(edit connection, shot, revision)
+    :show(shot) => show_sheet(edit connection, shot)
     :offer(exposure, picture) => {
       database.change(rules.no_caller(), (state, _) => state.offer(exposure, picture))
       connection.send("OK\n")
     }
   }
+}
+
+fn receive_sheet(edit connection: listener.Connection, shot: Name, revision: Size) {
+  var text = ""
+  loop {
+    line = connection.read_line(protocol.max_line_size)
+    if line == "END" { break }
+    text.add(line.utf8() else fail Refusal.syntax)
+    text.push('\n')
+    if text.size > protocol.max_sheet_size { fail Refusal.syntax }
+  }
+
+  // Every `replace` visits every frame, so a long sheet is expanded off the main thread.
+  sheet = cores.compute(() => Frozen.of(sheets.parse(text))) else fail listener.EndReason.aborted
+  database.change(rules.no_caller(), (state, _) => state.revise(shot, revision, sheet))
+  connection.send("OK {sheet.frames.size}\n")
+}
+
+fn show_sheet(edit connection: listener.Connection, shot: Name) {
+  saved = database.state()
+  sheet = saved.sheet(shot) else fail Refusal.unknown
+  connection.send("OK {saved.shot(shot).revision}\n{sheet.text}END\n")
 }
 
 pub fn send_goodbye(socket: net.Conn, reason: listener.EndReason) {
