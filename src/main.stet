@@ -7,6 +7,7 @@ import system
 import tasks
 import server/listener
 import server/saved_state
+import ./pieces
 import ./state { database }
 import ./talk
 
@@ -18,18 +19,20 @@ data Options is cli.Cli {
 fn main() {
   system.private_file_modes()  // so that this machine's other users can't read what it saves
   options = cli.read<Options>("frames")
-  with saved_state.Store = database.open_in(options.data.path()) {
-    database.upkeep().run(() => serve(options.listen))
+  data = options.data.path()
+  with saved_state.Store = database.open_in(data) {
+    folder = pieces.open("{data}/pieces")
+    database.upkeep().run(() => serve(options.listen, folder))
   }
 }
 
-fn serve(address: net.Address) {
+fn serve(address: net.Address, folder: pieces.Folder) {
   has_listened = listener.serve(
     address.host,
     address.port,
     talk.options,
     port => Console.line("listening on {address.line_with_port(port)}"),
-    connection => talk.handle_connection(edit connection),
+    connection => talk.handle_connection(edit connection, folder),
     talk.send_goodbye,
   )
   if not has_listened { tasks.quit(1) }

@@ -3,7 +3,7 @@
 import codec
 import sha256
 import tasks
-import server/scenarios { power_loss, start, write_bytes }
+import server/scenarios { close, power_loss, start, wait, write_bytes }
 
 with scenarios
 
@@ -34,6 +34,44 @@ fn offer(connection: Str, exposure: Str, picture: Str) -> Text {
 // The sheet's lines are separated by commas.
 fn revise(connection: Str, revision: Int, sheet: Str) -> Text {
   send(connection, "SHEET sc1 {revision}\n{sheet.replace(", ", "\n")}\nEND")
+}
+
+// Offers takes whose pictures have two pieces each, such as "a/1-key-top a/1-key-bottom".
+fn shoot(takes: Str, passes: Str) {
+  for take_id in takes.words() {
+    for pass in passes.words() {
+      expect offer("camera", "{take_id} {pass}", picture_of(take_id, pass)) == "OK"
+    }
+  }
+}
+
+fn picture_of(take_id: Str, pass: Str) -> Text { "{take_id}-{pass}-top {take_id}-{pass}-bottom" }
+
+// Returns the piece of one of those pictures that a line asks for, or none if it isn't a WANT.
+fn wanted_piece(line: Str) -> Text? {
+  ["WANT", take_id, pass, number, _] = line.words().list() else return none
+  "{take_id}-{pass}-{if number == "1" { "top" } else { "bottom" }}"
+}
+
+fn send_piece(connection: Str, piece: Str) -> Text {
+  write_bytes(connection, "PIECE {piece.size}\n{piece}", 10s).bytes().utf8_lossy().trim_end()
+}
+
+// Answers `line` and every WANT after it. Returns the pieces that were sent, and then the last
+// reply.
+fn answer_all(connection: Str, line: Str) -> List<Text> {
+  var transcript = List<Text>(), latest = copy line
+  while wanted_piece(latest) is some(piece) {
+    latest = send_piece(connection, piece)
+    transcript.push(piece)
+  }
+
+  transcript.push(latest)
+  transcript
+}
+
+fn pull_all(connection: Str) -> Text {
+  answer_all(connection, send(connection, "PULL sc1")).join(", ")
 }
 
 // ## Sheets
@@ -67,7 +105,7 @@ test "when animators revise a sheet at once, one succeeds and the others are tol
 test "a sheet that's cut off isn't saved" {
   with_server(() => {
     expect send("ann", "SHEET sc1 1\npasses key\nhold a/1 2") == ""
-    scenarios.close("ann")
+    close("ann")
     expect send("bo", "SHOW sc1") == "ERR unknown"
   })
 }
@@ -98,5 +136,100 @@ test "a malformed request closes the connection, and the lines after it aren't r
     )
     expect ends_with_reply("stage", "{bad}\nOFFER sc1 a/1 key {digests("x")}", "ERR syntax")
     expect offer("stage-2", "a/1 key", "y ".repeat(64)) == "OK"
+  })
+}
+
+// ## Pulling
+
+test "only the takes and passes on the sheet are requested, and each once however it's held" {
+  with_server(() => {
+    shoot("a/1 a/2 b/1 c/1", "key rim")
+    expect pull_all("stage") == "OK 0"
+    expect revise("ann", 1, "passes key, hold b/1 3, hold a/1 2, repeat 1 5 2, replace a/1 a/2")
+      == "OK 15"
+    expect pull_all("stage") == "b/1-key-top, b/1-key-bottom, a/2-key-top, a/2-key-bottom, OK 1"
+    expect pull_all("stage") == "OK 1"
+  })
+}
+
+test "a picture that's offered under two names is requested once" {
+  with_server(() => {
+    for pose in ["a", "b"] {
+      expect offer("stage", "{pose}/1 matte", "black black") == "OK"
+    }
+
+    expect revise("ann", 1, "passes matte, hold a/1 1, hold b/1 1") == "OK 2"
+    expect send("stage", "PULL sc1") == "WANT a/1 matte 1 {digests("black")}"
+    expect send_piece("stage", "black") == "OK 1"
+  })
+}
+
+test "when the sheet changes mid-upload, only the difference is requested" {
+  with_server(() => {
+    shoot("a/1 b/1 c/1", "key")
+    expect revise("ann", 1, "passes key, hold a/1 1, hold b/1 1") == "OK 2"
+    _ = send("stage", "PULL sc1")
+    _ = send_piece("stage", "a/1-key-top")
+    want = send_piece("stage", "a/1-key-bottom")
+
+    // The new pose goes before the frame that the pull has reached.
+    expect revise("ann", 2, "passes key, hold c/1 1, hold a/1 2") == "OK 3"
+    expect answer_all("stage", want) == ["b/1-key-top", "c/1-key-top", "c/1-key-bottom", "OK 2"]
+
+    // The piece that was on its way when its pose was cut isn't needed again.
+    expect revise("ann", 3, "passes key, hold b/1 1, hold c/1 1") == "OK 2"
+    expect pull_all("stage") == "b/1-key-bottom, OK 3"
+  })
+}
+
+test "a damaged or skipped piece doesn't hold up the others, and the next pull asks again" {
+  with_server(() => {
+    shoot("a/1 b/1", "key")
+    expect revise("ann", 1, "passes key, hold a/1 1, hold b/1 1") == "OK 2"
+    _ = send("stage", "PULL sc1")
+    expect send_piece("stage", "a/1-key-tip")
+      == "DAMAGED {digests("a/1-key-top")}\nWANT a/1 key 2 {digests("a/1-key-bottom")}"
+    expect answer_all("stage", send("stage", "SKIP")) == ["b/1-key-top", "b/1-key-bottom", "OK 1"]
+    expect pull_all("stage") == "a/1-key-top, a/1-key-bottom, OK 1"
+  })
+}
+
+test "a pull that's cut off carries on from the piece that didn't arrive" {
+  with_server(() => {
+    shoot("a/1", "key")
+    expect revise("ann", 1, "passes key, hold a/1 1") == "OK 1"
+    _ = send("stage", "PULL sc1")
+    _ = send_piece("stage", "a/1-key-top")
+    expect send("stage", "PIECE 14\na/1") == ""
+    match each("close", "silence", "power") {
+      "close" => close("stage")
+      "silence" => wait(31s)
+      else => {
+        power_loss()
+        start([])
+      }
+    }
+
+    expect pull_all("stage-2") == "a/1-key-bottom, OK 1"
+  })
+}
+
+test "when stages pull a shot at once, only one is asked for pieces" {
+  with_server(() => {
+    shoot("a/1", "key")
+    expect revise("ann", 1, "passes key, hold a/1 1") == "OK 1"
+    replies = simulate(only: [], () => tasks.map_index(3, i => send("stage-{i}", "PULL sc1")))
+    expect replies.sorted() == ["ERR busy", "ERR busy", "WANT a/1 key 1 {digests("a/1-key-top")}"]
+    expect send("stage-3", "PULL sc2") == "OK 0"
+  })
+}
+
+test "an answer that isn't a piece of an allowed size ends the pull" {
+  with_server(() => {
+    shoot("a/1", "key")
+    expect revise("ann", 1, "passes key, hold a/1 1") == "OK 1"
+    _ = send("stage", "PULL sc1")
+    expect ends_with_reply("stage", each("PIECE 0", "PIECE 8388609", "PULL sc1"), "ERR syntax")
+    expect pull_all("stage-2") == "a/1-key-top, a/1-key-bottom, OK 1"
   })
 }

@@ -1,5 +1,6 @@
 // Parses the lines that clients send. README.md describes the protocol.
 import ./names { Name, parse_digest, parse_name, parse_number, parse_take }
+import ./pieces
 import ./state { Exposure, Picture }
 
 pub const max_line_size = 8 << 10
@@ -9,6 +10,7 @@ pub type Request =
   | sheet(shot: Name, revision: Size)
   | show(shot: Name)
   | offer(exposure: Exposure, picture: Picture)
+  | pull(shot: Name)
 
 pub fn parse_request(line: [u8]) -> Request? {
   words = (try line.utf8()).words().list()
@@ -20,13 +22,27 @@ pub fn parse_request(line: [u8]) -> Request? {
       exposure = Exposure { shot, take_id: try parse_take(take_id), pass: try parse_name(pass) }
       :offer(exposure, try parse_picture(words[4..]))
     }
+    ["PULL", _] => :pull(shot)
     else => none
   }
 }
 
 fn parse_picture(digests: [Str]) -> Picture? {
   if not (1 <= digests.size <= state.max_pieces_per_picture) { return none }
-  var pieces = List<names.Digest>()
-  for word in digests { pieces.push(try parse_digest(word)) }
-  Picture { pieces }
+  var parsed = List<names.Digest>()
+  for word in digests { parsed.push(try parse_digest(word)) }
+  Picture { pieces: parsed }
+}
+
+type PieceSize = Int where 1 <= it <= pieces.max_piece_size
+
+// What the stage may say to a WANT.
+pub type Answer = piece(size: PieceSize) | skip
+
+pub fn parse_answer(line: [u8]) -> Answer? {
+  match (try line.utf8()).words().list() {
+    ["PIECE", size] => :piece(try PieceSize.of(try parse_number(size)))
+    ["SKIP"] => :skip
+    else => none
+  }
 }

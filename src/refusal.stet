@@ -4,3 +4,4 @@ pub type Refusal =
   | conflict  // The exposure was already offered, as a different picture.
   | stale     // The revision isn't the one after the shot's current revision.
   | unknown   // There's no such sheet.
+  | busy      // Another connection is pulling this shot.

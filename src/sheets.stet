@@ -31,6 +31,27 @@ pub type Problem =
 
 pub data BadSheet { line_number: Size, problem: Problem }
 
+// Returns the position of a frame whose take passes `test`. The search begins at `start` and wraps
+// around, so a caller that works through a sheet needn't pass over the same frames again and again.
+pub fn Sheet.find_frame(self, start: Size, test: pure fn(TakeId) -> Bool) -> Size? {
+  claim match result {
+    some(position) => position < @frames.size and test(@frames[position])
+    none => every shown in @frames { not test(shown) }
+  }
+
+  split = if start < @frames.size { start } else { 0 }  // `start` may come from a longer revision.
+  var tried = Set<TakeId>()
+  for (from, to) in [(split, @frames.size), (0, split)] {
+    for position in from..to {
+      if tried.add(@frames[position]) and test(@frames[position]) { return position }
+    }
+  }
+
+  none
+}
+
+// ## Parsing
+
 pub fn parse(text: Str) -> Sheet fails BadSheet {
   lines = text.lines()
   if lines.size > max_lines {
@@ -77,6 +98,8 @@ fn parse_cue(words: [Str]) -> Cue? {
 }
 
 fn parse_count(word: Str) -> Count? { Count.of(try parse_number(word)) }
+
+// ## Cues
 
 // Applies a cue to the frames that the cues above it have made.
 fn apply(edit frames: List<TakeId>, cue: Cue) fails Problem {

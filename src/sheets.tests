@@ -76,3 +76,10 @@ test "a sheet's frames match a plain model, in which each is a digit" (edits: Li
 
   expect parse(text).frames.map(shown => "{shown.number}").join("") == model
 }
+
+test "a search finds a frame wherever it starts" {
+  sheet = parse("passes key\nhold a/1 2\nhold b/1 1\nhold a/1 1\n")
+  expect sheet.find_frame(each(0..6), shown => shown.pose == "b") == 2
+  expect sheet.find_frame(each(0..6), shown => shown.pose == "c") is none
+  expect sheet.find_frame(2, shown => shown.pose == "a") == 3
+}

@@ -2,6 +2,7 @@
 import server/saved_state
 import server/store
 import ./names { Digest, Name, TakeId }
+import ./pieces
 import ./refusal { Refusal }
 import ./sheets { Sheet }
 
@@ -14,6 +15,8 @@ pub Exposure is Ordered
 
 // A picture's bytes are those of its pieces, in order.
 pub data Picture { pieces: List<Digest> } where 1 <= pieces.size <= max_pieces_per_picture
+
+data Received {}
 
 // The counters are kept apart from the sheet, which is large and seldom changes.
 pub data Shot {
@@ -28,6 +31,9 @@ pub type State {
 
   // What the stage has offered, whether or not a sheet uses it.
   pictures: store.Table<Exposure, Frozen<Picture>> = store.Table(),
+
+  // The pieces that have arrived for each shot. A row is added only after its file is saved.
+  received: store.Table<(Name, Digest), Received> = store.Table(),
 }
 
 pub State is store.Tables
@@ -39,6 +45,9 @@ pub State is saved_state.Stored {
     // Otherwise one pass could be shot again under an old take's number.
     pictures_are_fixed = after.pictures.all_old_rows(before.pictures, _ => false)
     tx.guard_rule("an offered picture is never changed or removed", pictures_are_fixed)
+
+    pieces_are_kept = after.received.all_old_rows(before.received, _ => false)
+    tx.guard_rule("a piece that has arrived is never forgotten", pieces_are_kept)
   }
 }
 
@@ -75,4 +84,48 @@ pub fn State.offer(edit self, exposure: Exposure, picture: Picture) {
   }
 
   @pictures.insert(exposure, Frozen.of(picture))
+}
+
+// A piece is kept even if the sheet dropped it while it was on its way, since a later revision may
+// bring it back.
+pub fn State.keep_piece(edit self, name: Name, saved: pieces.Saved) {
+  claim @has_piece(name, saved.digest)
+
+  @received.put((name, saved.digest), Received {})
+}
+
+pub fn State.has_piece(self, name: Name, digest: Digest) -> Bool { @received.has((name, digest)) }
+
+// ## What to ask the stage for
+
+// A piece to request. `position` is that of a frame which needs it, and `index` is the piece's own
+// in its picture. Both count from 0.
+pub data Want { position: Size, take_id: TakeId, pass: Name, index: Size, digest: Digest }
+
+// Returns a piece that the shot's sheet needs, looking first at the frames from `start` on.
+pub fn State.next_want(self, name: Name, start: Size, passed_over: Set<Digest>) -> Want? {
+  sheet = try @sheet(name)
+  position = try sheet.find_frame(start, take_id => {
+    sheet.passes.any(
+      pass => @first_wanted(Exposure { shot: name, take_id, pass }, passed_over) is not none
+    )
+  })
+
+  take_id = sheet.frames[position]
+  for pass in sheet.passes {
+    if @first_wanted(Exposure { shot: name, take_id, pass }, passed_over) is some((index, digest)) {
+      return Want { position, take_id, pass, index, digest }
+    }
+  }
+
+  panic("the frame that was found needs a piece")
+}
+
+fn State.first_wanted(self, exposure: Exposure, passed_over: Set<Digest>) -> (Size, Digest)? {
+  picture = try @pictures.get(exposure)
+  index = try picture.pieces.find_where(digest => {
+    not @has_piece(exposure.shot, digest) and not passed_over.has(digest)
+  })
+
+  (index, picture.pieces[index])
 }

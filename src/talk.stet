@@ -1,11 +1,14 @@
 // Handles one connection. A write is confirmed only once it's on disk.
 import cores
 import error
+import io
 import net
 import server/listener
 import server/rules
 import ./names { Name }
+import ./pieces
 import ./protocol
+import ./pull
 import ./refusal { Refusal }
 import ./sheets
 import ./state { database }
@@ -17,10 +20,10 @@ pub const options: listener.Options = listener.Options {
   shutdown_timeout: 4s,
 }
 
-pub fn handle_connection(edit connection: listener.Connection) {
+pub fn handle_connection(edit connection: listener.Connection, folder: pieces.Folder) {
   loop {
     connection.mark_idle()  // A shutdown doesn't wait for a connection that is between requests.
-    serve_request(edit connection) catch e {
+    serve_request(edit connection, folder) catch e {
       match e {
         listener.EndReason(reason) => fail reason
         Refusal(refusal) => {
@@ -30,6 +33,10 @@ pub fn handle_connection(edit connection: listener.Connection) {
           if refusal is :syntax { return }
         }
         sheets.BadSheet(bad) => connection.send("ERR sheet {bad.line_number} {bad.problem.name}\n")
+        io.Error(failure) => {
+          Log.line("can't use a piece's file: {failure}")
+          return connection.send("ERR down\n")
+        }
         error.Error(failure) => {
           Log.line("can't use the store: {failure}")
           return connection.send("ERR down\n")
@@ -39,7 +46,7 @@ pub fn handle_connection(edit connection: listener.Connection) {
   }
 }
 
-fn serve_request(edit connection: listener.Connection) {
+fn serve_request(edit connection: listener.Connection, folder: pieces.Folder) {
   line = connection.read_line(protocol.max_line_size)
   request = protocol.parse_request(line) else fail Refusal.syntax
   match request {
@@ -48,6 +55,10 @@ fn serve_request(edit connection: listener.Connection) {
     :offer(exposure, picture) => {
       database.change(rules.no_caller(), (state, _) => state.offer(exposure, picture))
       connection.send("OK\n")
+    }
+    :pull(shot) => {
+      pull.run(edit connection, folder, shot)
+      connection.send("OK {database.state().shot(shot).revision}\n")
     }
   }
 }

@@ -1,0 +1,29 @@
+// The pieces' bytes, each in a file that's named by its digest.
+import codec
+import io
+import sha256
+import ./names { Digest }
+
+pub const max_piece_size = 8 << 20
+
+pub type Folder { path: Path }
+
+pub fn open(path: Path) -> Folder {
+  io.make_folders(path)
+  Folder { path }
+}
+
+// Shows that a piece was checked against its digest, and is safely on disk.
+pub check Saved { pub digest: Digest }
+
+// Returns none, and saves nothing, if the bytes don't match the digest.
+pub fn Folder.save(self, digest: Digest, bytes: [u8]) -> Saved? {
+  claim before io.save(data: written) { sha256.sha256(written) == digest }
+  claim if succeeds and result is some(saved) { saved.digest == digest and io.save returned _ }
+
+  if sha256.sha256(bytes) != digest { return none }
+  io.save(@path_of(digest), bytes)
+  Saved { digest }
+}
+
+fn Folder.path_of(self, digest: Digest) -> Path { "{@path}/{codec.hex(digest)}" }
