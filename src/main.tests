@@ -74,6 +74,18 @@ fn pull_all(connection: Str) -> Text {
   answer_all(connection, send(connection, "PULL sc1")).join(", ")
 }
 
+// Returns the lines that FETCH should send for these takes, given pictures from `shoot`.
+fn listing(takes: Str, passes: Str) -> Text {
+  var lines: List<Text> = ["OK {takes.words().count()} {passes}"]
+  for pass in passes.words() {
+    for at, take_id in takes.words().list() {
+      lines.push("{pass} {(at + 1).zero_pad(4)} {take_id} {digests(picture_of(take_id, pass))}")
+    }
+  }
+
+  lines.join("\n")
+}
+
 // ## Sheets
 
 test "revisions go up by one, and a retry is harmless" {
@@ -144,11 +156,11 @@ test "a malformed request closes the connection, and the lines after it aren't r
 test "only the takes and passes on the sheet are requested, and each once however it's held" {
   with_server(() => {
     shoot("a/1 a/2 b/1 c/1", "key rim")
-    expect pull_all("stage") == "OK 0"
+    expect pull_all("stage") == "OK 0 0"
     expect revise("ann", 1, "passes key, hold b/1 3, hold a/1 2, repeat 1 5 2, replace a/1 a/2")
       == "OK 15"
-    expect pull_all("stage") == "b/1-key-top, b/1-key-bottom, a/2-key-top, a/2-key-bottom, OK 1"
-    expect pull_all("stage") == "OK 1"
+    expect pull_all("stage") == "b/1-key-top, b/1-key-bottom, a/2-key-top, a/2-key-bottom, OK 1 1"
+    expect pull_all("stage") == "OK 1 1"
   })
 }
 
@@ -160,7 +172,7 @@ test "a picture that's offered under two names is requested once" {
 
     expect revise("ann", 1, "passes matte, hold a/1 1, hold b/1 1") == "OK 2"
     expect send("stage", "PULL sc1") == "WANT a/1 matte 1 {digests("black")}"
-    expect send_piece("stage", "black") == "OK 1"
+    expect send_piece("stage", "black") == "OK 1 1"
   })
 }
 
@@ -174,11 +186,11 @@ test "when the sheet changes mid-upload, only the difference is requested" {
 
     // The new pose goes before the frame that the pull has reached.
     expect revise("ann", 2, "passes key, hold c/1 1, hold a/1 2") == "OK 3"
-    expect answer_all("stage", want) == ["b/1-key-top", "c/1-key-top", "c/1-key-bottom", "OK 2"]
+    expect answer_all("stage", want) == ["b/1-key-top", "c/1-key-top", "c/1-key-bottom", "OK 2 2"]
 
     // The piece that was on its way when its pose was cut isn't needed again.
     expect revise("ann", 3, "passes key, hold b/1 1, hold c/1 1") == "OK 2"
-    expect pull_all("stage") == "b/1-key-bottom, OK 3"
+    expect pull_all("stage") == "b/1-key-bottom, OK 3 3"
   })
 }
 
@@ -189,8 +201,8 @@ test "a damaged or skipped piece doesn't hold up the others, and the next pull a
     _ = send("stage", "PULL sc1")
     expect send_piece("stage", "a/1-key-tip")
       == "DAMAGED {digests("a/1-key-top")}\nWANT a/1 key 2 {digests("a/1-key-bottom")}"
-    expect answer_all("stage", send("stage", "SKIP")) == ["b/1-key-top", "b/1-key-bottom", "OK 1"]
-    expect pull_all("stage") == "a/1-key-top, a/1-key-bottom, OK 1"
+    expect answer_all("stage", send("stage", "SKIP")) == ["b/1-key-top", "b/1-key-bottom", "OK 1 0"]
+    expect pull_all("stage") == "a/1-key-top, a/1-key-bottom, OK 1 1"
   })
 }
 
@@ -210,7 +222,7 @@ test "a pull that's cut off carries on from the piece that didn't arrive" {
       }
     }
 
-    expect pull_all("stage-2") == "a/1-key-bottom, OK 1"
+    expect pull_all("stage-2") == "a/1-key-bottom, OK 1 1"
   })
 }
 
@@ -220,7 +232,7 @@ test "when stages pull a shot at once, only one is asked for pieces" {
     expect revise("ann", 1, "passes key, hold a/1 1") == "OK 1"
     replies = simulate(only: [], () => tasks.map_index(3, i => send("stage-{i}", "PULL sc1")))
     expect replies.sorted() == ["ERR busy", "ERR busy", "WANT a/1 key 1 {digests("a/1-key-top")}"]
-    expect send("stage-3", "PULL sc2") == "OK 0"
+    expect send("stage-3", "PULL sc2") == "OK 0 0"
   })
 }
 
@@ -230,6 +242,94 @@ test "an answer that isn't a piece of an allowed size ends the pull" {
     expect revise("ann", 1, "passes key, hold a/1 1") == "OK 1"
     _ = send("stage", "PULL sc1")
     expect ends_with_reply("stage", each("PIECE 0", "PIECE 8388609", "PULL sc1"), "ERR syntax")
-    expect pull_all("stage-2") == "a/1-key-top, a/1-key-bottom, OK 1"
+    expect pull_all("stage-2") == "a/1-key-top, a/1-key-bottom, OK 1 1"
+  })
+}
+
+// ## Publishing
+
+test "a shot is published with its last piece, and not before" {
+  with_server(() => {
+    shoot("a/1 b/1", "key rim")
+    expect revise("ann", 1, "passes rim key, hold b/1 2, hold a/1 1, repeat 2 3 1") == "OK 5"
+    var line = send("stage", "PULL sc1")
+    while wanted_piece(line) is some(piece) {
+      expect send("comp", "FETCH sc1 1") == "ERR unknown"
+      expect send("comp", "GET sc1 {digests(piece)}") == "ERR unknown"
+      line = send_piece("stage", piece)
+      expect send("comp", "GET sc1 {digests(piece)}") == "OK {piece.size}\n{piece}"
+    }
+
+    expect line == "OK 1 1"
+    expect send("comp", "FETCH sc1 1") == listing("b/1 b/1 a/1 b/1 a/1", "rim key")
+  })
+}
+
+test "a take's missing pass is never borrowed from another take" {
+  with_server(() => {
+    shoot("a/1", "key rim")
+    expect revise("ann", 1, "passes key rim, hold a/1 1") == "OK 1"
+    expect pull_all("stage").ends_with("OK 1 1")
+
+    shoot("a/2", "key")
+    expect revise("ann", 2, "passes key rim, hold a/2 1") == "OK 1"
+    expect pull_all("stage") == "a/2-key-top, a/2-key-bottom, OK 2 1"
+    expect send("comp", "FETCH sc1 2") == "ERR unknown"
+
+    shoot("a/2", "rim")
+    expect pull_all("stage") == "a/2-rim-top, a/2-rim-bottom, OK 2 2"
+    expect send("comp", "FETCH sc1 2") == listing("a/2", "key rim")
+    expect send("comp", "FETCH sc1 1") == listing("a/1", "key rim")
+  })
+}
+
+test "a revision or an offer that needs no new pieces is published at once" {
+  with_server(() => {
+    shoot("a/1", "key")
+    expect revise("ann", 1, "passes key, hold a/1 1") == "OK 1"
+    _ = pull_all("stage")
+    expect revise("ann", 2, "passes key, hold a/1 3") == "OK 3"
+    expect send("comp", "FETCH sc1 2") == listing("a/1 a/1 a/1", "key")
+
+    expect revise("ann", 3, "passes key, hold b/1 1") == "OK 1"
+    expect offer("stage", "b/1 key", "a/1-key-top") == "OK"
+    expect send("comp", "FETCH sc1 3") == "OK 1 key\nkey 0001 b/1 {digests("a/1-key-top")}"
+  })
+}
+
+test "if a revision races the last piece, each publication follows its own revision" {
+  with_server(() => {
+    shoot("a/1 b/1", "key")
+    expect revise("ann", 1, "passes key, hold a/1 2") == "OK 2"
+    _ = send("stage", "PULL sc1")
+    _ = send_piece("stage", "a/1-key-top")
+    (line, _) = simulate(
+      only: [],
+      () => tasks.all(
+        () => send_piece("stage", "a/1-key-bottom"),
+        () => revise("ann", 2, "passes key, hold b/1 1, hold a/1 2"),
+      ),
+    )
+
+    // Revision 1 is published only if the piece won.
+    first = send("comp", "FETCH sc1 1")
+    expect first == listing("a/1 a/1", "key") or first == "ERR unknown"
+    expect send("comp", "FETCH sc1 2") == "ERR unknown"
+    rest = if line == "OK 1 1" { pull_all("stage") } else { answer_all("stage", line).join(", ") }
+    expect rest == "b/1-key-top, b/1-key-bottom, OK 2 2"
+    expect send("comp", "FETCH sc1 2") == listing("b/1 a/1 a/1", "key")
+  })
+}
+
+test "a piece that has rotted on the disk isn't sent, until its file is put back" {
+  with_server(() => {
+    shoot("a/1", "key")
+    expect revise("ann", 1, "passes key, hold a/1 1") == "OK 1"
+    _ = pull_all("stage")
+    digest = digests("a/1-key-top")
+    scenarios.write_file("data/pieces/{digest}", "a/1-key-tip")
+    expect send("comp", "GET sc1 {digest}") == "ERR damaged"
+    scenarios.write_file("data/pieces/{digest}", "a/1-key-top")
+    expect send("comp", "GET sc1 {digest}") == "OK 11\na/1-key-top"
   })
 }

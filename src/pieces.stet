@@ -26,4 +26,12 @@ pub fn Folder.save(self, digest: Digest, bytes: [u8]) -> Saved? {
   Saved { digest }
 }
 
+// Returns none if the file has been damaged since it was saved.
+pub fn Folder.load(self, digest: Digest) -> List<u8>? {
+  claim if succeeds and result is some(loaded) { sha256.sha256(loaded) == digest }
+
+  bytes = io.read(@path_of(digest), max_piece_size)
+  if sha256.sha256(bytes) == digest { bytes } else { none }
+}
+
 fn Folder.path_of(self, digest: Digest) -> Path { "{@path}/{codec.hex(digest)}" }

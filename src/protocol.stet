@@ -1,5 +1,5 @@
 // Parses the lines that clients send. README.md describes the protocol.
-import ./names { Name, parse_digest, parse_name, parse_number, parse_take }
+import ./names { Digest, Name, parse_digest, parse_name, parse_number, parse_take }
 import ./pieces
 import ./state { Exposure, Picture }
 
@@ -11,6 +11,8 @@ pub type Request =
   | show(shot: Name)
   | offer(exposure: Exposure, picture: Picture)
   | pull(shot: Name)
+  | fetch(shot: Name, revision: Size)
+  | get(shot: Name, digest: Digest)
 
 pub fn parse_request(line: [u8]) -> Request? {
   words = (try line.utf8()).words().list()
@@ -23,13 +25,15 @@ pub fn parse_request(line: [u8]) -> Request? {
       :offer(exposure, try parse_picture(words[4..]))
     }
     ["PULL", _] => :pull(shot)
+    ["FETCH", _, revision] => :fetch(shot, try parse_number(revision))
+    ["GET", _, digest] => :get(shot, try parse_digest(digest))
     else => none
   }
 }
 
 fn parse_picture(digests: [Str]) -> Picture? {
   if not (1 <= digests.size <= state.max_pieces_per_picture) { return none }
-  var parsed = List<names.Digest>()
+  var parsed = List<Digest>()
   for word in digests { parsed.push(try parse_digest(word)) }
   Picture { pieces: parsed }
 }

@@ -3,5 +3,7 @@ pub type Refusal =
   | syntax    // The request is malformed.
   | conflict  // The exposure was already offered, as a different picture.
   | stale     // The revision isn't the one after the shot's current revision.
-  | unknown   // There's no such sheet.
+  | unknown   // There's no such sheet, publication or piece.
   | busy      // Another connection is pulling this shot.
+  | full      // The shot has been offered too many pieces.
+  | damaged   // The piece's file has changed on the server's disk.

@@ -8,6 +8,9 @@ import ./sheets { Sheet }
 
 pub const max_pieces_per_picture = 64
 
+// This bounds the time that it takes to check a whole shot, during which other clients wait.
+const max_pieces_per_shot = 1_000_000
+
 // One take under one lighting setup.
 pub data Exposure { shot: Name, take_id: TakeId, pass: Name }
 
@@ -20,7 +23,10 @@ data Received {}
 
 // The counters are kept apart from the sheet, which is large and seldom changes.
 pub data Shot {
-  revision: Size = 0,  // the current revision, or 0 if there's no sheet yet
+  revision: Size = 0,   // the current revision, or 0 if there's no sheet yet
+  published: Size = 0,  // the latest revision to be published, or 0
+  offered_pieces: Size = 0,
+  first_gap: Size = 0,  // the position of the frame that was last found incomplete, as a hint
 }
 
 pub type State {
@@ -34,6 +40,9 @@ pub type State {
 
   // The pieces that have arrived for each shot. A row is added only after its file is saved.
   received: store.Table<(Name, Digest), Received> = store.Table(),
+
+  // The sheet of each revision that has been published.
+  publications: store.Table<(Name, Size), Frozen<Sheet>> = store.Table(),
 }
 
 pub State is store.Tables
@@ -48,6 +57,21 @@ pub State is saved_state.Stored {
 
     pieces_are_kept = after.received.all_old_rows(before.received, _ => false)
     tx.guard_rule("a piece that has arrived is never forgotten", pieces_are_kept)
+
+    publications_are_sound = after.publications.all_changes(
+      before.publications,
+      ((name, revision), earlier, later) => {
+        earlier is none
+          and later is some(sheet)
+          and after.shot(name).revision == revision
+          and after.sheet(name) == later
+          and after.find_gap(name, sheet, 0) is none
+      },
+    )
+    tx.guard_rule(
+      "only a whole, current sheet is published, and it never changes",
+      publications_are_sound,
+    )
   }
 }
 
@@ -73,7 +97,8 @@ pub fn State.revise(edit self, name: Name, revision: Size, sheet: Frozen<Sheet>)
 
   if revision != shot.revision + 1 { fail Refusal.stale }
   @sheets.put(name, sheet)
-  @shots.put(name, Shot { ..shot, revision })
+  @shots.put(name, Shot { ..shot, revision, first_gap: 0 })
+  @publish_if_whole(name)
 }
 
 // Records that the stage has this picture. Offering it again changes nothing.
@@ -83,7 +108,12 @@ pub fn State.offer(edit self, exposure: Exposure, picture: Picture) {
     return
   }
 
+  shot = @shot(exposure.shot)
+  offered_pieces = shot.offered_pieces + picture.pieces.size
+  if offered_pieces > max_pieces_per_shot { fail Refusal.full }
+  @shots.put(exposure.shot, Shot { ..shot, offered_pieces })
   @pictures.insert(exposure, Frozen.of(picture))
+  @publish_if_whole(exposure.shot)  // Its pieces may have arrived as part of other pictures.
 }
 
 // A piece is kept even if the sheet dropped it while it was on its way, since a later revision may
@@ -92,6 +122,7 @@ pub fn State.keep_piece(edit self, name: Name, saved: pieces.Saved) {
   claim @has_piece(name, saved.digest)
 
   @received.put((name, saved.digest), Received {})
+  @publish_if_whole(name)
 }
 
 pub fn State.has_piece(self, name: Name, digest: Digest) -> Bool { @received.has((name, digest)) }
@@ -128,4 +159,50 @@ fn State.first_wanted(self, exposure: Exposure, passed_over: Set<Digest>) -> (Si
   })
 
   (index, picture.pieces[index])
+}
+
+// ## Publishing
+
+// Publishing is part of the change that completes a shot, so a crash can't come between the two.
+fn State.publish_if_whole(edit self, name: Name) {
+  shot = @shot(name)
+  sheet = @sheet(name) else return
+  if @publications.has((name, shot.revision)) { return }
+
+  if @find_gap(name, sheet, shot.first_gap) is some(first_gap) {
+    if first_gap != shot.first_gap { @shots.put(name, Shot { ..shot, first_gap }) }
+  } else {
+    @publications.insert((name, shot.revision), sheet)
+    @shots.put(name, Shot { ..shot, published: shot.revision })
+  }
+}
+
+// Returns the position of a frame that lacks all or part of a picture.
+fn State.find_gap(self, name: Name, sheet: Sheet, start: Size) -> Size? {
+  sheet.find_frame(start, take_id => {
+    not sheet.passes.all(pass => @has_arrived(Exposure { shot: name, take_id, pass }))
+  })
+}
+
+fn State.has_arrived(self, exposure: Exposure) -> Bool {
+  picture = @pictures.get(exposure) else return false
+  picture.pieces.all(digest => @has_piece(exposure.shot, digest))
+}
+
+pub fn State.publication(self, name: Name, revision: Size) -> Frozen<Sheet>? {
+  @publications.get((name, revision))
+}
+
+pub data Frame { number: Size, take_id: TakeId, picture: Frozen<Picture> }
+
+// Returns one pass of a publication.
+pub fn State.sequence(self, name: Name, sheet: Sheet, pass: Name) -> List<Frame> {
+  var frames = List<Frame>()
+  for position, take_id in sheet.frames {
+    picture = @pictures.get(Exposure { shot: name, take_id, pass })
+      else panic("a published shot has all of its pictures")
+    frames.push(Frame { number: position + 1, take_id, picture })
+  }
+
+  frames
 }

@@ -1,11 +1,12 @@
 // Handles one connection. A write is confirmed only once it's on disk.
+import codec
 import cores
 import error
 import io
 import net
 import server/listener
 import server/rules
-import ./names { Name }
+import ./names { Digest, Name }
 import ./pieces
 import ./protocol
 import ./pull
@@ -58,8 +59,10 @@ fn serve_request(edit connection: listener.Connection, folder: pieces.Folder) {
     }
     :pull(shot) => {
       pull.run(edit connection, folder, shot)
-      connection.send("OK {database.state().shot(shot).revision}\n")
+      send_revisions(edit connection, shot)
     }
+    :fetch(shot, revision) => send_sequences(edit connection, shot, revision)
+    :get(shot, digest) => send_piece(edit connection, folder, shot, digest)
   }
 }
 
@@ -83,6 +86,41 @@ fn show_sheet(edit connection: listener.Connection, shot: Name) {
   saved = database.state()
   sheet = saved.sheet(shot) else fail Refusal.unknown
   connection.send("OK {saved.shot(shot).revision}\n{sheet.text}END\n")
+}
+
+fn send_revisions(edit connection: listener.Connection, name: Name) {
+  shot = database.state().shot(name)
+  connection.send("OK {shot.revision} {shot.published}\n")
+}
+
+fn send_sequences(edit connection: listener.Connection, shot: Name, revision: Size) {
+  sheet = database.state().publication(shot, revision) else fail Refusal.unknown
+  connection.send("OK {sheet.frames.size} {sheet.passes.join(" ")}\n")
+  for pass in sheet.passes {
+    // Pictures never change, so the passes needn't be read from one snapshot.
+    frames = database.state().sequence(shot, sheet, pass)
+    for frame in frames {
+      digests = frame.picture.pieces.map(digest => codec.hex(digest)).join(" ")
+      connection.send("{pass} {frame.number.zero_pad(4)} {frame.take_id} {digests}\n")
+    }
+  }
+}
+
+fn send_piece(
+  edit connection: listener.Connection,
+  folder: pieces.Folder,
+  shot: Name,
+  digest: Digest,
+) {
+  if not database.state().has_piece(shot, digest) { fail Refusal.unknown }
+  connection.reserve_memory(pieces.max_piece_size)
+  bytes = folder.load(digest) else {
+    Log.line("the file of piece {codec.hex(digest)} is damaged")
+    fail Refusal.damaged
+  }
+
+  connection.send("OK {bytes.size}\n")
+  connection.send(bytes)
 }
 
 pub fn send_goodbye(socket: net.Conn, reason: listener.EndReason) {
