@@ -3,7 +3,7 @@
 import codec
 import sha256
 import tasks
-import server/scenarios { close, power_loss, start, wait, write_bytes }
+import server/scenarios { checkpoint, close, power_loss, send_sigterm, start, wait, write_bytes }
 
 with scenarios
 
@@ -331,5 +331,65 @@ test "a piece that has rotted on the disk isn't sent, until its file is put back
     expect send("comp", "GET sc1 {digest}") == "ERR damaged"
     scenarios.write_file("data/pieces/{digest}", "a/1-key-top")
     expect send("comp", "GET sc1 {digest}") == "OK 11\na/1-key-top"
+  })
+}
+
+// ## Progress
+
+test "STATUS lists each picture that the sheet is waiting for, once" {
+  with_server(() => {
+    expect send("ann", "STATUS sc1") == "OK 0 0 0"
+    shoot("a/1 c/1", "key rim")
+    shoot("b/1", "rim")
+    expect revise("ann", 1, "passes key rim, hold a/1 2, hold b/1 2, repeat 1 4 1") == "OK 8"
+    _ = send("stage", "PULL sc1")
+    for piece in ["a/1-key-top", "a/1-key-bottom", "a/1-rim-top"] { _ = send_piece("stage", piece) }
+    expect send("ann", "STATUS sc1") == "OK 1 0 3\na/1 rim 1/2\nb/1 key unoffered\nb/1 rim 0/2"
+  })
+}
+
+fn receive(connection: Str) -> Text { write_bytes(connection, "", 1s).bytes().utf8_lossy() }
+
+test "WAIT is answered by a revision or a publication, however long that takes" {
+  with_server(() => {
+    expect send("comp", "WAIT sc1 0 0") == ""
+    wait(1h, jumps: 10)
+    expect revise("ann", 1, "passes key, hold a/1 1") == "OK 1"
+    expect receive("comp") == "OK 1 0\n"
+
+    expect send("comp", "WAIT sc1 1 0") == ""
+    shoot("a/1", "key")
+    expect receive("comp") == ""
+    _ = pull_all("stage")
+    expect receive("comp") == "OK 1 1\n"
+
+    // A client that has missed something hears at once.
+    expect send("comp", "WAIT sc1 1 0") == "OK 1 1"
+  })
+}
+
+test "a revision that races a WAIT isn't missed" {
+  with_server(() => {
+    replies = simulate(only: [], () => {
+      tasks.all(
+        () => send("comp", "WAIT sc1 0 0"),
+        () => revise("ann", 1, "passes key, hold a/1 1"),
+      )
+    })
+
+    expect replies == ("OK 1 0", "OK 1")
+  })
+}
+
+test "the next request ends a WAIT, and a shutdown doesn't wait for one" {
+  with_server(() => {
+    expect send("comp", "WAIT sc1 0 0") == ""
+    expect send("comp", "SHOW sc1") == "OK 0 0\nERR unknown"
+
+    expect send("comp", "WAIT sc1 0 0") == ""
+    since = checkpoint()
+    send_sigterm()
+    expect since.exit_codes() == [0]
+    expect checkpoint().at - since.at < 1000
   })
 }

@@ -13,6 +13,8 @@ pub type Request =
   | pull(shot: Name)
   | fetch(shot: Name, revision: Size)
   | get(shot: Name, digest: Digest)
+  | status(shot: Name)
+  | wait(shot: Name, revision: Size, published: Size)
 
 pub fn parse_request(line: [u8]) -> Request? {
   words = (try line.utf8()).words().list()
@@ -27,6 +29,9 @@ pub fn parse_request(line: [u8]) -> Request? {
     ["PULL", _] => :pull(shot)
     ["FETCH", _, revision] => :fetch(shot, try parse_number(revision))
     ["GET", _, digest] => :get(shot, try parse_digest(digest))
+    ["STATUS", _] => :status(shot)
+    ["WAIT", _, revision, published] =>
+      :wait(shot, try parse_number(revision), try parse_number(published))
     else => none
   }
 }

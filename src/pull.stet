@@ -36,7 +36,7 @@ fn request_all(edit connection: listener.Connection, folder: pieces.Folder, shot
     }
 
     if folder.save(digest, bytes) is some(saved) {
-      database.change(rules.no_caller(), (state, _) => state.keep_piece(shot, saved))
+      database.change(rules.no_caller(), (draft, _) => draft.keep_piece(shot, saved))
     } else {
       passed_over.add(digest)
       connection.send("DAMAGED {codec.hex(digest)}\n")

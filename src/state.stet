@@ -29,6 +29,10 @@ pub data Shot {
   first_gap: Size = 0,  // the position of the frame that was last found incomplete, as a hint
 }
 
+pub fn Shot.has_moved_from(self, revision: Size, published: Size) -> Bool {
+  @revision != revision or @published != published
+}
+
 pub type State {
   shots: store.Table<Name, Shot> = store.Table(),
 
@@ -205,4 +209,31 @@ pub fn State.sequence(self, name: Name, sheet: Sheet, pass: Name) -> List<Frame>
   }
 
   frames
+}
+
+// ## Progress
+
+pub type Progress = unoffered | partial(arrived: Size, total: Size)
+pub data Lack { take_id: TakeId, pass: Name, progress: Progress }
+
+// Lists the pictures that the shot's sheet is waiting for, in the order that it first shows them.
+pub fn State.lacks(self, name: Name) -> List<Lack> {
+  sheet = @sheet(name) else return []
+  var lacks = List<Lack>()
+  for take_id in Set.of(sheet.frames) {
+    for pass in sheet.passes {
+      picture = @pictures.get(Exposure { shot: name, take_id, pass }) else {
+        lacks.push(Lack { take_id, pass, progress: :unoffered })
+        continue
+      }
+
+      arrived = picture.pieces.count(digest => @has_piece(name, digest))
+      total = picture.pieces.size
+      if arrived < total {
+        lacks.push(Lack { take_id, pass, progress: :partial(arrived, total) })
+      }
+    }
+  }
+
+  lacks
 }

@@ -54,7 +54,7 @@ fn serve_request(edit connection: listener.Connection, folder: pieces.Folder) {
     :sheet(shot, revision) => receive_sheet(edit connection, shot, revision)
     :show(shot) => show_sheet(edit connection, shot)
     :offer(exposure, picture) => {
-      database.change(rules.no_caller(), (state, _) => state.offer(exposure, picture))
+      database.change(rules.no_caller(), (draft, _) => draft.offer(exposure, picture))
       connection.send("OK\n")
     }
     :pull(shot) => {
@@ -63,6 +63,11 @@ fn serve_request(edit connection: listener.Connection, folder: pieces.Folder) {
     }
     :fetch(shot, revision) => send_sequences(edit connection, shot, revision)
     :get(shot, digest) => send_piece(edit connection, folder, shot, digest)
+    :status(shot) => send_status(edit connection, shot)
+    :wait(shot, revision, published) => {
+      wait_for_news(edit connection, shot, revision, published)
+      send_revisions(edit connection, shot)
+    }
   }
 }
 
@@ -78,7 +83,7 @@ fn receive_sheet(edit connection: listener.Connection, shot: Name, revision: Siz
 
   // Every `replace` visits every frame, so a long sheet is expanded off the main thread.
   sheet = cores.compute(() => Frozen.of(sheets.parse(text))) else fail listener.EndReason.aborted
-  database.change(rules.no_caller(), (state, _) => state.revise(shot, revision, sheet))
+  database.change(rules.no_caller(), (draft, _) => draft.revise(shot, revision, sheet))
   connection.send("OK {sheet.frames.size}\n")
 }
 
@@ -121,6 +126,40 @@ fn send_piece(
 
   connection.send("OK {bytes.size}\n")
   connection.send(bytes)
+}
+
+fn send_status(edit connection: listener.Connection, name: Name) {
+  (shot, lacks) = read_status(name)
+  connection.send("OK {shot.revision} {shot.published} {lacks.size}\n")
+  for lack in lacks {
+    progress = match lack.progress {
+      :unoffered => "unoffered"
+      :partial(arrived, total) => "{arrived}/{total}"
+    }
+
+    connection.send("{lack.take_id} {lack.pass} {progress}\n")
+  }
+}
+
+// Both come from one snapshot, which is released before a slow client is written to.
+fn read_status(name: Name) -> (state.Shot, List<state.Lack>) {
+  saved = database.state()
+  cores.compute(() => (saved.shot(name), saved.lacks(name))) else fail listener.EndReason.aborted
+}
+
+// Returns once the shot's revisions differ from these, or the client sends its next request.
+fn wait_for_news(
+  edit connection: listener.Connection,
+  name: Name,
+  revision: Size,
+  published: Size,
+) {
+  connection.mark_idle()
+  loop {
+    news = database.watch(saved => saved.shot(name).has_moved_from(revision, published))
+    if database.state().shot(name).has_moved_from(revision, published) { return }
+    if connection.wait_for_input_or(news.key, forever, () => news.is_due()) is :input { return }
+  }
 }
 
 pub fn send_goodbye(socket: net.Conn, reason: listener.EndReason) {
