@@ -7,14 +7,33 @@ import server/scenarios { checkpoint, close, power_loss, send_sigterm, start, wa
 
 with scenarios
 
+const tokens = "TOKENS=animator:animator-secret-token,stage:stage-secret-token,compositor:compositor-secret-token"
+
 fn with_server(scenario: fn()) {
-  scenarios.run(main, settings: ["--listen", "127.0.0.1:8090", "--data", "data"], scenario)
+  scenarios.run(main, settings: [tokens, "--listen", "127.0.0.1:8090", "--data", "data"], scenario)
 }
 
-// Sends a request on the named connection, which stays open. Returns the reply, which is empty if
+// Sends a line on the named connection, which stays open. Returns the reply, which is empty if
 // there wasn't one.
+fn say(connection: Str, line: Str) -> Text {
+  write_bytes(connection, "{line}\n", 10s).bytes().utf8_lossy().trim_end()
+}
+
+// A connection's role follows from its name.
+fn sign_in(connection: Str) {
+  role = match connection.cut('-').0 {
+    "stage" | "camera" => "stage"
+    "comp" => "compositor"
+    else => "animator"
+  }
+
+  _ = say(connection, "AUTH {role}-secret-token")
+}
+
+// Like `say`, after signing in.
 fn send(connection: Str, request: Str) -> Text {
-  write_bytes(connection, "{request}\n", 10s).bytes().utf8_lossy().trim_end()
+  sign_in(connection)
+  say(connection, request)
 }
 
 // Returns whether the request gets this reply, and the connection is then closed.
@@ -146,6 +165,7 @@ test "a malformed request closes the connection, and the lines after it aren't r
       "OFFER sc1 a/1 key {digests("x ".repeat(65))}",
       "x".repeat(9000),
     )
+    sign_in("stage")
     expect ends_with_reply("stage", "{bad}\nOFFER sc1 a/1 key {digests("x")}", "ERR syntax")
     expect offer("stage-2", "a/1 key", "y ".repeat(64)) == "OK"
   })
@@ -201,7 +221,7 @@ test "a damaged or skipped piece doesn't hold up the others, and the next pull a
     _ = send("stage", "PULL sc1")
     expect send_piece("stage", "a/1-key-tip")
       == "DAMAGED {digests("a/1-key-top")}\nWANT a/1 key 2 {digests("a/1-key-bottom")}"
-    expect answer_all("stage", send("stage", "SKIP")) == ["b/1-key-top", "b/1-key-bottom", "OK 1 0"]
+    expect answer_all("stage", say("stage", "SKIP")) == ["b/1-key-top", "b/1-key-bottom", "OK 1 0"]
     expect pull_all("stage") == "a/1-key-top, a/1-key-bottom, OK 1 1"
   })
 }
@@ -212,7 +232,7 @@ test "a pull that's cut off carries on from the piece that didn't arrive" {
     expect revise("ann", 1, "passes key, hold a/1 1") == "OK 1"
     _ = send("stage", "PULL sc1")
     _ = send_piece("stage", "a/1-key-top")
-    expect send("stage", "PIECE 14\na/1") == ""
+    expect say("stage", "PIECE 14\na/1") == ""
     match each("close", "silence", "power") {
       "close" => close("stage")
       "silence" => wait(31s)
@@ -384,12 +404,44 @@ test "a revision that races a WAIT isn't missed" {
 test "the next request ends a WAIT, and a shutdown doesn't wait for one" {
   with_server(() => {
     expect send("comp", "WAIT sc1 0 0") == ""
-    expect send("comp", "SHOW sc1") == "OK 0 0\nERR unknown"
+    expect say("comp", "SHOW sc1") == "OK 0 0\nERR unknown"
 
     expect send("comp", "WAIT sc1 0 0") == ""
     since = checkpoint()
     send_sigterm()
     expect since.exit_codes() == [0]
     expect checkpoint().at - since.at < 1000
+  })
+}
+
+// ## Roles
+
+test "a client has to sign in, and only the right role may write" {
+  with_server(() => {
+    sheet = "SHEET sc1 1\npasses key\nhold a/1 1\nEND"
+    picture = "OFFER sc1 a/1 key {digests("x")}"
+    reads = ["SHOW sc1", "STATUS sc1", "WAIT sc1 1 1", "FETCH sc1 1", "GET sc1 {digests("x")}"]
+    for at, request in reads { expect ends_with_reply("reader-{at}", request, "ERR denied") }
+
+    for at, request in [sheet, picture, "PULL sc1"] {
+      expect ends_with_reply("stranger-{at}", request, "ERR denied")
+      for name in ["comp-{at}", if at == 0 { "stage" } else { "ann-{at}" }] {
+        sign_in(name)
+        expect ends_with_reply(name, request, "ERR denied")
+      }
+    }
+
+    expect ends_with_reply("guesser", "AUTH stage-secret-tokem\n{picture}", "ERR denied")
+    expect say("honest", "AUTH compositor-secret-token\nSTATUS sc1") == "OK compositor\nOK 0 0 0"
+    expect offer("camera", "a/1 key", "y") == "OK"
+  })
+}
+
+test "the server doesn't start with a token whose role is unknown" {
+  with_server(() => {
+    send_sigterm()
+    since = checkpoint()
+    start(["TOKENS=director:director-secret-token"])
+    expect since.exit_codes() == [2]
   })
 }

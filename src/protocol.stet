@@ -7,6 +7,7 @@ pub const max_line_size = 8 << 10
 pub const max_sheet_size = 1 << 20
 
 pub type Request =
+  | auth(token: Text)
   | sheet(shot: Name, revision: Size)
   | show(shot: Name)
   | offer(exposure: Exposure, picture: Picture)
@@ -18,6 +19,8 @@ pub type Request =
 
 pub fn parse_request(line: [u8]) -> Request? {
   words = (try line.utf8()).words().list()
+  if words is ["AUTH", token] { return :auth(token) }
+
   shot = try parse_name(try words.get(1))
   match words {
     ["SHEET", _, revision] => :sheet(shot, try parse_number(revision))

@@ -1,6 +1,7 @@
 // Why a request was refused. The client is sent `ERR` and the case's name, and nothing has changed.
 pub type Refusal =
   | syntax    // The request is malformed.
+  | denied    // The token is wrong, or its role may not do this.
   | conflict  // The exposure was already offered, as a different picture.
   | stale     // The revision isn't the one after the shot's current revision.
   | unknown   // There's no such sheet, publication or piece.

@@ -4,6 +4,7 @@ import cores
 import error
 import io
 import net
+import server/config
 import server/listener
 import server/rules
 import ./names { Digest, Name }
@@ -11,27 +12,35 @@ import ./pieces
 import ./protocol
 import ./pull
 import ./refusal { Refusal }
+import ./roles { Role }
 import ./sheets
 import ./state { database }
 
+const signed_in_idle_timeout = 1h
+
 pub const options: listener.Options = listener.Options {
-  idle_timeout: 5m,
+  idle_timeout: 30s,  // until the client has signed in
   read_timeout: 30s,
   request_read_timeout: 5m,
   shutdown_timeout: 4s,
 }
 
-pub fn handle_connection(edit connection: listener.Connection, folder: pieces.Folder) {
+pub fn handle_connection(
+  edit connection: listener.Connection,
+  folder: pieces.Folder,
+  tokens: config.Tokens,
+) {
+  var role: Role? = none
   loop {
     connection.mark_idle()  // A shutdown doesn't wait for a connection that is between requests.
-    serve_request(edit connection, folder) catch e {
+    serve_request(edit connection, edit role, folder, tokens) catch e {
       match e {
         listener.EndReason(reason) => fail reason
         Refusal(refusal) => {
           connection.send("ERR {refusal.name}\n")
 
           // What follows may be the body of the bad request, and mustn't run as commands.
-          if refusal is :syntax { return }
+          if refusal is :syntax | :denied { return }
         }
         sheets.BadSheet(bad) => connection.send("ERR sheet {bad.line_number} {bad.problem.name}\n")
         io.Error(failure) => {
@@ -47,10 +56,23 @@ pub fn handle_connection(edit connection: listener.Connection, folder: pieces.Fo
   }
 }
 
-fn serve_request(edit connection: listener.Connection, folder: pieces.Folder) {
+fn serve_request(
+  edit connection: listener.Connection,
+  edit role: Role?,
+  folder: pieces.Folder,
+  tokens: config.Tokens,
+) {
   line = connection.read_line(protocol.max_line_size)
   request = protocol.parse_request(line) else fail Refusal.syntax
+  if not roles.allows(role, request) { fail Refusal.denied }
+
   match request {
+    :auth(token) => {
+      signed_in = roles.sign_in(connection.socket, token, tokens)
+      role = signed_in
+      connection.idle_timeout = signed_in_idle_timeout
+      connection.send("OK {signed_in.name}\n")
+    }
     :sheet(shot, revision) => receive_sheet(edit connection, shot, revision)
     :show(shot) => show_sheet(edit connection, shot)
     :offer(exposure, picture) => {
