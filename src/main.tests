@@ -445,3 +445,149 @@ test "the server doesn't start with a token whose role is unknown" {
     expect since.exit_codes() == [2]
   })
 }
+
+// ## Failures
+
+// This runs many times, each with a different crash, power cut or disk fault inside `simulate`.
+test "whatever fails, a shot is whole or unpublished, and a confirmed piece isn't requested again" {
+  with_server(() => {
+    shoot("a/1", "key")
+    expect revise("ann", 1, "passes key, hold a/1 2") == "OK 2"
+    want = send("stage", "PULL sc1")
+    transcript = simulate(() => answer_all("stage", want))
+    close("stage")
+
+    fetched = send("comp", "FETCH sc1 1")
+    rest = pull_all("stage-2")
+    expect fetched == if rest == "OK 1 1" { listing("a/1 a/1", "key") } else { "ERR unknown" }
+
+    // The server confirms a piece by going on to the next one, or by ending the pull.
+    if transcript.has("a/1-key-bottom") { expect not rest.contains("a/1-key-top") }
+    if transcript.has("OK 1 1") { expect rest == "OK 1 1" }
+
+    power_loss()
+    start([])
+    expect send("comp-2", "FETCH sc1 1") == listing("a/1 a/1", "key")
+    for piece in picture_of("a/1", "key").words() {
+      expect send("comp-2", "GET sc1 {digests(piece)}") == "OK {piece.size}\n{piece}"
+    }
+  })
+}
+
+test "whatever fails, a revision and its publication are saved together or not at all" {
+  with_server(() => {
+    shoot("a/1", "key")
+    expect revise("ann", 1, "passes key, hold a/1 1") == "OK 1"
+    _ = pull_all("stage")
+    reply = simulate(() => revise("ann", 2, "passes key, hold a/1 2"))
+
+    status = send("comp", "STATUS sc1")
+    expect status == "OK 2 2 0" or (status == "OK 1 1 0" and reply != "OK 2")
+    expect revise("ann-2", 2, "passes key, hold a/1 2") == "OK 2"
+    expect send("comp", "FETCH sc1 2") == listing("a/1 a/1", "key")
+  })
+}
+
+test "a full disk ends a pull, and the next one carries on" {
+  with_server(() => {
+    shoot("a/1", "key")
+    expect revise("ann", 1, "passes key, hold a/1 1") == "OK 1"
+    _ = send("stage", "PULL sc1")
+    _ = send_piece("stage", "a/1-key-top")
+    scenarios.set_disk_fault(:full)
+    expect send_piece("stage", "a/1-key-bottom") == "ERR down"
+    expect send("comp", "STATUS sc1") == "OK 1 0 1\na/1 key 1/2"
+    scenarios.set_disk_fault(:ok)
+    expect pull_all("stage-2") == "a/1-key-bottom, OK 1 1"
+  })
+}
+
+// ## A model
+
+type TakeNumber = Int where 1 <= it <= 3
+
+type Step =
+  | revise(first: TakeNumber, second: TakeNumber, has_rim: Bool)
+  | shoot(TakeNumber, is_rim: Bool)
+  | answer(times: TakeNumber)
+
+type Steps = List<Step> where it.size <= 16
+
+// What the brief says should have happened so far.
+data Model {
+  revision: Int = 0,
+  takes: Text = "",
+  passes: Text = "",
+  offered: Set<Text> = Set(),
+  sent: Set<Text> = Set(),
+  listings: Map<Int, Text> = Map(),  // for each revision that has been whole
+}
+
+fn Model.missing(self) -> List<Text> {
+  var needed = List<Text>()
+  for take_id in @takes.words() {
+    for pass in @passes.words() {
+      for piece in picture_of(take_id, pass).words() { needed.push(piece) }
+    }
+  }
+
+  needed.filter(piece => not @sent.has(piece))
+}
+
+fn Model.can_be_asked(self) -> List<Text> { @missing().filter(piece => @offered.has(piece)) }
+
+fn Model.note_if_whole(edit self) {
+  if @revision > 0 and @missing().is_empty() { @listings[@revision] = listing(@takes, @passes) }
+}
+
+// Checks the line that the server sent the stage, and returns the piece that it asks for.
+fn Model.check_request(self, line: Str) -> Text? {
+  piece = wanted_piece(line) else {
+    expect @can_be_asked().is_empty()
+    expect line == "OK {@revision} {@listings.keys().max() else 0}"
+    return none
+  }
+
+  expect @can_be_asked().has(piece)
+  piece
+}
+
+test "with revisions, offers and pieces in any order, the server agrees with a model" (
+  steps: Steps,
+) {
+  set_time_limit(120s)
+  with_server(() => {
+    var model = Model {}, pending: Text? = none
+    for step in steps {
+      match step {
+        :revise(first, second, has_rim) => {
+          model.revision += 1
+          model.takes = "a/{first} a/{first} a/{second}"
+          model.passes = if has_rim { "key rim" } else { "key" }
+          sheet = "passes {model.passes}, hold a/{first} 2, hold a/{second} 1"
+          expect revise("ann", model.revision, sheet) == "OK 3"
+          model.note_if_whole()
+        }
+        :shoot(number, is_rim) => {
+          pass = if is_rim { "rim" } else { "key" }
+          shoot("a/{number}", pass)
+          for piece in picture_of("a/{number}", pass).words() { model.offered.add(piece) }
+        }
+        :answer(times) => {
+          if pending is none { pending = model.check_request(send("stage", "PULL sc1")) }
+          for _ in 0..times {
+            piece = pending.take() else break
+            expect model.sent.add(piece)
+            model.note_if_whole()
+            pending = model.check_request(send_piece("stage", piece))
+          }
+        }
+      }
+    }
+
+    for revision in 1..=model.revision {
+      expect send("comp", "FETCH sc1 {revision}")
+        == (model.listings.get(revision) else "ERR unknown")
+    }
+  })
+}
