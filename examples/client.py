@@ -1,0 +1,144 @@
+#!/usr/bin/env python3
+"""A small client for all three roles. Set SERVER to HOST:PORT, and TOKEN to your token.
+
+client.py sheet  SHOT REVISION FILE     submit a revision of the exposure sheet
+client.py upload SHOT FOLDER            offer FOLDER/POSE/TAKE/PASS.*, and send what's requested
+client.py status SHOT                   list the pictures that the sheet is waiting for
+client.py fetch  SHOT FOLDER EXTENSION  wait until the current revision is published, and save it
+                                        as FOLDER/SHOT-rREVISION/PASS/0001.EXTENSION and so on
+"""
+import hashlib
+import os
+import socket
+import sys
+import tempfile
+from pathlib import Path
+
+PIECE_SIZE = 8 << 20
+
+
+class Refused(Exception):
+    pass
+
+
+class Connection:
+    def __init__(self, server, token):
+        host, port = server.rsplit(":", 1)
+        self.socket = socket.create_connection((host.strip("[]"), int(port)))
+        self.socket.setsockopt(socket.IPPROTO_TCP, socket.TCP_NODELAY, 1)
+        self.input = self.socket.makefile("rb")
+        self.ask(f"AUTH {token}")
+
+    def read(self):
+        """Returns the words of the next line."""
+        line = self.input.readline().decode()
+        if not line.endswith("\n"):
+            raise Refused("the server closed the connection")
+        if line.startswith("ERR "):
+            raise Refused(line.strip())
+        return line.split()
+
+    def ask(self, request, body=b""):
+        self.socket.sendall(f"{request}\n".encode() + body)
+        return self.read()
+
+
+def digest_of(piece):
+    return hashlib.sha256(piece).hexdigest()
+
+
+def sheet(connection, shot, revision, file):
+    text = Path(file).read_text().rstrip("\n")
+    _, frames = connection.ask(f"SHEET {shot} {revision}\n{text}\nEND")
+    print(f"revision {revision} has {frames} frames")
+
+
+def upload(connection, shot, folder):
+    files = {}
+    for file in sorted(Path(folder).glob("*/*/[!.]*")):
+        take = f"{file.parent.parent.name}/{int(file.parent.name)}"
+        with file.open("rb") as picture:
+            digests = [digest_of(piece) for piece in iter(lambda: picture.read(PIECE_SIZE), b"")]
+        try:
+            connection.ask(f"OFFER {shot} {take} {file.stem} {' '.join(digests)}")
+        except Refused as refusal:
+            raise Refused(f"{file}: {refusal}")
+        files[take, file.stem] = file
+
+    sent = 0
+    line = connection.ask(f"PULL {shot}")
+    while line[0] != "OK":
+        if line[0] == "DAMAGED":
+            print(f"piece {line[1]} was damaged, so upload again", file=sys.stderr)
+            line = connection.read()
+            continue
+        _, take, lighting, number, _ = line
+        if (take, lighting) not in files:
+            line = connection.ask("SKIP")
+            continue
+        with files[take, lighting].open("rb") as picture:
+            picture.seek((int(number) - 1) * PIECE_SIZE)
+            piece = picture.read(PIECE_SIZE)
+        line = connection.ask(f"PIECE {len(piece)}", piece)
+        sent += 1
+    print(f"sent {sent} pieces: revision {line[1]}, published {line[2]}")
+
+
+def status(connection, shot):
+    _, revision, published, count = connection.ask(f"STATUS {shot}")
+    print(f"revision {revision}, published {published}")
+    for _ in range(int(count)):
+        print(*connection.read())
+
+
+def get_piece(connection, shot, digest):
+    _, size = connection.ask(f"GET {shot} {digest}")
+    piece = connection.input.read(int(size))
+    if digest_of(piece) != digest:
+        raise Refused(f"piece {digest} was damaged on its way")
+    return piece
+
+
+def fetch(connection, shot, folder, extension):
+    revision = published = "0"
+    while published == "0" or published != revision:
+        _, revision, published = connection.ask(f"WAIT {shot} {revision} {published}")
+    target = Path(folder, f"{shot}-r{revision}")
+    if target.exists():
+        raise Refused(f"{target} is already there")
+    _, count, *passes = connection.ask(f"FETCH {shot} {revision}")
+    frames = [connection.read() for _ in range(int(count) * len(passes))]
+
+    # The sequences get their real name only once they're complete.
+    os.makedirs(folder, exist_ok=True)
+    with tempfile.TemporaryDirectory(dir=folder, prefix=".") as scratch:
+        draft = Path(scratch, shot)
+        saved = {}
+        for lighting, number, _, *digests in frames:
+            file = draft / lighting / f"{number}.{extension}"
+            file.parent.mkdir(parents=True, exist_ok=True)
+            if tuple(digests) in saved:
+                os.link(saved[tuple(digests)], file)
+                continue
+            with file.open("wb") as picture:
+                for digest in digests:
+                    picture.write(get_piece(connection, shot, digest))
+            saved[tuple(digests)] = file
+        draft.rename(target)
+    print(f"{target}: {count} frames of {' '.join(passes)}, from {len(saved)} pictures")
+
+
+def main():
+    commands = {("sheet", 3): sheet, ("upload", 2): upload, ("status", 1): status, ("fetch", 3): fetch}
+    name, *arguments = sys.argv[1:] or [""]
+    command = commands.get((name, len(arguments)))
+    if not command or "SERVER" not in os.environ or "TOKEN" not in os.environ:
+        sys.exit(__doc__)
+    try:
+        command(Connection(os.environ["SERVER"], os.environ["TOKEN"]), *arguments)
+    except (Refused, OSError, ValueError) as failure:
+        sys.exit(f"client.py: {failure}")
+
+
+if __name__ == "__main__":
+    main()

@@ -1,0 +1,118 @@
+#!/usr/bin/env python3
+"""Runs the largest sheet, shot and picture through the built server, and prints how long each took."""
+import os
+import subprocess
+import sys
+import time
+from concurrent.futures import ThreadPoolExecutor
+from pathlib import Path
+
+sys.path.insert(0, str(Path(__file__).resolve().parent.parent / "examples"))
+from client import PIECE_SIZE, Connection, Refused, digest_of, get_piece
+
+SERVER = f"127.0.0.1:{os.environ['PORT']}"
+PASSES = [f"{number:064}" for number in range(16)]
+
+
+def connect(role):
+    return Connection(SERVER, f"{role}-secret-token")
+
+
+def revise(shot, revision, passes, cues):
+    lines = [f"SHEET {shot} {revision}", f"passes {' '.join(passes)}", *cues, "END"]
+    return connect("animator").ask("\n".join(lines))
+
+
+def pull(shot, pieces):
+    """Sends each piece that's requested, and fails if one is requested twice."""
+    stage = connect("stage")
+    line = stage.ask(f"PULL {shot}")
+    while line[0] == "WANT":
+        piece = pieces.pop(line[4])
+        line = stage.ask(f"PIECE {len(piece)}", piece)
+    return line
+
+
+def slowest_sheet():
+    cues = ["hold a/1 9999"] + ["replace a/1 a/2", "replace a/2 a/1"] * 9_999
+    assert revise("slow", 1, ["key"], cues) == ["OK", "9999"]
+
+
+def oversized_sheet():
+    try:
+        revise("huge", 1, ["key"], ["hold a/1 1"] + ["#" * 1023] * 1024)
+    except Refused as refusal:
+        assert str(refusal) == "ERR syntax", refusal
+    else:
+        raise AssertionError("it was accepted")
+
+
+def longest_status():
+    assert revise("wide", 1, PASSES, [f"hold {pose:064}/1 1" for pose in range(9_999)]) == ["OK", "9999"]
+    animator = connect("animator")
+    assert animator.ask("STATUS wide") == ["OK", "1", "0", "159984"]
+    for _ in range(159_984):
+        assert animator.read()[2] == "unoffered"
+
+
+def fullest_shot():
+    """Nearly a million pieces are offered, and the sheet shows each take ten times or more."""
+    pieces = {digest_of(b"%d" % number): b"%d" % number for number in range(64)}
+    digests = list(pieces)
+
+    def offer_pass(lighting):
+        stage = connect("stage")
+        for pose in range(976):
+            assert stage.ask(f"OFFER full p{pose}/1 {lighting} {' '.join(digests)}") == ["OK"]
+
+    with ThreadPoolExecutor(16) as pool:
+        list(pool.map(offer_pass, PASSES))
+    assert revise("full", 1, PASSES, [f"hold p{at % 976}/1 1" for at in range(9_999)]) == ["OK", "9999"]
+    assert pull("full", pieces) == ["OK", "1", "1"]
+    compositor = connect("compositor")
+    assert compositor.ask("FETCH full 1") == ["OK", "9999", *PASSES]
+    for lighting in PASSES:
+        for at in range(9_999):
+            assert compositor.read() == [lighting, f"{at + 1:04}", f"p{at % 976}/1", *digests]
+
+
+def largest_picture():
+    def piece_of(number):
+        return bytes([number]) * PIECE_SIZE
+
+    digests = [digest_of(piece_of(number)) for number in range(64)]
+    assert connect("stage").ask(f"OFFER big a/1 key {' '.join(digests)}") == ["OK"]
+    assert revise("big", 1, ["key"], ["hold a/1 9999"]) == ["OK", "9999"]
+    assert pull("big", {digest: piece_of(at) for at, digest in enumerate(digests)}) == ["OK", "1", "1"]
+    compositor = connect("compositor")
+    for digest in digests:
+        get_piece(compositor, "big", digest)
+
+
+def many_stages():
+    """Each has a shot of its own, and they all send the same full-sized piece at once."""
+    piece = os.urandom(PIECE_SIZE)
+    digest = digest_of(piece)
+
+    def film(shot):
+        assert connect("stage").ask(f"OFFER {shot} a/1 key {digest}") == ["OK"]
+        assert revise(shot, 1, ["key"], ["hold a/1 1"]) == ["OK", "1"]
+        assert pull(shot, {digest: piece}) == ["OK", "1", "1"]
+        get_piece(connect("compositor"), shot, digest)
+
+    with ThreadPoolExecutor(32) as pool:
+        list(pool.map(film, [f"set{number}" for number in range(32)]))
+
+
+tokens = ",".join(f"{role}:{role}-secret-token" for role in ["animator", "stage", "compositor"])
+command = [os.environ["PROGRAM"], "--listen", SERVER, "--data", "data"]
+server = subprocess.Popen(command, env={**os.environ, "TOKENS": tokens}, stdout=subprocess.PIPE)
+try:
+    assert server.stdout.readline().startswith(b"listening on")
+    for check in [slowest_sheet, oversized_sheet, longest_status, fullest_shot, largest_picture, many_stages]:
+        began = time.monotonic()
+        check()
+        print(f"{check.__name__}: {time.monotonic() - began:.1f} s", flush=True)
+finally:
+    server.terminate()
+assert server.wait() == 0
