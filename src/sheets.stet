@@ -40,11 +40,23 @@ pub fn Sheet.find_frame(self, start: Size, test: pure fn(TakeId) -> Bool) -> Siz
   }
 
   split = if start < @frames.size { start } else { 0 }  // `start` may come from a longer revision.
+  if find_first(@frames[split..], test) is some(at) { return split + at }
+  find_first(@frames[..split], test)
+}
+
+// Like `find_where`, but a take that's held or repeated is tested only once.
+fn find_first(frames: [TakeId], test: pure fn(TakeId) -> Bool) -> Size? {
+  claim match result {
+    some(position) => position < frames.size and test(frames[position])
+    none => every shown in frames { not test(shown) }
+  }
+
   var tried = Set<TakeId>()
-  for (from, to) in [(split, @frames.size), (0, split)] {
-    for position in from..to {
-      if tried.add(@frames[position]) and test(@frames[position]) { return position }
-    }
+  for position, shown in frames {
+    invariant every earlier in tried { not test(earlier) }
+    invariant every at in 0..position { not test(frames[at]) }
+
+    if tried.add(shown) and test(shown) { return position }
   }
 
   none

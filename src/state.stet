@@ -57,10 +57,14 @@ pub State is saved_state.Stored {
   fn rules(before: State, after: State, edit tx: saved_state.Tx) {
     // Otherwise one pass could be shot again under an old take's number.
     pictures_are_fixed = after.pictures.all_old_rows(before.pictures, _ => false)
-    tx.guard_rule("an offered picture is never changed or removed", pictures_are_fixed)
+    kept_pictures_are_fixed =
+      tx.keeps_rule("an offered picture is never changed or removed", pictures_are_fixed)
+    proved require kept_pictures_are_fixed
 
     pieces_are_kept = after.received.all_old_rows(before.received, _ => false)
-    tx.guard_rule("a piece that has arrived is never forgotten", pieces_are_kept)
+    kept_pieces_are_kept =
+      tx.keeps_rule("a piece that has arrived is never forgotten", pieces_are_kept)
+    proved require kept_pieces_are_kept
 
     publications_are_sound = after.publications.all_changes(
       before.publications,
@@ -72,10 +76,11 @@ pub State is saved_state.Stored {
           and after.find_gap(name, sheet, 0) is none
       },
     )
-    tx.guard_rule(
+    kept_publications_are_sound = tx.keeps_rule(
       "only a whole, current sheet is published, and it never changes",
       publications_are_sound,
     )
+    proved require kept_publications_are_sound
   }
 }
 
@@ -89,7 +94,10 @@ pub fn State.sheet(self, name: Name) -> Frozen<Sheet>? { @sheets.get(name) }
 pub fn State.revise(edit self, name: Name, revision: Size, sheet: Frozen<Sheet>) {
   // **Revisions.** A sheet is only ever replaced by the revision that directly follows it.
   claim if revision == old @shot(name).revision + 1 {
-    succeeds and @shot(name).revision == revision and @sheets.row(name) == some(sheet)
+    succeeds
+      and @shot(name).revision == revision
+      and @sheets.row(name) == some(sheet)
+      and @is_up_to_date(name)
   } else {
     identical(self, old self)
   }
@@ -107,6 +115,12 @@ pub fn State.revise(edit self, name: Name, revision: Size, sheet: Frozen<Sheet>)
 
 // Records that the stage has this picture. Offering it again changes nothing.
 pub fn State.offer(edit self, exposure: Exposure, picture: Picture) {
+  claim if succeeds {
+    @pictures.row(exposure) is some(kept) and kept.pieces == picture.pieces
+  }
+
+  claim if succeeds and (old @pictures).row(exposure) is none { @is_up_to_date(exposure.shot) }
+
   if @pictures.get(exposure) is some(offered) {
     if offered.pieces != picture.pieces { fail Refusal.conflict }
     return
@@ -123,7 +137,8 @@ pub fn State.offer(edit self, exposure: Exposure, picture: Picture) {
 // A piece is kept even if the sheet dropped it while it was on its way, since a later revision may
 // bring it back.
 pub fn State.keep_piece(edit self, name: Name, saved: pieces.Saved) {
-  claim @has_piece(name, saved.digest)
+  claim @received.row((name, saved.digest)) is not none
+  claim @is_up_to_date(name)
 
   @received.put((name, saved.digest), Received {})
   @publish_if_whole(name)
@@ -139,6 +154,30 @@ pub data Want { position: Size, take_id: TakeId, pass: Name, index: Size, digest
 
 // Returns a piece that the shot's sheet needs, looking first at the frames from `start` on.
 pub fn State.next_want(self, name: Name, start: Size, passed_over: Set<Digest>) -> Want? {
+  // **Only what's used.** The piece is part of a picture that the current sheet shows.
+  claim if result is some(want) {
+    @sheets.row(name) is some(current)
+      and current.frames.has(want.take_id)
+      and current.passes.has(want.pass)
+      and @pictures.row(Exposure { shot: name, take_id: want.take_id, pass: want.pass })
+        is some(picture)
+      and picture.pieces.get(want.index) == some(want.digest)
+  }
+
+  // **Only once.** It hasn't arrived before, under any name or revision.
+  claim if result is some(want) {
+    @received.row((name, want.digest)) is none and not passed_over.has(want.digest)
+  }
+
+  // **Nothing is missed.** There's an answer as long as the sheet needs anything that's on offer.
+  claim if result is none and @sheets.row(name) is some(current) {
+    every shown in current.frames {
+      every pass in current.passes {
+        @is_settled(Exposure { shot: name, take_id: shown, pass }, passed_over)
+      }
+    }
+  }
+
   sheet = try @sheet(name)
   position = try sheet.find_frame(start, take_id => {
     sheet.passes.any(
@@ -157,6 +196,8 @@ pub fn State.next_want(self, name: Name, start: Size, passed_over: Set<Digest>) 
 }
 
 fn State.first_wanted(self, exposure: Exposure, passed_over: Set<Digest>) -> (Size, Digest)? {
+  claim (result is none) == @is_settled(exposure, passed_over)
+
   picture = try @pictures.get(exposure)
   index = try picture.pieces.find_where(digest => {
     not @has_piece(exposure.shot, digest) and not passed_over.has(digest)
@@ -165,10 +206,36 @@ fn State.first_wanted(self, exposure: Exposure, passed_over: Set<Digest>) -> (Si
   (index, picture.pieces[index])
 }
 
+// Whether there's nothing to ask the stage for in this exposure.
+spec fn State.is_settled(self, exposure: Exposure, passed_over: Set<Digest>) -> Bool {
+  picture = @pictures.row(exposure) else return true
+  every digest in picture.pieces {
+    @received.row((exposure.shot, digest)) is not none or passed_over.has(digest)
+  }
+}
+
 // ## Publishing
+
+// Whether every piece of every pass of every frame has arrived.
+spec fn State.is_whole(self, name: Name, sheet: Sheet) -> Bool {
+  every take_id in sheet.frames {
+    every pass in sheet.passes {
+      @pictures.row(Exposure { shot: name, take_id, pass }) is some(picture)
+        and every digest in picture.pieces { @received.row((name, digest)) is not none }
+    }
+  }
+}
+
+// Whether the shot's current sheet has been published, if it's whole.
+spec fn State.is_up_to_date(self, name: Name) -> Bool {
+  sheet = @sheets.row(name) else return true
+  not @is_whole(name, sheet) or @publications.row((name, @shot(name).revision)) is not none
+}
 
 // Publishing is part of the change that completes a shot, so a crash can't come between the two.
 fn State.publish_if_whole(edit self, name: Name) {
+  claim @is_up_to_date(name)
+
   shot = @shot(name)
   sheet = @sheet(name) else return
   if @publications.has((name, shot.revision)) { return }
@@ -183,6 +250,8 @@ fn State.publish_if_whole(edit self, name: Name) {
 
 // Returns the position of a frame that lacks all or part of a picture.
 fn State.find_gap(self, name: Name, sheet: Sheet, start: Size) -> Size? {
+  claim (result is none) == @is_whole(name, sheet)
+
   sheet.find_frame(start, take_id => {
     not sheet.passes.all(pass => @has_arrived(Exposure { shot: name, take_id, pass }))
   })
@@ -201,6 +270,18 @@ pub data Frame { number: Size, take_id: TakeId, picture: Frozen<Picture> }
 
 // Returns one pass of a publication.
 pub fn State.sequence(self, name: Name, sheet: Sheet, pass: Name) -> List<Frame> {
+  // **Count and order.** The pass has the sheet's frames, numbered from 1.
+  claim result.size == sheet.frames.size
+  claim every at in 0..result.size {
+    result[at].number == at + 1 and result[at].take_id == sheet.frames[at]
+  }
+
+  // **Same take.** Whatever the pass, a frame's picture is from the take that the sheet gives it.
+  claim every at in 0..result.size {
+    @pictures.row(Exposure { shot: name, take_id: sheet.frames[at], pass })
+      == some(result[at].picture)
+  }
+
   var frames = List<Frame>()
   for position, take_id in sheet.frames {
     picture = @pictures.get(Exposure { shot: name, take_id, pass })
