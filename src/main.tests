@@ -246,6 +246,34 @@ test "a pull that's cut off carries on from the piece that didn't arrive" {
   })
 }
 
+test "a stage that never answers loses its shot after 30 seconds" {
+  with_server(() => {
+    shoot("a/1", "key")
+    expect revise("ann", 1, "passes key, hold a/1 1") == "OK 1"
+    _ = send("stage", "PULL sc1")
+    wait(25s)
+    expect pull_all("stage-2") == "ERR busy"
+    wait(6s)
+    expect pull_all("stage-2") == "a/1-key-top, a/1-key-bottom, OK 1 1"
+  })
+}
+
+test "a shutdown saves the piece that's on its way, and asks for no more" {
+  with_server(() => {
+    shoot("a/1", "key")
+    expect revise("ann", 1, "passes key, hold a/1 1") == "OK 1"
+    _ = send("stage", "PULL sc1")
+    (_, reply) = tasks.all(send_sigterm, () => {
+      wait(500ms)
+      send_piece("stage", "a/1-key-top")
+    })
+
+    expect reply == ""
+    start([])
+    expect pull_all("stage-2") == "a/1-key-bottom, OK 1 1"
+  })
+}
+
 test "when stages pull a shot at once, only one is asked for pieces" {
   with_server(() => {
     shoot("a/1", "key")
