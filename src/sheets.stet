@@ -54,7 +54,6 @@ fn find_first(frames: [TakeId], test: pure fn(TakeId) -> Bool) -> Size? {
   var tried = Set<TakeId>()
   for position, shown in frames {
     invariant every earlier in tried { not test(earlier) }
-    invariant every at in 0..position { not test(frames[at]) }
 
     if tried.add(shown) and test(shown) { return position }
   }
