@@ -16,3 +16,15 @@ SPEC.md is a short brief. These are the choices that its owner is likeliest to w
 5. A held or repeated picture crosses the connection only once, even if the sheet changes or the server restarts.
 6. A damaged piece never reaches a compositor.
 7. No animator's revision is overwritten by someone who hasn't seen it.
+
+## Other rules
+- A revision that's replaced before it's whole is never published, and its text isn't kept.
+- A piece that was cut off, damaged or unconfirmed crosses the connection again. That's the only exception to rule 5.
+- Pieces with the same bytes count as one within a shot, whichever takes or passes they belong to.
+- A `FETCH` lists a held picture's digests at each of its frames. It's for the compositor's client to `GET` each only once, as the example does.
+- `GET` serves any piece that has arrived, even before its revision is published.
+- Sending the current revision again with the same text, or the same offer again, succeeds and changes nothing.
+- If a take lacks one of the sheet's passes, its other passes are still pulled, and the shot waits.
+- A connection is closed after 30 seconds of silence before signing in, partway through a request or after a `WANT`, which frees the shot for another pull. One request or piece may take 5 minutes to arrive. Between requests the limit is an hour, and a `WAIT` has none.
+- On SIGTERM, a pull has 2 seconds to finish the piece that's on its way, and is then closed with no reply.
+- A token is good for every shot. Several tokens may have the same role, and the server won't start with a role that it doesn't know.
