@@ -369,15 +369,22 @@ test "if a revision races the last piece, each publication follows its own revis
   })
 }
 
-test "a piece that has rotted on the disk isn't sent, until its file is put back" {
+test "a piece whose file has rotted, grown or gone isn't sent, until the file is put back" {
   with_server(() => {
     shoot("a/1", "key")
     expect revise("ann", 1, "passes key, hold a/1 1") == "OK 1"
     _ = pull_all("stage")
     digest = digests("a/1-key-top")
-    scenarios.write_file("data/pieces/{digest}", "a/1-key-tip")
+    file = "data/pieces/{digest}"
+    match each("rotted", "emptied", "grown", "gone") {
+      "rotted" => scenarios.write_file(file, "a/1-key-tip")
+      "emptied" => scenarios.write_file(file, "")
+      "grown" => scenarios.write_file(file, List.filled(pieces.max_piece_size + 1, u8(0)))
+      else => scenarios.remove_file(file)
+    }
+
     expect send("comp", "GET sc1 {digest}") == "ERR damaged"
-    scenarios.write_file("data/pieces/{digest}", "a/1-key-top")
+    scenarios.write_file(file, "a/1-key-top")
     expect send("comp", "GET sc1 {digest}") == "OK 11\na/1-key-top"
   })
 }

@@ -26,11 +26,15 @@ pub fn Folder.save(self, digest: Digest, bytes: [u8]) -> Saved? {
   Saved { digest }
 }
 
-// Returns none if the file has been damaged since it was saved.
+// Returns none if the file has been damaged or lost since it was saved.
 pub fn Folder.load(self, digest: Digest) -> List<u8>? {
   claim if succeeds and result is some(loaded) { sha256.sha256(loaded) == digest }
 
-  bytes = io.read(@path_of(digest), max_piece_size)
+  bytes = io.read(@path_of(digest), max_piece_size) catch e {
+    if e.reason is :too_large | :missing { return none }
+    fail e
+  }
+
   if sha256.sha256(bytes) == digest { bytes } else { none }
 }
 

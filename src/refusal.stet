@@ -7,4 +7,4 @@ pub type Refusal =
   | unknown   // There's no such sheet, publication or piece.
   | busy      // Another connection is pulling this shot.
   | full      // The shot has been offered too many pieces.
-  | damaged   // The piece's file has changed on the server's disk.
+  | damaged   // The piece's file has changed on the server's disk, or is gone.

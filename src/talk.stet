@@ -142,7 +142,7 @@ fn send_piece(
   if not database.state().has_piece(shot, digest) { fail Refusal.unknown }
   connection.reserve_memory(pieces.max_piece_size)
   bytes = folder.load(digest) else {
-    Log.line("the file of piece {codec.hex(digest)} is damaged")
+    Log.line("the file of piece {codec.hex(digest)} is damaged or missing")
     fail Refusal.damaged
   }
 
