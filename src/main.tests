@@ -1,49 +1,14 @@
-// These tests run the real main on a simulated network, disk and clock. In them a picture is a
-// text, and each of its words is a piece.
-import codec
-import sha256
+// Scenes of the whole server. model.tests has the random ones.
 import tasks
 import server/scenarios { checkpoint, close, power_loss, send_sigterm, start, wait, write_bytes }
+import ./helpers { digests, say, send, send_piece, sign_in, with_server }
 
 with scenarios
-
-const tokens = "TOKENS=animator:animator-secret-token,stage:stage-secret-token,compositor:compositor-secret-token"
-
-fn with_server(scenario: fn()) {
-  scenarios.run(main, settings: [tokens, "--listen", "127.0.0.1:8090", "--data", "data"], scenario)
-}
-
-// Sends a line on the named connection, which stays open. Returns the reply, which is empty if
-// there wasn't one.
-fn say(connection: Str, line: Str) -> Text {
-  write_bytes(connection, "{line}\n", 10s).bytes().utf8_lossy().trim_end()
-}
-
-// A connection's role follows from its name.
-fn sign_in(connection: Str) {
-  role = match connection.cut('-').0 {
-    "stage" | "camera" => "stage"
-    "comp" => "compositor"
-    else => "animator"
-  }
-
-  _ = say(connection, "AUTH {role}-secret-token")
-}
-
-// Like `say`, after signing in.
-fn send(connection: Str, request: Str) -> Text {
-  sign_in(connection)
-  say(connection, request)
-}
 
 // Returns whether the request gets this reply, and the connection is then closed.
 fn ends_with_reply(connection: Str, request: Str, expected: Str) -> Bool {
   reply = write_bytes(connection, "{request}\n", 10s)
   reply.bytes() == "{expected}\n" and reply.is_closed()
-}
-
-fn digests(picture: Str) -> Text {
-  picture.words().map(piece => codec.hex(sha256.sha256(piece))).join(" ")
 }
 
 fn offer(connection: Str, exposure: Str, picture: Str) -> Text {
@@ -70,10 +35,6 @@ fn picture_of(take_id: Str, pass: Str) -> Text { "{take_id}-{pass}-top {take_id}
 fn wanted_piece(line: Str) -> Text? {
   ["WANT", take_id, pass, number, _] = line.words().list() else return none
   "{take_id}-{pass}-{if number == "1" { "top" } else { "bottom" }}"
-}
-
-fn send_piece(connection: Str, piece: Str) -> Text {
-  write_bytes(connection, "PIECE {piece.size}\n{piece}", 10s).bytes().utf8_lossy().trim_end()
 }
 
 // Answers `line` and every WANT after it. Returns the pieces that were sent, and then the last
