@@ -497,93 +497,3 @@ test "a full disk ends a pull, and the next one carries on" {
     expect pull_all("stage-2") == "a/1-key-bottom, OK 1 1"
   })
 }
-
-// ## A model
-
-type TakeNumber = Int where 1 <= it <= 3
-
-type Step =
-  | revise(first: TakeNumber, second: TakeNumber, has_rim: Bool)
-  | shoot(TakeNumber, is_rim: Bool)
-  | answer(times: TakeNumber)
-
-type Steps = List<Step> where it.size <= 16
-
-// What the brief says should have happened so far.
-data Model {
-  revision: Int = 0,
-  takes: Text = "",
-  passes: Text = "",
-  offered: Set<Text> = Set(),
-  sent: Set<Text> = Set(),
-  listings: Map<Int, Text> = Map(),  // for each revision that has been whole
-}
-
-fn Model.missing(self) -> List<Text> {
-  var needed = List<Text>()
-  for take_id in @takes.words() {
-    for pass in @passes.words() {
-      for piece in picture_of(take_id, pass).words() { needed.push(piece) }
-    }
-  }
-
-  needed.filter(piece => not @sent.has(piece))
-}
-
-fn Model.can_be_asked(self) -> List<Text> { @missing().filter(piece => @offered.has(piece)) }
-
-fn Model.note_if_whole(edit self) {
-  if @revision > 0 and @missing().is_empty() { @listings[@revision] = listing(@takes, @passes) }
-}
-
-// Checks the line that the server sent the stage, and returns the piece that it asks for.
-fn Model.check_request(self, line: Str) -> Text? {
-  piece = wanted_piece(line) else {
-    expect @can_be_asked().is_empty()
-    expect line == "OK {@revision} {@listings.keys().max() else 0}"
-    return none
-  }
-
-  expect @can_be_asked().has(piece)
-  piece
-}
-
-test "with revisions, offers and pieces in any order, the server agrees with a model" (
-  steps: Steps,
-) {
-  set_time_limit(120s)
-  with_server(() => {
-    var model = Model {}, pending: Text? = none
-    for step in steps {
-      match step {
-        :revise(first, second, has_rim) => {
-          model.revision += 1
-          model.takes = "a/{first} a/{first} a/{second}"
-          model.passes = if has_rim { "key rim" } else { "key" }
-          sheet = "passes {model.passes}, hold a/{first} 2, hold a/{second} 1"
-          expect revise("ann", model.revision, sheet) == "OK 3"
-          model.note_if_whole()
-        }
-        :shoot(number, is_rim) => {
-          pass = if is_rim { "rim" } else { "key" }
-          shoot("a/{number}", pass)
-          for piece in picture_of("a/{number}", pass).words() { model.offered.add(piece) }
-        }
-        :answer(times) => {
-          if pending is none { pending = model.check_request(send("stage", "PULL sc1")) }
-          for _ in 0..times {
-            piece = pending.take() else break
-            expect model.sent.add(piece)
-            model.note_if_whole()
-            pending = model.check_request(send_piece("stage", piece))
-          }
-        }
-      }
-    }
-
-    for revision in 1..=model.revision {
-      expect send("comp", "FETCH sc1 {revision}")
-        == (model.listings.get(revision) else "ERR unknown")
-    }
-  })
-}

@@ -1,0 +1,252 @@
+// Plays a random day at the studio, and compares every reply with what README.md says it should be.
+// The model shares no code with the server. Its steps are drawn from a seed, since a generated list
+// of steps is seldom long enough to finish a shot.
+import random { Rng }
+import server/scenarios { close, kill, power_loss, start, write_bytes }
+import ./helpers { digests, say, send, send_piece, with_server }
+
+with scenarios
+
+// There are few of each, so that frames, pictures and shots often share them.
+const all_takes: List<Text> = ["a/1", "a/2", "b/1", "b/2"]
+const all_passes: List<Text> = ["key", "rim", "matte"]
+const all_pieces: List<Text> = List.filled_by(24, number => "piece-{number}")
+
+fn one_of(edit rng: Rng, items: [Text]) -> Text { items[rng.below(items.size)] }
+
+data Sheet { text: Text = "", passes: List<Text> = [], frames: List<Text> = [] }
+
+fn random_sheet(edit rng: Rng) -> Sheet {
+  passes = rng.sample(all_passes, rng.between(1, 3))
+  var text = "passes {passes.join(" ")}\n", frames = List<Text>()
+  for _ in 0..rng.between(1, 6) {
+    take_id = one_of(edit rng, all_takes)
+    count = rng.between(1, 4)
+    if frames.is_empty() or rng.chance(0.5) {
+      text.add("hold {take_id} {count}\n")
+      frames += List.filled(count, take_id)
+    } else if frames.size < 10 and rng.chance(0.6) {
+      first = rng.between(1, frames.size)
+      last = rng.between(first, min(first + 2, frames.size))
+      text.add("repeat {first} {last} {count}\n")
+      cycle = copy frames[first - 1..last]
+      for _ in 0..count { frames.extend(cycle) }
+    } else {
+      from = one_of(edit rng, frames)
+      text.add("replace {from} {take_id}\n")
+      frames = frames.map(shown => if shown == from { take_id } else { shown })
+    }
+  }
+
+  Sheet { text, passes, frames }
+}
+
+// ## The model
+
+data Shot {
+  name: Text,
+  revision: Int = 0,
+  sheet: Sheet = Sheet {},
+  pictures: Map<Text, List<Text>> = Map(),  // by exposure, such as "a/1 key"
+  arrived: Set<Text> = Set(),
+  listings: Map<Int, Text> = Map(),  // FETCH's reply, for each revision that has been whole
+  wanted: Text? = none,              // the piece that a pull is waiting for
+  passed_over: Set<Text> = Set(),    // the pieces that the latest pull skipped or damaged
+}
+
+// The exposures that the sheet uses, in the order that it first shows them.
+fn Shot.exposures(self) -> List<Text> {
+  Set.of(@sheet.frames.flat_map(shown => @sheet.passes.map(pass => "{shown} {pass}"))).keys()
+}
+
+fn Shot.pieces_of(self, exposure: Str) -> List<Text> { @pictures.get(exposure) else [] }
+
+// The lines of STATUS.
+fn Shot.lacks(self) -> List<Text> {
+  @exposures().filter_map(exposure => {
+    pieces = @pictures.get(exposure) else return some("{exposure} unoffered")
+    count = pieces.count(piece => @arrived.has(piece))
+    if count < pieces.size { "{exposure} {count}/{pieces.size}" } else { none }
+  })
+}
+
+fn Shot.publish_if_whole(edit self) {
+  if @revision == 0 or @listings.has(@revision) or not @lacks().is_empty() { return }
+  var listing = "OK {@sheet.frames.size} {@sheet.passes.join(" ")}"
+  for pass in @sheet.passes {
+    for at, shown in @sheet.frames {
+      picture = @pieces_of("{shown} {pass}").join(" ")
+      listing.add("\n{pass} {(at + 1).zero_pad(4)} {shown} {digests(picture)}")
+    }
+  }
+
+  @listings[@revision] = listing
+}
+
+fn Shot.revisions(self) -> Text { "OK {@revision} {@listings.keys().max() else 0}" }
+
+// ## Steps, which are taken by both the server and the model
+
+fn Shot.revise(edit self, edit rng: Rng) {
+  sheet = if @revision > 0 and rng.chance(0.2) { copy @sheet } else { random_sheet(edit rng) }
+  revision = if rng.chance(0.7) { @revision + 1 } else { max(@revision + rng.between(-1, 2), 0) }
+  is_next = revision == @revision + 1
+  is_retry = revision == @revision and sheet.text == @sheet.text
+  expect send("ann", "SHEET {@name} {revision}\n{sheet.text}END")
+    == if is_next or is_retry { "OK {sheet.frames.size}" } else { "ERR stale" }
+  if is_next {
+    @revision = revision
+    @sheet = sheet
+    @publish_if_whole()
+  }
+}
+
+fn Shot.offer(edit self, edit rng: Rng, exposure: Str) {
+  pieces = List.filled_by(rng.between(1, 4), _ => one_of(edit rng, all_pieces))
+  is_accepted = @pictures.get_or_insert(exposure, pieces) == pieces
+  expect send("camera", "OFFER {@name} {exposure} {digests(pieces.join(" "))}")
+    == if is_accepted { "OK" } else { "ERR conflict" }
+  @publish_if_whole()
+}
+
+fn Shot.offer_most_of_sheet(edit self, edit rng: Rng) {
+  for exposure in @exposures() {
+    if not @pictures.has(exposure) and rng.chance(0.9) { @offer(edit rng, exposure) }
+  }
+}
+
+fn Shot.stage(self) -> Text { "stage-{@name}" }
+
+fn Shot.start_pull(edit self) {
+  if @wanted is not none {
+    expect send("camera", "PULL {@name}") == "ERR busy"
+    return
+  }
+
+  @passed_over = Set()
+  @hear(send(@stage(), "PULL {@name}"))
+}
+
+// Checks the line with which the server asks for a piece or ends the pull. It may choose any piece
+// that's needed.
+fn Shot.hear(edit self, line: Str) {
+  var allowed = Map<Text, Text>()
+  for exposure in @exposures() {
+    for at, piece in @pieces_of(exposure) {
+      if @arrived.has(piece) or @passed_over.has(piece) { continue }
+      allowed["WANT {exposure} {at + 1} {digests(piece)}"] = piece
+    }
+  }
+
+  if allowed.is_empty() { expect line == @revisions() } else { expect allowed.has(line) }
+  @wanted = allowed.get(line)
+}
+
+// Sends, skips or damages the piece that's wanted.
+fn Shot.answer(edit self, edit rng: Rng) {
+  piece = @wanted.take() else return
+  if rng.chance(0.85) {
+    expect @arrived.add(piece)
+    @publish_if_whole()
+    return @hear(send_piece(@stage(), piece))
+  }
+
+  @passed_over.add(piece)
+  if rng.chance(0.5) { return @hear(say(@stage(), "SKIP")) }
+
+  // These bytes may be another piece that the shot needs, and still mustn't count.
+  wrong = one_of(edit rng, all_pieces.filter(other => other != piece))
+  reply = send_piece(@stage(), wrong)
+  (complaint, next) = reply.cut('\n')
+  expect complaint == "DAMAGED {digests(piece)}"
+  @hear(next else "")
+}
+
+// ## What a reader should see
+
+// Sends the requests together, which keeps the test quick. Each comes with its expected reply.
+fn expect_replies(exchanges: [(Text, Text)]) {
+  expect send("comp", exchanges.map(((request, _)) => request).join("\n"))
+    == exchanges.map(((_, reply)) => reply).join("\n")
+}
+
+fn Shot.fetch(self, revision: Int) -> (Text, Text) {
+  ("FETCH {@name} {revision}", @listings.get(revision) else "ERR unknown")
+}
+
+fn Shot.check_current_revision(self) {
+  lacks = @lacks()
+  expect_replies([
+    ("STATUS {@name}", "{@revisions()} {lacks.size}{lacks.map(lack => "\n{lack}").join("")}"),
+    ("WAIT {@name} {@revision + 1} 0", @revisions()),
+    (
+      "SHOW {@name}",
+      if @revision == 0 { "ERR unknown" } else { "OK {@revision}\n{@sheet.text}END" },
+    ),
+    @fetch(@revision),
+  ])
+}
+
+fn Shot.check_history(self) {
+  expect_replies(List.filled_by(@revision + 2, revision => @fetch(revision)))
+  expect_replies(all_pieces.map(piece => {
+    reply: Text = if @arrived.has(piece) { "OK {piece.size}\n{piece}" } else { "ERR unknown\n" }
+
+    // A piece's bytes end with no newline, so another request marks their end.
+    ("GET {@name} {digests(piece)}\nSHOW nothing", "{reply}ERR unknown")
+  }))
+}
+
+// ## The day
+
+fn disconnect(connection: Str) {
+  _ = write_bytes(connection, "", 1ms)  // `close` needs one that has been opened.
+  close(connection)
+}
+
+fn restart(edit shots: [Shot], edit rng: Rng) {
+  if rng.chance(0.5) { kill() } else { power_loss() }
+  start([])
+  for connection in ["ann", "camera", "comp"] { disconnect(connection) }
+  for edit shot in shots { shot.hang_up() }
+}
+
+fn Shot.hang_up(edit self) {
+  disconnect(@stage())
+  @wanted = none
+}
+
+// A turn often leaves a piece on its way, so that the next turn's step falls in the middle of a
+// pull.
+fn Shot.take_turn(edit self, edit rng: Rng) {
+  match rng.below(10) {
+    0..=4 => @revise(edit rng)
+    5..=7 => {
+      exposure = "{one_of(edit rng, all_takes)} {one_of(edit rng, all_passes)}"
+      @offer(edit rng, exposure)
+    }
+    8 => @hang_up()
+    else => {}
+  }
+
+  @check_current_revision()
+  if rng.chance(0.7) { @offer_most_of_sheet(edit rng) }
+  @start_pull()
+  for _ in 0..rng.between(1, 4) { @answer(edit rng) }
+  @check_current_revision()
+}
+
+test "through a day's work on two shots, the server agrees with a model" (seed: u32) {
+  set_time_limit(120s)
+  with_server(() => {
+    // One name begins with the other, in case keys are ever matched by a prefix.
+    var rng = random.new(seed), shots = [Shot { name: "sc1" }, Shot { name: "sc10" }]
+    for round in 1..=12 {
+      for edit shot in shots { shot.take_turn(edit rng) }
+      if rng.chance(0.15) { restart(edit shots, edit rng) }
+      if round % 6 == 0 {
+        for shot in shots { shot.check_history() }
+      }
+    }
+  })
+}
