@@ -81,7 +81,42 @@ pub State is saved_state.Stored {
       publications_are_sound,
     )
     proved require kept_publications_are_sound
+
+    kept_published_is_true = tx.keeps_rule(
+      "a shot's `published` moves to each new publication, and at no other time",
+      published_follows_publications(before, after),
+    )
+    proved require kept_published_is_true
+
+    kept_revisions_in_order = tx.keeps_rule(
+      "a sheet changes only with its revision, which goes up by one",
+      revisions_are_in_order(before, after),
+    )
+    proved require kept_revisions_in_order
   }
+}
+
+fn published_follows_publications(before: State, after: State) -> Bool {
+  after.publications.all_changes(before.publications, ((name, revision), _, _) => {
+    after.shot(name).published == revision
+  })
+    and after.shots.all_changes(before.shots, (name, _, _) => {
+      published = after.shot(name).published
+      published == before.shot(name).published
+        or (after.publications.has((name, published))
+          and not before.publications.has((name, published)))
+    })
+}
+
+fn revisions_are_in_order(before: State, after: State) -> Bool {
+  after.sheets.all_changes(before.sheets, (name, _, _) => is_revised(before, after, name))
+    and after.shots.all_changes(before.shots, (name, _, _) => {
+      after.shot(name).revision == before.shot(name).revision or is_revised(before, after, name)
+    })
+}
+
+fn is_revised(before: State, after: State, name: Name) -> Bool {
+  after.sheets.has(name) and after.shot(name).revision == before.shot(name).revision + 1
 }
 
 // A shot exists from the first time that it's named.

@@ -8,9 +8,9 @@ const digest: Digest = [7; 32]
 
 fn sheet_of(cue: Str) -> Frozen<Sheet> { Frozen.of(sheets.parse("passes key\n{cue}\n")) }
 
-// Returns whether the rules allow this edit, which the server's own code would never make.
-// Revision 1 is published, and revision 2 is waiting for a take.
-fn is_allowed(make_edit: fn(edit State) fails sheets.BadSheet) -> Bool {
+// Returns the name of the first rule that this edit breaks, or "" if it breaks none. The server's
+// own code would never make it. Revision 1 is published, and revision 2 is waiting for a take.
+fn rule_broken_by(make_edit: fn(edit State) fails sheets.BadSheet) -> Text {
   var before = State {}
   before.offer(exposure, Picture { pieces: [digest] })
   before.received.put(("sc1", digest), Received {})
@@ -20,20 +20,49 @@ fn is_allowed(make_edit: fn(edit State) fails sheets.BadSheet) -> Bool {
   var after = copy before, tx = saved_state.fake_tx("", Moment.epoch())
   make_edit(edit after)
   saved_state.run_rules(before, after, edit tx)
-  tx.broken_rule is none
+  broken = tx.broken_rule else return ""
+  "{broken}"
 }
 
-expect is_allowed(_ => {})
+expect rule_broken_by(_ => {}) == ""
 
-expect not is_allowed(state => state.pictures.put(exposure, Frozen.of(Picture {
-  pieces: [digest, digest],
-})))
+test "a picture or a piece can't be taken back" {
+  longer = Frozen.of(Picture { pieces: [digest, digest] })
+  expect rule_broken_by(state => state.pictures.put(exposure, longer)).contains("offered picture")
+  expect rule_broken_by(state => state.pictures.remove(exposure)).contains("offered picture")
+  expect rule_broken_by(state => state.received.remove(("sc1", digest))).contains("never forgotten")
+}
 
-expect not is_allowed(state => state.received.remove(("sc1", digest)))
-expect not is_allowed(state => state.publications.remove(("sc1", 1)))
-expect not is_allowed(state => state.publications.put(("sc1", 1), sheet_of("hold a/1 2")))
-expect not is_allowed(state => state.publications.put(("sc1", 2), sheet_of("hold a/2 1")))
-expect not is_allowed(state => state.publications.put(("sc1", 2), sheet_of("hold a/1 2")))
+test "a publication can't be changed, or made from a sheet that isn't whole and current" {
+  rule = "only a whole, current sheet is published"
+  expect rule_broken_by(state => state.publications.remove(("sc1", 1))).contains(rule)
+  (revision, cue) = each((1, "hold a/1 2"), (2, "hold a/2 1"), (2, "hold a/1 2"))
+  expect rule_broken_by(state => state.publications.put(("sc1", revision), sheet_of(cue)))
+    .contains(rule)
+}
+
+test "`published` can't go ahead of the publications, or fall behind them" {
+  rule = "moves to each new publication"
+  shot = Shot { revision: 2, published: each(0, 2) }
+  expect rule_broken_by(state => state.shots.put("sc1", shot)).contains(rule)
+
+  unannounced = rule_broken_by(state => {
+    state.sheets.put("sc1", sheet_of("hold a/1 2"))
+    state.publications.put(("sc1", 3), sheet_of("hold a/1 2"))
+    state.shots.put("sc1", Shot { revision: 3, published: 1 })
+  })
+
+  expect unannounced.contains(rule)
+}
+
+test "a sheet can't change under its old number, and a revision can't go back or skip" {
+  rule = "a sheet changes only with its revision"
+  expect rule_broken_by(state => state.sheets.put("sc1", sheet_of("hold a/2 2"))).contains(rule)
+  expect rule_broken_by(state => state.sheets.remove("sc1")).contains(rule)
+  expect rule_broken_by(state => state.shots.put("sc2", Shot { revision: 1 })).contains(rule)
+  shot = Shot { revision: each(1, 4), published: 1 }
+  expect rule_broken_by(state => state.shots.put("sc1", shot)).contains(rule)
+}
 
 test "a shot can be offered its quota of pieces, and no more" {
   var state = State {}
