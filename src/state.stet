@@ -137,6 +137,14 @@ pub fn State.revise(edit self, name: Name, revision: Size, sheet: Frozen<Sheet>)
     identical(self, old self)
   }
 
+  // An animator is told that it worked only if that revision is now current, with their text.
+  claim succeeds
+    == (@shot(name).revision == revision
+      and @sheets.row(name) is some(kept)
+      and kept.text == sheet.text)
+  claim identical(@pictures, old @pictures) and identical(@received, old @received)
+  claim @differs_only_in_shot(old self, name)
+
   shot = @shot(name)
   if revision == shot.revision and @sheet(name) is some(current) and current.text == sheet.text {
     return
@@ -150,11 +158,27 @@ pub fn State.revise(edit self, name: Name, revision: Size, sheet: Frozen<Sheet>)
 
 // Records that the stage has this picture. Offering it again changes nothing.
 pub fn State.offer(edit self, exposure: Exposure, picture: Picture) {
+  // **Offers.** One is refused only if it conflicts, or would take the shot past a million pieces.
+  claim match (old @pictures).row(exposure) {
+    some(earlier) => succeeds == (earlier.pieces == picture.pieces)
+    none => succeeds == (old @shot(exposure.shot).offered_pieces + picture.pieces.size <= 1_000_000)
+  }
+
+  claim if fails or (old @pictures).row(exposure) is not none {
+    identical(self, old self)
+  } else {
+    @pictures.differs_only_at(old @pictures, exposure)
+      and @shot(exposure.shot).offered_pieces
+        == old @shot(exposure.shot).offered_pieces + picture.pieces.size
+  }
+
   claim if succeeds {
     @pictures.row(exposure) is some(kept) and kept.pieces == picture.pieces
   }
 
   claim if succeeds and (old @pictures).row(exposure) is none { @is_up_to_date(exposure.shot) }
+  claim identical(@received, old @received) and @has_same_sheets(old self)
+  claim @differs_only_in_shot(old self, exposure.shot)
 
   if @pictures.get(exposure) is some(offered) {
     if offered.pieces != picture.pieces { fail Refusal.conflict }
@@ -173,13 +197,40 @@ pub fn State.offer(edit self, exposure: Exposure, picture: Picture) {
 // bring it back.
 pub fn State.keep_piece(edit self, name: Name, saved: pieces.Saved) {
   claim @received.row((name, saved.digest)) is not none
+  claim @received.differs_only_at(old @received, (name, saved.digest))
+  claim identical(@pictures, old @pictures) and @has_same_sheets(old self)
   claim @is_up_to_date(name)
+  claim @differs_only_in_shot(old self, name)
 
   @received.put((name, saved.digest), Received {})
   @publish_if_whole(name)
 }
 
 pub fn State.has_piece(self, name: Name, digest: Digest) -> Bool { @received.has((name, digest)) }
+
+// Whether every shot has the sheet and the revision that it had in `earlier`.
+spec fn State.has_same_sheets(self, earlier: State) -> Bool {
+  identical(@sheets, earlier.sheets)
+    and every name: Name { @shot(name).revision == earlier.shot(name).revision }
+}
+
+// Whether every other shot has just the rows that it had in `earlier`.
+spec fn State.differs_only_in_shot(self, earlier: State, name: Name) -> Bool {
+  (every other: Name {
+    other == name
+      or (identical(@shots.row(other), earlier.shots.row(other))
+        and identical(@sheets.row(other), earlier.sheets.row(other)))
+  })
+    and (every exposure: Exposure {
+      exposure.shot == name or identical(@pictures.row(exposure), earlier.pictures.row(exposure))
+    })
+    and (every key: (Name, Digest) {
+      key.0 == name or identical(@received.row(key), earlier.received.row(key))
+    })
+    and (every key: (Name, Size) {
+      key.0 == name or identical(@publications.row(key), earlier.publications.row(key))
+    })
+}
 
 // ## What to ask the stage for
 
