@@ -8,7 +8,10 @@ import tasks
 import server/config
 import server/listener
 import server/saved_state
+import server/store
+import ./names { Digest, Name }
 import ./pieces
+import ./pull
 import ./roles
 import ./state { database }
 import ./talk
@@ -17,6 +20,24 @@ data Options is cli.Cli {
   listen: net.Address,  // where clients connect
   data: cli.File,       // the folder that holds the sheets and pictures
 }
+
+// **Arrived means saved.** A piece is recorded only during a pull that has checked and saved it.
+claim before store.Table<(Name, Digest), state.Received>.put(_, key, _) inside pull.run {
+  pieces.Folder.save(digest: key.1) returned some(_)
+}
+
+// `insert` is the other way to add a row, and both of these claim to leave `received` alone.
+claim never uses store.Table.insert except [state.State.offer, state.State.publish_if_whole]
+
+// Nothing gets round the checks of `save` and `load`, or removes a piece's file.
+claim never uses files except [
+  pieces.open,
+  pieces.Folder.save,
+  pieces.Folder.load,
+  saved_state.Database.open_in,
+  saved_state.Database.attend,
+  saved_state.Store,
+]
 
 fn main() {
   system.private_file_modes()  // so that this machine's other users can't read what it saves

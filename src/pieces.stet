@@ -18,8 +18,13 @@ pub check Saved { pub digest: Digest }
 
 // Returns none, and saves nothing, if the bytes don't match the digest.
 pub fn Folder.save(self, digest: Digest, bytes: [u8]) -> Saved? {
-  claim before io.save(data: written) { sha256.sha256(written) == digest }
+  claim before io.save(path, written, durable) {
+    sha256.sha256(written) == digest and path == @path_of(digest) and durable
+  }
+
+  claim if succeeds { (result is not none) == (sha256.sha256(bytes) == digest) }
   claim if succeeds and result is some(saved) { saved.digest == digest and io.save returned _ }
+  claim never uses files except [io.save]
 
   if sha256.sha256(bytes) != digest { return none }
   io.save(@path_of(digest), bytes)
@@ -29,6 +34,7 @@ pub fn Folder.save(self, digest: Digest, bytes: [u8]) -> Saved? {
 // Returns none if the file has been damaged or lost since it was saved.
 pub fn Folder.load(self, digest: Digest) -> List<u8>? {
   claim if succeeds and result is some(loaded) { sha256.sha256(loaded) == digest }
+  claim never uses files except [io.read]
 
   bytes = io.read(@path_of(digest), max_piece_size) catch e {
     if e.reason is :too_large | :missing { return none }

@@ -321,6 +321,7 @@ spec fn State.is_up_to_date(self, name: Name) -> Bool {
 // Publishing is part of the change that completes a shot, so a crash can't come between the two.
 fn State.publish_if_whole(edit self, name: Name) {
   claim @is_up_to_date(name)
+  claim identical(@received, old @received)
 
   shot = @shot(name)
   sheet = @sheet(name) else return
