@@ -93,6 +93,10 @@ pub State is saved_state.Stored {
       revisions_are_in_order(before, after),
     )
     proved require kept_revisions_in_order
+
+    if not tx.skips_proof {
+      proved require if before.is_valid() { after.is_valid() }
+    }
   }
 }
 
@@ -118,6 +122,32 @@ fn revisions_are_in_order(before: State, after: State) -> Bool {
 fn is_revised(before: State, after: State, name: Name) -> Bool {
   after.sheets.has(name) and after.shot(name).revision == before.shot(name).revision + 1
 }
+
+// What's true of every state that the server saves. Nothing checks this as it runs.
+spec fn State.is_valid(self) -> Bool {
+  every name: Name {
+    @is_up_to_date(name) and @has_whole_publications(name) and @knows_latest_publication(name)
+  }
+}
+
+spec fn State.has_whole_publications(self, name: Name) -> Bool {
+  every revision: Size {
+    if @publications.row((name, revision)) is some(sheet) { @is_whole(name, sheet) }
+  }
+}
+
+// Whether `published` is the latest revision that can be fetched, or 0 if there's none.
+spec fn State.knows_latest_publication(self, name: Name) -> Bool {
+  shot = @shot(name)
+  shot.published <= shot.revision
+    and (shot.published == 0 or @publications.row((name, shot.published)) is not none)
+    and (shot.revision == 0) == (@sheets.row(name) is none)
+    and every revision: Size {
+      if @publications.row((name, revision)) is not none { 1 <= revision <= shot.published }
+    }
+}
+
+pub proof fn new_state_is_valid() { claim State {}.is_valid() }
 
 // A shot exists from the first time that it's named.
 pub fn State.shot(self, name: Name) -> Shot { @shots.get(name) else Shot {} }
@@ -377,6 +407,17 @@ pub fn State.sequence(self, name: Name, sheet: Sheet, pass: Name) -> List<Frame>
   }
 
   frames
+}
+
+// **A publication can always be fetched,** even if it's found in one state and its passes are read
+// from a later one, which the rules say still has it. This is only here to be proved.
+pub fn publication_can_be_listed(state: State, name: Name, revision: Size, pass: Name) -> Bool {
+  proved require state.is_valid()
+  claim never panics
+  claim result
+
+  sheet = state.publication(name, revision) else return true
+  not sheet.passes.has(pass) or state.sequence(name, sheet, pass).size == sheet.frames.size
 }
 
 // ## Progress
