@@ -236,7 +236,11 @@ pub fn State.keep_piece(edit self, name: Name, saved: pieces.Saved) {
   @publish_if_whole(name)
 }
 
-pub fn State.has_piece(self, name: Name, digest: Digest) -> Bool { @received.has((name, digest)) }
+pub fn State.has_piece(self, name: Name, digest: Digest) -> Bool {
+  claim result == (@received.row((name, digest)) is not none)
+
+  @received.has((name, digest))
+}
 
 // Whether every shot has the sheet and the revision that it had in `earlier`.
 spec fn State.has_same_sheets(self, earlier: State) -> Bool {
@@ -380,6 +384,8 @@ fn State.has_arrived(self, exposure: Exposure) -> Bool {
 }
 
 pub fn State.publication(self, name: Name, revision: Size) -> Frozen<Sheet>? {
+  claim identical(result, @publications.row((name, revision)))
+
   @publications.get((name, revision))
 }
 

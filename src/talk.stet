@@ -4,6 +4,7 @@ import cores
 import error
 import io
 import net
+import sha256
 import server/config
 import server/listener
 import server/rules
@@ -14,7 +15,7 @@ import ./pull
 import ./refusal { Refusal }
 import ./roles { Role }
 import ./sheets
-import ./state { database }
+import ./state { Frame, State, database }
 
 const signed_in_idle_timeout = 1h
 
@@ -121,16 +122,54 @@ fn send_revisions(edit connection: listener.Connection, name: Name) {
 }
 
 fn send_sequences(edit connection: listener.Connection, shot: Name, revision: Size) {
+  // **One revision.** Every pass is built from the publication that was asked for.
+  claim before State.publication(_, name, number) { name == shot and number == revision }
+  claim State.publication.calls.size <= 1
+  claim before State.sequence(_, name, used, _) {
+    name == shot
+      and last State.publication returned some(published)
+      and identical(used, published.value)
+  }
+
+  // Each of its passes is sent once, in order and as it was built.
+  claim before send_pass(_, sent_pass, sent_frames) {
+    last State.sequence(pass: sent_pass) returned built and identical(built[..], sent_frames)
+  }
+
+  claim before send_pass(_, sent_pass, _) {
+    last State.publication returned some(published)
+      and published.passes.get(send_pass.calls.size) == some(sent_pass)
+  }
+
+  claim if succeeds {
+    last State.publication returned some(published)
+      and send_pass.calls.size == published.passes.size
+  }
+
   sheet = database.state().publication(shot, revision) else fail Refusal.unknown
   connection.send("OK {sheet.frames.size} {sheet.passes.join(" ")}\n")
   for pass in sheet.passes {
     // Pictures never change, so the passes needn't be read from one snapshot.
     frames = database.state().sequence(shot, sheet, pass)
-    for frame in frames {
-      digests = frame.picture.pieces.map(digest => codec.hex(digest)).join(" ")
-      connection.send("{pass} {frame.number.zero_pad(4)} {frame.take_id} {digests}\n")
-    }
+    send_pass(edit connection, pass, frames)
   }
+}
+
+fn send_pass(edit connection: listener.Connection, pass: Name, frames: [Frame]) {
+  // Each frame gets one line, in order.
+  claim before listener.Connection.send(_, line) {
+    frames.get(listener.Connection.send.calls.size) is some(next)
+      and line == frame_line(pass, next).bytes
+  }
+
+  claim if succeeds { listener.Connection.send.calls.size == frames.size }
+
+  for frame in frames { connection.send(frame_line(pass, frame)) }
+}
+
+fn frame_line(pass: Name, frame: Frame) -> Text {
+  digests = frame.picture.pieces.map(digest => codec.hex(digest)).join(" ")
+  "{pass} {frame.number.zero_pad(4)} {frame.take_id} {digests}\n"
 }
 
 fn send_piece(
@@ -139,6 +178,16 @@ fn send_piece(
   shot: Name,
   digest: Digest,
 ) {
+  // **Its own shot.** Nothing is sent unless the piece has arrived for the shot that was named.
+  claim before listener.Connection.send(_, _) { State.has_piece(_, shot, digest) returned true }
+
+  // **Undamaged.** All that follows the first line is bytes that match the digest.
+  claim before listener.Connection.send(_, sent) {
+    if listener.Connection.send called { sha256.sha256(sent) == digest }
+  }
+
+  claim if succeeds { listener.Connection.send.calls.size == 2 }
+
   if not database.state().has_piece(shot, digest) { fail Refusal.unknown }
   connection.reserve_memory(pieces.max_piece_size)
   bytes = folder.load(digest) else {
