@@ -2,12 +2,13 @@
 import codec
 import server/listener
 import server/rules
+import server/saved_state
 import server/slots
 import ./names { Digest, Name }
 import ./pieces
 import ./protocol
 import ./refusal { Refusal }
-import ./state { database }
+import ./state { State, Want, database }
 
 // Two pulls of one shot would both ask for the same piece.
 const one_per_shot = slots.Limit { name: "pull", max_per_key: 1 }
@@ -19,6 +20,26 @@ pub fn run(edit connection: listener.Connection, folder: pieces.Folder, shot: Na
 }
 
 fn request_all(edit connection: listener.Connection, folder: pieces.Folder, shot: Name) {
+  // A pull keeps to its own shot.
+  claim before State.next_want(_, name, _, _) { name == shot }
+  claim before State.keep_piece(_, name, _) { name == shot }
+
+  // **Only what's used.** Each request is for a piece that was chosen since the one before it.
+  claim before send_want(_, asked) {
+    last State.next_want returned some(chosen)
+      and chosen == asked
+      and State.next_want.calls.size == send_want.calls.size + 1
+  }
+
+  // **Only once.** A piece that's saved is recorded before the next is chosen.
+  claim before State.next_want(_, _, _, _) {
+    after pieces.Folder.save(_, _, _) returned some(on_disk) {
+      any record(_, kept) returned _ { kept.digest == on_disk.digest }
+    }
+  }
+
+  claim if succeeds { last State.next_want returned none }
+
   // A piece that the stage skips or damages waits for the next pull, so that this one can end.
   var passed_over = Set<Digest>(), position: Size = 0
   loop {
@@ -28,7 +49,7 @@ fn request_all(edit connection: listener.Connection, folder: pieces.Folder, shot
     want = database.state().next_want(shot, position, passed_over) else return
     position = want.position
     digest = want.digest
-    connection.send("WANT {want.take_id} {want.pass} {want.index + 1} {codec.hex(digest)}\n")
+    send_want(edit connection, want)
 
     bytes = read_piece(edit connection) else {
       passed_over.add(digest)
@@ -36,12 +57,16 @@ fn request_all(edit connection: listener.Connection, folder: pieces.Folder, shot
     }
 
     if folder.save(digest, bytes) is some(saved) {
-      database.change(rules.no_caller(), (draft, _) => draft.keep_piece(shot, saved))
+      record(shot, saved)
     } else {
       passed_over.add(digest)
       connection.send("DAMAGED {codec.hex(digest)}\n")
     }
   }
+}
+
+fn send_want(edit connection: listener.Connection, want: Want) {
+  connection.send("WANT {want.take_id} {want.pass} {want.index + 1} {codec.hex(want.digest)}\n")
 }
 
 // Returns none if the stage skips the piece.
@@ -51,4 +76,13 @@ fn read_piece(edit connection: listener.Connection) -> List<u8>? {
     :piece(size) => connection.read_exact(size)
     :skip => none
   }
+}
+
+fn record(shot: Name, saved: pieces.Saved) {
+  claim before State.keep_piece(_, name, kept) { name == shot and kept.digest == saved.digest }
+  claim if succeeds {
+    saved_state.Database.change returned _ and State.keep_piece returned _
+  }
+
+  database.change(rules.no_caller(), (draft, _) => draft.keep_piece(shot, saved))
 }
