@@ -433,6 +433,26 @@ test "a client has to sign in, and only the right role may write" {
   })
 }
 
+test "signing in again gives up the earlier role" {
+  with_server(() => {
+    sign_in("ann")
+    expect say("ann", "AUTH compositor-secret-token") == "OK compositor"
+    expect ends_with_reply("ann", "SHEET sc1 1\npasses key\nhold a/1 1\nEND", "ERR denied")
+  })
+}
+
+test "a token is never logged or saved, even if it's mistyped or in a bad request" {
+  with_server(() => {
+    since = checkpoint()
+    expect revise("ann", 1, "passes key, hold a/1 1  # on ones") == "OK 1"
+    expect ends_with_reply("typo", "AUTH stage-secret-tokem", "ERR denied")
+    expect ends_with_reply("extra", "AUTH stage-secret-token please", "ERR syntax")
+    expect since.places_reached("secret-toke").is_empty()
+    expect scenarios.count_writes_containing("secret-toke") == 0
+    expect scenarios.count_writes_containing("on ones") > 0  // The search does find what's saved.
+  })
+}
+
 test "the server doesn't start with a token whose role is unknown" {
   with_server(() => {
     send_sigterm()

@@ -8,6 +8,7 @@ import sha256
 import server/config
 import server/listener
 import server/rules
+import server/saved_state
 import ./names { Digest, Name }
 import ./pieces
 import ./protocol
@@ -15,7 +16,7 @@ import ./pull
 import ./refusal { Refusal }
 import ./roles { Role }
 import ./sheets
-import ./state { Frame, State, database }
+import ./state { Exposure, Frame, Picture, State, database }
 
 const signed_in_idle_timeout = 1h
 
@@ -31,8 +32,18 @@ pub fn handle_connection(
   folder: pieces.Folder,
   tokens: config.Tokens,
 ) {
+  // **Roles.** Only an animator revises, only the stage uploads, and a stranger reads nothing.
+  claim before receive_sheet(_, _, _) { last roles.sign_in returned :animator }
+  claim before receive_offer(_, _, _) { last roles.sign_in returned :stage }
+  claim before pull.run(_, _, _) { last roles.sign_in returned :stage }
+  claim before saved_state.Database.state(_) { roles.sign_in returned _ }
+  claim never uses State.revise except [receive_sheet]
+  claim never uses State.offer except [receive_offer]
+
   var role: Role? = none
   loop {
+    invariant if role is some(held) { last roles.sign_in returned held }
+
     connection.mark_idle()  // A shutdown doesn't wait for a connection that is between requests.
     serve_request(edit connection, edit role, folder, tokens) catch e {
       match e {
@@ -63,6 +74,11 @@ fn serve_request(
   folder: pieces.Folder,
   tokens: config.Tokens,
 ) {
+  // The role changes only by signing in, and a failed attempt is denied.
+  claim (roles.sign_in never called and role == old role)
+    or (role is some(held) and last roles.sign_in returned held)
+    or fails Refusal.denied
+
   line = connection.read_line(protocol.max_line_size)
   request = protocol.parse_request(line) else fail Refusal.syntax
   if not roles.allows(role, request) { fail Refusal.denied }
@@ -76,10 +92,7 @@ fn serve_request(
     }
     :sheet(shot, revision) => receive_sheet(edit connection, shot, revision)
     :show(shot) => show_sheet(edit connection, shot)
-    :offer(exposure, picture) => {
-      database.change(rules.no_caller(), (draft, _) => draft.offer(exposure, picture))
-      connection.send("OK\n")
-    }
+    :offer(exposure, picture) => receive_offer(edit connection, exposure, picture)
     :pull(shot) => {
       pull.run(edit connection, folder, shot)
       send_revisions(edit connection, shot)
@@ -95,6 +108,10 @@ fn serve_request(
 }
 
 fn receive_sheet(edit connection: listener.Connection, shot: Name, revision: Size) {
+  // The animator's own number is what's tested, and they hear nothing until the sheet is saved.
+  claim before State.revise(_, name, number, _) { name == shot and number == revision }
+  claim before listener.Connection.send(_, _) { saved_state.Database.change returned _ }
+
   var text = ""
   loop {
     line = connection.read_line(protocol.max_line_size)
@@ -108,6 +125,11 @@ fn receive_sheet(edit connection: listener.Connection, shot: Name, revision: Siz
   sheet = cores.compute(() => Frozen.of(sheets.parse(text))) else fail listener.EndReason.aborted
   database.change(rules.no_caller(), (draft, _) => draft.revise(shot, revision, sheet))
   connection.send("OK {sheet.frames.size}\n")
+}
+
+fn receive_offer(edit connection: listener.Connection, exposure: Exposure, picture: Picture) {
+  database.change(rules.no_caller(), (draft, _) => draft.offer(exposure, picture))
+  connection.send("OK\n")
 }
 
 fn show_sheet(edit connection: listener.Connection, shot: Name) {
