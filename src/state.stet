@@ -338,11 +338,13 @@ spec fn State.is_settled(self, exposure: Exposure, passed_over: Set<Digest>) -> 
 
 // Whether every piece of every pass of every frame has arrived.
 spec fn State.is_whole(self, name: Name, sheet: Sheet) -> Bool {
-  every take_id in sheet.frames {
-    every pass in sheet.passes {
-      @pictures.row(Exposure { shot: name, take_id, pass }) is some(picture)
-        and every digest in picture.pieces { @received.row((name, digest)) is not none }
-    }
+  every take_id in sheet.frames { @has_passes(name, take_id, sheet.passes) }
+}
+
+spec fn State.has_passes(self, name: Name, take_id: TakeId, passes: [Name]) -> Bool {
+  every pass in passes {
+    @pictures.row(Exposure { shot: name, take_id, pass }) is some(picture)
+      and every digest in picture.pieces { @received.row((name, digest)) is not none }
   }
 }
 
@@ -433,10 +435,21 @@ pub data Lack { take_id: TakeId, pass: Name, progress: Progress }
 
 // Lists the pictures that the shot's sheet is waiting for, in the order that it first shows them.
 pub fn State.lacks(self, name: Name) -> List<Lack> {
+  // Nothing is listed if the sheet is whole, and something is if it isn't.
+  claim if @sheets.row(name) is some(current) { result.is_empty() == @is_whole(name, current) }
+
   sheet = @sheet(name) else return []
   var lacks = List<Lack>()
-  for take_id in Set.of(sheet.frames) {
-    for pass in sheet.passes {
+  takes = Set.of(sheet.frames)
+  for take_id in takes {
+    invariant if lacks.is_empty() {
+      every shown in sheet.frames { _rest.has(shown) or @has_passes(name, shown, sheet.passes) }
+    }
+
+    spec was_empty = lacks.is_empty()
+    for at, pass in sheet.passes {
+      invariant if lacks.is_empty() { was_empty and @has_passes(name, take_id, sheet.passes[..at]) }
+
       picture = @pictures.get(Exposure { shot: name, take_id, pass }) else {
         lacks.push(Lack { take_id, pass, progress: :unoffered })
         continue
