@@ -102,7 +102,29 @@ test "a sheet that's cut off isn't saved" {
   })
 }
 
+test "a sheet that isn't UTF-8 closes the connection, and isn't saved" {
+  with_server(() => {
+    expect send("ann", "SHEET sc1 1\npasses key\nhold a/1 2") == ""
+    reply = write_bytes("ann", concat(["# caf", [0xe9], "\nEND\n"]), 10s)
+    expect reply.bytes() == "ERR syntax\n" and reply.is_closed()
+    expect send("bo", "SHOW sc1") == "ERR unknown"
+  })
+}
+
 // ## Offers
+
+test "when cameras offer different pictures for one exposure at once, the one told OK is kept" {
+  with_server(() => {
+    replies = simulate(only: [], () => {
+      tasks.map_index(3, i => offer("camera-{i}", "a/1 key", "try-{i}"))
+    })
+
+    expect replies.sorted() == ["ERR conflict", "ERR conflict", "OK"]
+    winner = replies.find("OK") else panic("one succeeded")
+    expect revise("ann", 1, "passes key, hold a/1 1") == "OK 1"
+    expect send("stage", "PULL sc1") == "WANT a/1 key 1 {digests("try-{winner}")}"
+  })
+}
 
 test "one pass of a take can't be shot again under the same number, even after a power cut" {
   with_server(() => {
@@ -242,6 +264,25 @@ test "when stages pull a shot at once, only one is asked for pieces" {
     replies = simulate(only: [], () => tasks.map_index(3, i => send("stage-{i}", "PULL sc1")))
     expect replies.sorted() == ["ERR busy", "ERR busy", "WANT a/1 key 1 {digests("a/1-key-top")}"]
     expect send("stage-3", "PULL sc2") == "OK 0 0"
+  })
+}
+
+test "when shots are sent the same piece at once, each that got it undamaged has it" {
+  with_server(() => {
+    black = digests("black")
+    for i in 0..3 {
+      expect send("camera", "OFFER sc{i} a/1 matte {black}") == "OK"
+      expect send("ann", "SHEET sc{i} 1\npasses matte\nhold a/1 1\nEND") == "OK 1"
+      expect send("stage-{i}", "PULL sc{i}") == "WANT a/1 matte 1 {black}"
+    }
+
+    replies = simulate(only: [], () => {
+      tasks.map_index(3, i => send_piece("stage-{i}", if i == 2 { "blank" } else { "black" }))
+    })
+
+    expect replies == ["OK 1 1", "OK 1 1", "DAMAGED {black}\nOK 1 0"]
+    for i in 0..2 { expect send("comp", "GET sc{i} {black}") == "OK 5\nblack" }
+    expect send("comp", "GET sc2 {black}") == "ERR unknown"
   })
 }
 
@@ -501,6 +542,20 @@ test "whatever fails, a revision and its publication are saved together or not a
     expect status == "OK 2 2 0" or (status == "OK 1 1 0" and reply != "OK 2")
     expect revise("ann-2", 2, "passes key, hold a/1 2") == "OK 2"
     expect send("comp", "FETCH sc1 2") == listing("a/1 a/1", "key")
+  })
+}
+
+test "whatever fails, an offer and the publication that it completes are saved together" {
+  with_server(() => {
+    shoot("a/1", "key")
+    expect revise("ann", 1, "passes key, hold a/1 1, hold b/1 1") == "OK 2"
+    expect pull_all("stage").ends_with("OK 1 0")
+    reply = simulate(() => offer("camera", "b/1 key", "a/1-key-top"))
+
+    status = send("comp", "STATUS sc1")
+    expect status == "OK 1 1 0" or (status == "OK 1 0 1\nb/1 key unoffered" and reply != "OK")
+    expect offer("camera-2", "b/1 key", "a/1-key-top") == "OK"
+    expect send("comp", "STATUS sc1") == "OK 1 1 0"
   })
 }
 
