@@ -7,6 +7,7 @@ SPEC.md is a short brief. These are the choices that its owner is likeliest to w
 - **When may pictures be deleted?** Never, so far. A pose that's cut from the sheet stays on the server, so that putting it back costs no upload, and every published revision can still be fetched. The data folder only grows.
 - **Is "only once" per shot or per server?** Per shot. A picture that two shots share is requested once for each.
 - **How do compositors receive a shot?** They fetch it over the same protocol. The server writes no sequences to a shared folder.
+- **Should a piece whose file is later damaged or lost be pulled again?** It isn't. It still counts as having arrived, so a revision that uses it is published, and `GET` answers `ERR damaged` until the file is restored.
 
 ## Rules that must always hold
 1. The lighting passes of one frame always come from the same take.
@@ -16,6 +17,8 @@ SPEC.md is a short brief. These are the choices that its owner is likeliest to w
 5. A held or repeated picture crosses the connection only once, even if the sheet changes or the server restarts.
 6. A damaged piece never reaches a compositor.
 7. No animator's revision is overwritten by someone who hasn't seen it.
+8. Shots are kept apart: a request neither changes nor serves anything but the shot that it names.
+9. The `published` that a reply reports is the shot's latest revision that can be fetched.
 
 ## Other rules
 - A revision that's replaced before it's whole is never published, and its text isn't kept.
