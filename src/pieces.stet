@@ -9,6 +9,8 @@ pub const max_piece_size = 8 << 20
 pub type Folder { path: Path }
 
 pub fn open(path: Path) -> Folder {
+  claim never uses files except [io.make_folders]
+
   io.make_folders(path)
   Folder { path }
 }

@@ -173,6 +173,7 @@ pub fn State.revise(edit self, name: Name, revision: Size, sheet: Frozen<Sheet>)
       and @sheets.row(name) is some(kept)
       and kept.text == sheet.text)
   claim identical(@pictures, old @pictures) and identical(@received, old @received)
+  claim @shot(name).offered_pieces == old @shot(name).offered_pieces
   claim @differs_only_in_shot(old self, name)
 
   shot = @shot(name)
@@ -230,6 +231,7 @@ pub fn State.keep_piece(edit self, name: Name, saved: pieces.Saved) {
   claim @received.differs_only_at(old @received, (name, saved.digest))
   claim identical(@pictures, old @pictures) and @has_same_sheets(old self)
   claim @is_up_to_date(name)
+  claim @shot(name).offered_pieces == old @shot(name).offered_pieces
   claim @differs_only_in_shot(old self, name)
 
   @received.put((name, saved.digest), Received {})

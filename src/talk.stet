@@ -147,10 +147,11 @@ fn send_sequences(edit connection: listener.Connection, shot: Name, revision: Si
   // **One revision.** Every pass is built from the publication that was asked for.
   claim before State.publication(_, name, number) { name == shot and number == revision }
   claim State.publication.calls.size <= 1
-  claim before State.sequence(_, name, used, _) {
+  claim before State.sequence(_, name, used, built_pass) {
     name == shot
       and last State.publication returned some(published)
       and identical(used, published.value)
+      and published.passes.has(built_pass)
   }
 
   // Each of its passes is sent once, in order and as it was built.
