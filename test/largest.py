@@ -1,36 +1,10 @@
 #!/usr/bin/env python3
 """Runs the largest sheet, shot and picture through the built server, and prints how long each took."""
 import os
-import subprocess
-import sys
 import time
 from concurrent.futures import ThreadPoolExecutor
-from pathlib import Path
 
-sys.path.insert(0, str(Path(__file__).resolve().parent.parent / "examples"))
-from client import PIECE_SIZE, Connection, Refused, digest_of, get_piece
-
-SERVER = f"127.0.0.1:{os.environ['PORT']}"
-PASSES = [f"{number:064}" for number in range(16)]
-
-
-def connect(role):
-    return Connection(SERVER, f"{role}-secret-token")
-
-
-def revise(shot, revision, passes, cues):
-    lines = [f"SHEET {shot} {revision}", f"passes {' '.join(passes)}", *cues, "END"]
-    return connect("animator").ask("\n".join(lines))
-
-
-def pull(shot, pieces):
-    """Sends each piece that's requested, and fails if one is requested twice."""
-    stage = connect("stage")
-    line = stage.ask(f"PULL {shot}")
-    while line[0] == "WANT":
-        piece = pieces.pop(line[4])
-        line = stage.ask(f"PIECE {len(piece)}", piece)
-    return line
+from harness import PASSES, PIECE_SIZE, Refused, connect, digest_of, get_piece, pull, revise, running_server
 
 
 def slowest_sheet():
@@ -104,15 +78,8 @@ def many_stages():
         list(pool.map(film, [f"set{number}" for number in range(32)]))
 
 
-tokens = ",".join(f"{role}:{role}-secret-token" for role in ["animator", "stage", "compositor"])
-command = [os.environ["PROGRAM"], "--listen", SERVER, "--data", "data"]
-server = subprocess.Popen(command, env={**os.environ, "TOKENS": tokens}, stdout=subprocess.PIPE)
-try:
-    assert server.stdout.readline().startswith(b"listening on")
+with running_server():
     for check in [slowest_sheet, oversized_sheet, longest_status, fullest_shot, largest_picture, many_stages]:
         began = time.monotonic()
         check()
         print(f"{check.__name__}: {time.monotonic() - began:.1f} s", flush=True)
-finally:
-    server.terminate()
-assert server.wait() == 0
