@@ -29,6 +29,11 @@ claim before store.Table<(Name, Digest), state.Received>.put(_, key, _) inside p
 // `insert` is the other way to add a row, and both of these claim to leave `received` alone.
 claim never uses store.Table.insert except [state.State.offer, state.State.publish_if_whole]
 
+// **Room to read.** Nothing is ever deleted, so no write may take the memory that a `GET` needs.
+claim before saved_state.Database.change(_, _, _) inside talk.serve_request {
+  last config.has_memory_for_growth(spare) returned true and spare >= 2 * pieces.max_piece_size
+}
+
 // Nothing gets round the checks of `save` and `load`, or removes a piece's file.
 claim never uses files except [
   pieces.open,

@@ -1,7 +1,6 @@
 #!/usr/bin/env python3
-"""Fills the server's memory with saved data, and reads a shot that it had published."""
+"""Fills the server's memory with each kind of saved data, and reads a shot that it had published."""
 import socket
-from concurrent.futures import ThreadPoolExecutor
 from itertools import count
 
 from harness import PIECE_SIZE, Refused, connect, digest_of, get_piece, pull, revise, running_server
@@ -11,20 +10,26 @@ PIECE = b"x" * PIECE_SIZE
 DIGEST = digest_of(PIECE)
 
 
+def sheets(frames):
+    return "animator", lambda number: f"SHEET filler{number} 1\npasses key\nhold walk/1 {frames}\nEND"
+
+
+def publications(frames):
+    return "animator", lambda number: f"SHEET kept {number + 2}\npasses key\nhold a/1 {frames}\nEND"
+
+
+def pictures(pieces):
+    return "stage", lambda number: f"OFFER filler{number} a/1 key {' '.join([DIGEST] * pieces)}"
+
+
 def fill(role, request_for):
-    """Sends a request for one new shot after another, until the server has no room."""
-    shots = count()
-
-    def send_all(_):
-        connection = connect(role)
-        try:
-            while True:
-                connection.ask(request_for(f"filler{next(shots)}"))
-        except Refused as refusal:
-            assert str(refusal) == "ERR down", refusal
-
-    with ThreadPoolExecutor(4) as pool:
-        list(pool.map(send_all, range(4)))
+    """Sends one request after another, until the server has no room."""
+    connection = connect(role)
+    try:
+        for number in count():
+            connection.ask(request_for(number))
+    except Refused as refusal:
+        assert str(refusal) == "ERR down" and number >= 10, (refusal, number)
 
 
 def read_published_shot():
@@ -34,9 +39,11 @@ def read_published_shot():
     assert get_piece(compositor, "kept", DIGEST) == PIECE
 
 
-with running_server(STET_MEMORY="64M"):
-    assert connect("stage").ask(f"OFFER kept a/1 key {DIGEST}") == ["OK"]
-    assert revise("kept", 1, ["key"], ["hold a/1 1"]) == ["OK", "1"]
-    assert pull("kept", {DIGEST: PIECE}) == ["OK", "1", "1"]
-    fill("animator", lambda shot: f"SHEET {shot} 1\npasses key\nhold walk/1 129\nEND")
-    read_published_shot()
+fillers = [sheets(129), publications(9_999), pictures(64)]
+for at, (role, request_for) in enumerate(fillers):
+    with running_server(f"data{at}", STET_MEMORY="64M"):
+        assert connect("stage").ask(f"OFFER kept a/1 key {DIGEST}") == ["OK"]
+        assert revise("kept", 1, ["key"], ["hold a/1 1"]) == ["OK", "1"]
+        assert pull("kept", {DIGEST: PIECE}) == ["OK", "1", "1"]
+        fill(role, request_for)
+        read_published_shot()
