@@ -27,6 +27,7 @@ SPEC.md is a short brief. These are the choices that its owner is likeliest to w
 - A `FETCH` lists a held picture's digests at each of its frames. It's for the compositor's client to `GET` each only once, as the example does.
 - `GET` serves any piece that has arrived, even before its revision is published.
 - Sending the current revision again with the same text, or the same offer again, succeeds and changes nothing.
+- Once the saved state takes 70% of the memory limit, less 16 MiB, every write gets `ERR down`, even a repeat. What's published can still be fetched.
 - If a take lacks one of the sheet's passes, its other passes are still pulled, and the shot waits.
 - A connection is closed after 30 seconds of silence before signing in, partway through a request or after a `WANT`, which frees the shot for another pull. One request or piece may take 5 minutes to arrive. Between requests the limit is an hour, and a `WAIT` has none.
 - On SIGTERM, a pull has 2 seconds to finish the piece that's on its way, and is then closed with no reply.

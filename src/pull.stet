@@ -4,6 +4,7 @@ import server/listener
 import server/rules
 import server/saved_state
 import server/slots
+import ./memory
 import ./names { Digest, Name }
 import ./pieces
 import ./protocol
@@ -84,5 +85,6 @@ fn record(shot: Name, saved: pieces.Saved) {
     saved_state.Database.change returned _ and State.keep_piece returned _
   }
 
+  memory.check_room_to_save()
   database.change(rules.no_caller(), (draft, _) => draft.keep_piece(shot, saved))
 }

@@ -9,6 +9,7 @@ import server/config
 import server/listener
 import server/rules
 import server/saved_state
+import ./memory
 import ./names { Digest, Name }
 import ./pieces
 import ./protocol
@@ -123,11 +124,13 @@ fn receive_sheet(edit connection: listener.Connection, shot: Name, revision: Siz
 
   // Every `replace` visits every frame, so a long sheet is expanded off the main thread.
   sheet = cores.compute(() => Frozen.of(sheets.parse(text))) else fail listener.EndReason.aborted
+  memory.check_room_to_save()
   database.change(rules.no_caller(), (draft, _) => draft.revise(shot, revision, sheet))
   connection.send("OK {sheet.frames.size}\n")
 }
 
 fn receive_offer(edit connection: listener.Connection, exposure: Exposure, picture: Picture) {
+  memory.check_room_to_save()
   database.change(rules.no_caller(), (draft, _) => draft.offer(exposure, picture))
   connection.send("OK\n")
 }
