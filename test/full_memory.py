@@ -1,5 +1,5 @@
 #!/usr/bin/env python3
-"""Fills the server's memory with each kind of saved data, and reads a shot that it had published."""
+"""Fills the server's memory with each kind of saved data, and reads a shot before and after a restart."""
 import socket
 from itertools import count
 
@@ -46,4 +46,6 @@ for at, (role, request_for) in enumerate(fillers):
         assert revise("kept", 1, ["key"], ["hold a/1 1"]) == ["OK", "1"]
         assert pull("kept", {DIGEST: PIECE}) == ["OK", "1", "1"]
         fill(role, request_for)
+        read_published_shot()
+    with running_server(f"data{at}", STET_MEMORY="64M"):
         read_published_shot()
