@@ -3,15 +3,16 @@
 import socket
 from itertools import count
 
-from harness import PIECE_SIZE, Refused, connect, digest_of, get_piece, pull, revise, running_server
+from harness import PASSES, PIECE_SIZE, Refused, connect, digest_of, get_piece, pull, revise, running_server
 
 socket.setdefaulttimeout(60)
 PIECE = b"x" * PIECE_SIZE
 DIGEST = digest_of(PIECE)
 
 
-def sheets(frames):
-    return "animator", lambda number: f"SHEET filler{number} 1\npasses key\nhold walk/1 {frames}\nEND"
+def sheets(frames, passes=1, comments=0):
+    text = f"passes {' '.join(PASSES[:passes])}\nhold walk/1 {frames}\n" + f"{'#' * 1023}\n" * comments
+    return "animator", lambda number: f"SHEET filler{number} 1\n{text}END"
 
 
 def publications(frames):
@@ -39,7 +40,17 @@ def read_published_shot():
     assert get_piece(compositor, "kept", DIGEST) == PIECE
 
 
-fillers = [sheets(129), publications(9_999), pictures(64)]
+# Each list and text is tried at just over a power of two, where spare capacity would cost the most.
+fillers = [
+    sheets(129),
+    sheets(8_193),
+    sheets(1, passes=9, comments=1),
+    sheets(1, comments=65),
+    publications(1_025),
+    publications(9_999),
+    pictures(33),
+    pictures(64),
+]
 for at, (role, request_for) in enumerate(fillers):
     with running_server(f"data{at}", STET_MEMORY="64M"):
         assert connect("stage").ask(f"OFFER kept a/1 key {DIGEST}") == ["OK"]
@@ -49,3 +60,7 @@ for at, (role, request_for) in enumerate(fillers):
         read_published_shot()
     with running_server(f"data{at}", STET_MEMORY="64M"):
         read_published_shot()
+
+    # The data takes no more memory than when it was saved, so a little more is room for a write.
+    with running_server(f"data{at}", STET_MEMORY="66M"):
+        assert revise("next", 1, ["key"], ["hold a/1 1"]) == ["OK", "1"], at
