@@ -14,6 +14,25 @@ pub type Sheet {
 
 pub Sheet is store.Row
 
+data SavedSheet { text: Text, passes: List<Name>, frames: List<TakeId> }
+  where 1 <= passes.size <= max_passes and 1 <= frames.size <= max_frames
+
+// The store reads a list of records back with up to twice the room that it needs. This gives that
+// room up, so that the sheets which fitted in memory before a restart still fit after it.
+pub Sheet is StandIn {
+  As = SavedSheet
+
+  fn stand_in(self) -> SavedSheet { SavedSheet { text: @text, passes: @passes, frames: @frames } }
+
+  fn from_stand_in(take saved: SavedSheet) -> Sheet? {
+    saved.frames.shrink_to_fit()
+    SavedSheet { text, passes, frames } = take saved
+    Sheet { text, passes, frames }
+  }
+}
+
+claim every sheet: Sheet { Sheet.from_stand_in(sheet.stand_in()) == some(sheet) }
+
 type Count = Int where 1 <= it <= max_frames
 
 type Cue =
