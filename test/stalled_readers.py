@@ -5,6 +5,7 @@ import socket
 from harness import PASSES, PIECE_SIZE, connect, digest_of, get_piece, pull, revise, running_server
 
 socket.setdefaulttimeout(45)  # The server drops a client that has read nothing for a minute.
+PIECE = b"x" * PIECE_SIZE
 CUES = [f"hold {pose:064}/1 1" for pose in range(9_999)]
 
 
@@ -23,13 +24,28 @@ def stall(request):
 
 
 def do_some_work(shot):
-    piece = b"x" * PIECE_SIZE
-    film(shot, "a/1", [piece], "hold a/1 1")
-    assert get_piece(connect("compositor"), shot, digest_of(piece)) == piece
+    film(shot, "a/1", [PIECE], "hold a/1 1")
+    assert get_piece(connect("compositor"), shot, digest_of(PIECE)) == PIECE
     assert revise(shot, 2, PASSES, CUES) == ["OK", "9999"]
 
 
 with running_server(STET_MEMORY="128M"):
     assert revise("wide", 1, PASSES, CUES) == ["OK", "9999"]
-    stalled = [stall("STATUS wide") for _ in range(20)]
-    do_some_work("next")
+    assert revise("wordy", 1, ["key"], ["hold a/1 1"] + ["#" * 1023] * 1023) == ["OK", "1"]
+    film("long", f"{0:064}/1", [b"%d" % number for number in range(64)], f"hold {0:064}/1 9999")
+    film("big", "a/1", [PIECE], "hold a/1 1")
+
+    # Each request that has a large reply, at its largest. A GET holds its piece and a STATUS its
+    # list, so fewer of those fit.
+    for request, clients in [
+        ("STATUS wide", 20),
+        ("FETCH long 1", 100),
+        ("SHOW wordy", 100),
+        (f"GET big {digest_of(PIECE)}", 4),
+    ]:
+        print(request, flush=True)
+        stalled = [stall(request) for _ in range(clients)]
+        do_some_work(f"during-{request.split()[0]}")
+        for compositor in stalled:
+            compositor.input.close()
+            compositor.socket.close()
