@@ -30,5 +30,6 @@ SPEC.md is a short brief. These are the choices that its owner is likeliest to w
 - Once the saved state takes 70% of the memory limit, less 16 MiB, every write gets `ERR down`, even a repeat. What's published can still be fetched.
 - If a take lacks one of the sheet's passes, its other passes are still pulled, and the shot waits.
 - A connection is closed after 30 seconds of silence before signing in, partway through a request or after a `WANT`, which frees the shot for another pull. One request or piece may take 5 minutes to arrive. Between requests the limit is an hour, and a `WAIT` has none.
+- A client that reads none of a reply for a minute is dropped, or sooner if memory is short. While it's short, a piece or a long `STATUS` waits for up to a minute, and then gets `ERR busy` and is closed.
 - On SIGTERM, a pull has 2 seconds to finish the piece that's on its way, and is then closed with no reply.
 - A token is good for every shot. Several tokens may have the same role, and the server won't start with a role that it doesn't know.

@@ -395,45 +395,41 @@ pub fn State.publication(self, name: Name, revision: Size) -> Frozen<Sheet>? {
 
 pub data Frame { number: Size, take_id: TakeId, picture: Frozen<Picture> }
 
-// Returns one pass of a publication.
-pub fn State.sequence(self, name: Name, sheet: Sheet, pass: Name) -> List<Frame> {
-  // **Count and order.** The pass has the sheet's frames, numbered from 1.
-  claim result.size == sheet.frames.size
-  claim every at in 0..result.size {
-    result[at].number == at + 1 and result[at].take_id == sheet.frames[at]
-  }
+// Returns one frame of one pass of a publication.
+pub fn State.frame(self, name: Name, sheet: Sheet, pass: Name, position: Size) -> Frame {
+  require position < sheet.frames.size
 
-  // **Same take.** Whatever the pass, a frame's picture is from the take that the sheet gives it.
-  claim every at in 0..result.size {
-    @pictures.row(Exposure { shot: name, take_id: sheet.frames[at], pass })
-      == some(result[at].picture)
-  }
+  // **Order.** It's the sheet's frame at that position, and frames are numbered from 1.
+  claim result.number == position + 1 and result.take_id == sheet.frames[position]
 
-  var frames = List<Frame>()
-  for position, take_id in sheet.frames {
-    picture = @pictures.get(Exposure { shot: name, take_id, pass })
-      else panic("a published shot has all of its pictures")
-    frames.push(Frame { number: position + 1, take_id, picture })
-  }
+  // **Same take.** Whatever the pass, the picture is from the take that the sheet gives the frame.
+  claim @pictures.row(Exposure { shot: name, take_id: sheet.frames[position], pass })
+    == some(result.picture)
 
-  frames
+  take_id = sheet.frames[position]
+  picture = @pictures.get(Exposure { shot: name, take_id, pass })
+    else panic("a published shot has all of its pictures")
+  Frame { number: position + 1, take_id, picture }
 }
 
-// **A publication can always be fetched,** even if it's found in one state and its passes are read
-// from a later one, which the rules say still has it. This is only here to be proved.
-pub fn publication_can_be_listed(state: State, name: Name, revision: Size, pass: Name) -> Bool {
+// **A publication can always be fetched,** even if it's found in one state and its frames are read
+// from later ones, which the rules say still have it. This is only here to be proved.
+pub fn publication_can_be_listed(state: State, name: Name, revision: Size) {
   proved require state.is_valid()
   claim never panics
-  claim result
 
-  sheet = state.publication(name, revision) else return true
-  not sheet.passes.has(pass) or state.sequence(name, sheet, pass).size == sheet.frames.size
+  sheet = state.publication(name, revision) else return
+  for pass in sheet.passes {
+    for position in 0..sheet.frames.size { _ = state.frame(name, sheet, pass, position) }
+  }
 }
 
 // ## Progress
 
-pub type Progress = unoffered | partial(arrived: Size, total: Size)
-pub data Lack { take_id: TakeId, pass: Name, progress: Progress }
+pub type Progress = unoffered | partial(arrived: u8, total: u8)
+
+// A sheet can lack 160,000 pictures, so each is named by positions in its `frames` and `passes`.
+pub data Lack { frame: u16, pass: u8, progress: Progress }
 
 // Lists the pictures that the shot's sheet is waiting for, in the order that it first shows them.
 pub fn State.lacks(self, name: Name) -> List<Lack> {
@@ -441,26 +437,28 @@ pub fn State.lacks(self, name: Name) -> List<Lack> {
   claim if @sheets.row(name) is some(current) { result.is_empty() == @is_whole(name, current) }
 
   sheet = @sheet(name) else return []
-  var lacks = List<Lack>()
-  takes = Set.of(sheet.frames)
-  for take_id in takes {
+  var lacks = List<Lack>(), seen = Set<TakeId>()
+  for position, take_id in sheet.frames {
+    invariant every shown in sheet.frames[..position] { seen.has(shown) }
     invariant if lacks.is_empty() {
-      every shown in sheet.frames { _rest.has(shown) or @has_passes(name, shown, sheet.passes) }
+      every shown in seen { @has_passes(name, shown, sheet.passes) }
     }
 
+    if not seen.add(take_id) { continue }
+    frame = u16(position)
     spec was_empty = lacks.is_empty()
     for at, pass in sheet.passes {
       invariant if lacks.is_empty() { was_empty and @has_passes(name, take_id, sheet.passes[..at]) }
 
       picture = @pictures.get(Exposure { shot: name, take_id, pass }) else {
-        lacks.push(Lack { take_id, pass, progress: :unoffered })
+        lacks.push(Lack { frame, pass: u8(at), progress: :unoffered })
         continue
       }
 
       arrived = picture.pieces.count(digest => @has_piece(name, digest))
       total = picture.pieces.size
       if arrived < total {
-        lacks.push(Lack { take_id, pass, progress: :partial(arrived, total) })
+        lacks.push(Lack { frame, pass: u8(at), progress: :partial(u8(arrived), u8(total)) })
       }
     }
   }

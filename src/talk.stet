@@ -16,10 +16,13 @@ import ./protocol
 import ./pull
 import ./refusal { Refusal }
 import ./roles { Role }
-import ./sheets
+import ./sheets { Sheet }
 import ./state { Exposure, Frame, Picture, State, database }
 
 const signed_in_idle_timeout = 1h
+
+// What it takes to list a frame's lacks, in all of its passes.
+const status_memory_per_frame = 400
 
 pub const options: listener.Options = listener.Options {
   idle_timeout: 30s,  // until the client has signed in
@@ -138,7 +141,12 @@ fn receive_offer(edit connection: listener.Connection, exposure: Exposure, pictu
 fn show_sheet(edit connection: listener.Connection, shot: Name) {
   saved = database.state()
   sheet = saved.sheet(shot) else fail Refusal.unknown
-  connection.send("OK {saved.shot(shot).revision}\n{sheet.text}END\n")
+  revision = saved.shot(shot).revision
+
+  // The text is sent from the store's own copy, so a slow client holds none.
+  connection.send("OK {revision}\n")
+  connection.send(sheet.text)
+  connection.send("END\n")
 }
 
 fn send_revisions(edit connection: listener.Connection, name: Name) {
@@ -150,20 +158,12 @@ fn send_sequences(edit connection: listener.Connection, shot: Name, revision: Si
   // **One revision.** Every pass is built from the publication that was asked for.
   claim before State.publication(_, name, number) { name == shot and number == revision }
   claim State.publication.calls.size <= 1
-  claim before State.sequence(_, name, used, built_pass) {
+
+  // Each of its passes is sent once, in order.
+  claim before send_pass(_, name, used, sent_pass) {
     name == shot
       and last State.publication returned some(published)
       and identical(used, published.value)
-      and published.passes.has(built_pass)
-  }
-
-  // Each of its passes is sent once, in order and as it was built.
-  claim before send_pass(_, sent_pass, sent_frames) {
-    last State.sequence(pass: sent_pass) returned built and identical(built[..], sent_frames)
-  }
-
-  claim before send_pass(_, sent_pass, _) {
-    last State.publication returned some(published)
       and published.passes.get(send_pass.calls.size) == some(sent_pass)
   }
 
@@ -174,23 +174,30 @@ fn send_sequences(edit connection: listener.Connection, shot: Name, revision: Si
 
   sheet = database.state().publication(shot, revision) else fail Refusal.unknown
   connection.send("OK {sheet.frames.size} {sheet.passes.join(" ")}\n")
-  for pass in sheet.passes {
-    // Pictures never change, so the passes needn't be read from one snapshot.
-    frames = database.state().sequence(shot, sheet, pass)
-    send_pass(edit connection, pass, frames)
-  }
+  for pass in sheet.passes { send_pass(edit connection, shot, sheet, pass) }
 }
 
-fn send_pass(edit connection: listener.Connection, pass: Name, frames: [Frame]) {
+fn send_pass(edit connection: listener.Connection, shot: Name, sheet: Sheet, pass: Name) {
+  claim before State.frame(_, name, used, built_pass, _) {
+    name == shot and identical(used, sheet) and built_pass == pass
+  }
+
   // Each frame gets one line, in order.
   claim before listener.Connection.send(_, line) {
-    frames.get(listener.Connection.send.calls.size) is some(next)
+    last State.frame returned next
+      and next.number == listener.Connection.send.calls.size + 1
       and line == frame_line(pass, next).bytes
   }
 
-  claim if succeeds { listener.Connection.send.calls.size == frames.size }
+  claim if succeeds { listener.Connection.send.calls.size == sheet.frames.size }
 
-  for frame in frames { connection.send(frame_line(pass, frame)) }
+  // Pictures never change, so each is looked up as it's sent, and a slow client holds just one.
+  for position in 0..sheet.frames.size {
+    invariant listener.Connection.send.calls.size == position
+
+    frame = database.state().frame(shot, sheet, pass, position)
+    connection.send(frame_line(pass, frame))
+  }
 }
 
 fn frame_line(pass: Name, frame: Frame) -> Text {
@@ -226,22 +233,26 @@ fn send_piece(
 }
 
 fn send_status(edit connection: listener.Connection, name: Name) {
-  (shot, lacks) = read_status(name)
+  frame_count = database.state().sheet(name)?.frames.size else 0
+  connection.reserve_memory(frame_count * status_memory_per_frame)
+  (shot, current, lacks) = read_status(name)
   connection.send("OK {shot.revision} {shot.published} {lacks.size}\n")
+  sheet = current else return
   for lack in lacks {
     progress = match lack.progress {
       :unoffered => "unoffered"
       :partial(arrived, total) => "{arrived}/{total}"
     }
 
-    connection.send("{lack.take_id} {lack.pass} {progress}\n")
+    connection.send("{sheet.frames[lack.frame]} {sheet.passes[lack.pass]} {progress}\n")
   }
 }
 
-// Both come from one snapshot, which is released before a slow client is written to.
-fn read_status(name: Name) -> (state.Shot, List<state.Lack>) {
+// They all come from one snapshot, which is released before a slow client is written to.
+fn read_status(name: Name) -> (state.Shot, Frozen<Sheet>?, List<state.Lack>) {
   saved = database.state()
-  cores.compute(() => (saved.shot(name), saved.lacks(name))) else fail listener.EndReason.aborted
+  cores.compute(() => (saved.shot(name), saved.sheet(name), saved.lacks(name)))
+    else fail listener.EndReason.aborted
 }
 
 // Returns once the shot's revisions differ from these, or the client sends its next request.

@@ -25,8 +25,9 @@ def longest_status():
     assert revise("wide", 1, PASSES, [f"hold {pose:064}/1 1" for pose in range(9_999)]) == ["OK", "9999"]
     animator = connect("animator")
     assert animator.ask("STATUS wide") == ["OK", "1", "0", "159984"]
-    for _ in range(159_984):
-        assert animator.read()[2] == "unoffered"
+    for pose in range(9_999):
+        for lighting in PASSES:
+            assert animator.read() == [f"{pose:064}/1", lighting, "unoffered"]
 
 
 def fullest_shot():
