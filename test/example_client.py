@@ -4,11 +4,13 @@ import os
 import subprocess
 import sys
 import tempfile
+from itertools import product
 from pathlib import Path
 
 from harness import SERVER, connect, running_server
 
 CLIENT = Path(__file__).resolve().parent.parent / "examples" / "client.py"
+PROTOCOL_WORDS = ["OK", "ERR", "END", "WANT", "DAMAGED", "PIECE", "SKIP"]
 
 
 def run(role, *arguments):
@@ -54,6 +56,26 @@ def pass_called_err():
     check(fetch("err"), {"ERR/0001.raw": "error pass", "ERR/0002.raw": "error pass"})
 
 
+def protocol_words_as_names():
+    for word in PROTOCOL_WORDS:
+        check(submit(word, f"passes {word}\nhold {word}/1 1\n"), "revision 1 has 1 frames")
+        check(run("stage", "status", word), f"revision 1, published 0\n{word}/1 {word} unoffered")
+        check(upload(word, {f"{word}/1/{word}.raw": f"{word}\n"}), "sent 1 pieces: revision 1, published 1")
+        check(fetch(word), {f"{word}/0001.raw": f"{word}\n"})
+
+
+def protocol_words_as_lines():
+    """No line that isn't a cue gets past the server, wherever it is and however it ends."""
+    for word, ending, at in product(PROTOCOL_WORDS, ["\n", "\r\n"], [1, 2, 3]):
+        lines = ["passes key", "hold a/1 2"]
+        lines.insert(at - 1, word)
+        problem = "passes" if at == 1 else "cue"
+        check(submit("stray", ending.join(lines)), f"failed: client.py: ERR sheet {at} {problem}")
+    check(connect("animator").ask("STATUS stray"), ["OK", "0", "0", "0"])
+
+
 with running_server():
-    for case in [sheet_with_an_end_line, pass_called_err]:
-        case()
+    sheet_with_an_end_line()
+    pass_called_err()
+    protocol_words_as_names()
+    protocol_words_as_lines()
