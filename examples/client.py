@@ -34,13 +34,18 @@ class Connection:
         line = self.input.readline().decode()
         if not line.endswith("\n"):
             raise Refused("the server closed the connection")
-        if line.startswith("ERR "):
-            raise Refused(line.strip())
         return line.split()
+
+    def read_reply(self):
+        """Like `read`, for a line that may be a refusal. One in a listing may just be a pass called ERR."""
+        words = self.read()
+        if words[0] == "ERR":
+            raise Refused(" ".join(words))
+        return words
 
     def ask(self, request, body=b""):
         self.socket.sendall(f"{request}\n".encode() + body)
-        return self.read()
+        return self.read_reply()
 
 
 def digest_of(piece):
@@ -48,7 +53,9 @@ def digest_of(piece):
 
 
 def sheet(connection, shot, revision, file):
-    text = Path(file).read_text().rstrip("\n")
+    # A line that's just END would cut the sheet short. Indented, it's refused like any other bad cue.
+    lines = Path(file).read_text().rstrip("\n").split("\n")
+    text = "\n".join(" END" if line == "END" else line for line in lines)
     _, frames = connection.ask(f"SHEET {shot} {revision}\n{text}\nEND")
     print(f"revision {revision} has {frames} frames")
 
@@ -70,7 +77,7 @@ def upload(connection, shot, folder):
     while line[0] != "OK":
         if line[0] == "DAMAGED":
             print(f"piece {line[1]} was damaged, so upload again", file=sys.stderr)
-            line = connection.read()
+            line = connection.read_reply()
             continue
         _, take, lighting, number, _ = line
         if (take, lighting) not in files:
