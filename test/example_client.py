@@ -74,8 +74,17 @@ def protocol_words_as_lines():
     check(connect("animator").ask("STATUS stray"), ["OK", "0", "0", "0"])
 
 
+def preview_beside_a_picture():
+    submit("preview", "passes key\nhold a/1 1\n")
+    refusal = "failed: client.py: a/1/key.jpg and a/1/key.raw are both a/1 key"
+    check(upload("preview", {"a/1/key.jpg": "small", "a/1/key.raw": "full"}), refusal)
+    check(upload("preview", {"a/1/key.raw": "full"}), "sent 1 pieces: revision 1, published 1")
+    check(fetch("preview"), {"key/0001.raw": "full"})
+
+
 with running_server():
     sheet_with_an_end_line()
     pass_called_err()
     protocol_words_as_names()
     protocol_words_as_lines()
+    preview_beside_a_picture()
