@@ -4,7 +4,7 @@ import os
 import subprocess
 import sys
 import tempfile
-from itertools import product
+from itertools import combinations, product
 from pathlib import Path
 
 from harness import SERVER, connect, running_server
@@ -82,9 +82,20 @@ def preview_beside_a_picture():
     check(fetch("preview"), {"key/0001.raw": "full"})
 
 
+def two_files_for_one_picture():
+    """However two names come to mean one picture, nothing is offered until that's settled."""
+    names = ["b/1/key", "b/1/key.jpg", "b/1/key.raw", "b/1/key.xmp", "b/01/key.raw"]
+    submit("twice", "passes key\nhold a/1 1\nhold b/1 1\n")
+    for first, second in combinations(names, 2):
+        reply = upload("twice", {"a/1/key.raw": "fine", first: "one", second: "other"})
+        assert reply.startswith("failed") and reply.endswith("are both b/1 key"), reply
+    check(run("stage", "status", "twice"), "revision 1, published 0\na/1 key unoffered\nb/1 key unoffered")
+
+
 with running_server():
     sheet_with_an_end_line()
     pass_called_err()
     protocol_words_as_names()
     protocol_words_as_lines()
     preview_beside_a_picture()
+    two_files_for_one_picture()
