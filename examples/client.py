@@ -60,17 +60,26 @@ def sheet(connection, shot, revision, file):
     print(f"revision {revision} has {frames} frames")
 
 
-def upload(connection, shot, folder):
+def find_pictures(folder):
+    """Returns the file of each take and pass. An offer is for good, so this doesn't choose between two."""
     files = {}
     for file in sorted(Path(folder).glob("*/*/[!.]*")):
-        take = f"{file.parent.parent.name}/{int(file.parent.name)}"
+        exposure = f"{file.parent.parent.name}/{int(file.parent.name)} {file.stem}"
+        if exposure in files:
+            raise Refused(f"{files[exposure]} and {file} are both {exposure}")
+        files[exposure] = file
+    return files
+
+
+def upload(connection, shot, folder):
+    files = find_pictures(folder)
+    for exposure, file in files.items():
         with file.open("rb") as picture:
             digests = [digest_of(piece) for piece in iter(lambda: picture.read(PIECE_SIZE), b"")]
         try:
-            connection.ask(f"OFFER {shot} {take} {file.stem} {' '.join(digests)}")
+            connection.ask(f"OFFER {shot} {exposure} {' '.join(digests)}")
         except Refused as refusal:
             raise Refused(f"{file}: {refusal}")
-        files[take, file.stem] = file
 
     sent = 0
     line = connection.ask(f"PULL {shot}")
@@ -80,10 +89,10 @@ def upload(connection, shot, folder):
             line = connection.read_reply()
             continue
         _, take, lighting, number, _ = line
-        if (take, lighting) not in files:
+        if f"{take} {lighting}" not in files:
             line = connection.ask("SKIP")
             continue
-        with files[take, lighting].open("rb") as picture:
+        with files[f"{take} {lighting}"].open("rb") as picture:
             picture.seek((int(number) - 1) * PIECE_SIZE)
             piece = picture.read(PIECE_SIZE)
         line = connection.ask(f"PIECE {len(piece)}", piece)
