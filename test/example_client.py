@@ -92,6 +92,12 @@ def two_files_for_one_picture():
     check(run("stage", "status", "twice"), "revision 1, published 0\na/1 key unoffered\nb/1 key unoffered")
 
 
+def same_bytes_under_another_name():
+    upload("matte", {"a/1/matte.raw": "black"})
+    submit("matte", "passes matte\nhold a/1 1\nhold b/1 1\n")
+    check(upload("matte", {"b/1/matte.raw": "black"}), "sent 1 pieces: revision 1, published 1")
+
+
 with running_server():
     sheet_with_an_end_line()
     pass_called_err()
@@ -99,3 +105,4 @@ with running_server():
     protocol_words_as_lines()
     preview_beside_a_picture()
     two_files_for_one_picture()
+    same_bytes_under_another_name()
