@@ -7,7 +7,7 @@ import tempfile
 from itertools import combinations, product
 from pathlib import Path
 
-from harness import SERVER, connect, running_server
+from harness import PIECE_SIZE, SERVER, connect, running_server
 
 CLIENT = Path(__file__).resolve().parent.parent / "examples" / "client.py"
 PROTOCOL_WORDS = ["OK", "ERR", "END", "WANT", "DAMAGED", "PIECE", "SKIP"]
@@ -98,6 +98,21 @@ def same_bytes_under_another_name():
     check(upload("matte", {"b/1/matte.raw": "black"}), "sent 1 pieces: revision 1, published 1")
 
 
+def every_piece_that_the_folder_has_is_sent():
+    """The sheet's picture has a full piece and a short one. The folder has them in other pictures."""
+    full, short = "x" * PIECE_SIZE, "y"
+    for at, (others, sent) in enumerate([
+        ([full + short], 2),
+        ([short, full + "z"], 2),
+        (["z" * PIECE_SIZE + short], 1),
+        (["z"], 0),
+    ]):
+        upload(f"parts{at}", {"a/1/key.raw": full + short})
+        submit(f"parts{at}", "passes key\nhold a/1 1\n")
+        files = {f"b/{number}/rim.raw": content for number, content in enumerate(others)}
+        check(upload(f"parts{at}", files), f"sent {sent} pieces: revision 1, published {int(sent == 2)}")
+
+
 with running_server():
     sheet_with_an_end_line()
     pass_called_err()
@@ -106,3 +121,4 @@ with running_server():
     preview_beside_a_picture()
     two_files_for_one_picture()
     same_bytes_under_another_name()
+    every_piece_that_the_folder_has_is_sent()
