@@ -72,14 +72,15 @@ def find_pictures(folder):
 
 
 def upload(connection, shot, folder):
-    files = find_pictures(folder)
-    for exposure, file in files.items():
+    places = {}  # By digest, since the server may ask for a piece under another picture's name.
+    for exposure, file in find_pictures(folder).items():
         with file.open("rb") as picture:
             digests = [digest_of(piece) for piece in iter(lambda: picture.read(PIECE_SIZE), b"")]
         try:
             connection.ask(f"OFFER {shot} {exposure} {' '.join(digests)}")
         except Refused as refusal:
             raise Refused(f"{file}: {refusal}")
+        places.update({digest: (file, at * PIECE_SIZE) for at, digest in enumerate(digests)})
 
     sent = 0
     line = connection.ask(f"PULL {shot}")
@@ -88,12 +89,13 @@ def upload(connection, shot, folder):
             print(f"piece {line[1]} was damaged, so upload again", file=sys.stderr)
             line = connection.read_reply()
             continue
-        _, take, lighting, number, _ = line
-        if f"{take} {lighting}" not in files:
+        digest = line[4]
+        if digest not in places:
             line = connection.ask("SKIP")
             continue
-        with files[f"{take} {lighting}"].open("rb") as picture:
-            picture.seek((int(number) - 1) * PIECE_SIZE)
+        file, offset = places[digest]
+        with file.open("rb") as picture:
+            picture.seek(offset)
             piece = picture.read(PIECE_SIZE)
         line = connection.ask(f"PIECE {len(piece)}", piece)
         sent += 1
