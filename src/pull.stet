@@ -16,6 +16,8 @@ const one_per_shot = slots.Limit { name: "pull", max_per_key: 1 }
 
 // Requests pieces until the stage has nothing more that the shot's sheet needs.
 pub fn run(edit connection: listener.Connection, folder: pieces.Folder, shot: Name) {
+  claim if succeeds { request_all returned _ }
+
   slots.try_run(one_per_shot, shot, () => request_all(edit connection, folder, shot))
     else fail Refusal.busy
 }
@@ -30,6 +32,13 @@ fn request_all(edit connection: listener.Connection, folder: pieces.Folder, shot
     last State.next_want returned some(chosen)
       and chosen == asked
       and State.next_want.calls.size == send_want.calls.size + 1
+  }
+
+  // Each choice is made from the saved state as it is then, and never from an earlier snapshot.
+  claim before State.next_want(used, _, _, _) {
+    last saved_state.Database<State>.state returned latest
+      and identical(used, latest.value)
+      and saved_state.Database.state.calls.size == State.next_want.calls.size + 1
   }
 
   // **Only once.** A piece that's saved is recorded before the next is chosen.

@@ -114,7 +114,9 @@ fn serve_request(
 fn receive_sheet(edit connection: listener.Connection, shot: Name, revision: Size) {
   // The animator's own number is what's tested, and they hear nothing until the sheet is saved.
   claim before State.revise(_, name, number, _) { name == shot and number == revision }
-  claim before listener.Connection.send(_, _) { saved_state.Database.change returned _ }
+  claim before listener.Connection.send(_, _) {
+    saved_state.Database.change returned _ and State.revise returned _
+  }
 
   var text = ""
   loop {
@@ -133,6 +135,12 @@ fn receive_sheet(edit connection: listener.Connection, shot: Name, revision: Siz
 }
 
 fn receive_offer(edit connection: listener.Connection, exposure: Exposure, picture: Picture) {
+  // The stage hears nothing until the very picture that it offered has been accepted and saved.
+  claim before State.offer(_, named, offered) { named == exposure and offered == picture }
+  claim before listener.Connection.send(_, _) {
+    saved_state.Database.change returned _ and State.offer returned _
+  }
+
   memory.check_room_to_save()
   database.change(rules.no_caller(), (draft, _) => draft.offer(exposure, picture))
   connection.send("OK\n")
