@@ -1,6 +1,7 @@
 #!/usr/bin/env python3
 """Fills the server's memory with each kind of saved data, and reads a shot before and after a restart."""
 import socket
+from concurrent.futures import ThreadPoolExecutor
 from itertools import count
 
 from harness import PASSES, PIECE_SIZE, Refused, connect, digest_of, get_piece, pull, revise, running_server
@@ -23,14 +24,19 @@ def pictures(pieces):
     return "stage", lambda number: f"OFFER filler{number} a/1 key {' '.join([DIGEST] * pieces)}"
 
 
-def fill(role, request_for):
-    """Sends one request after another, until the server has no room."""
-    connection = connect(role)
-    try:
-        for number in count():
-            connection.ask(request_for(number))
-    except Refused as refusal:
-        assert str(refusal) == "ERR down" and number >= 10, (refusal, number)
+def fill(role, request_for, clients):
+    """Each client sends one request after another, until the server has no room."""
+    numbers = count()
+
+    def send_all(connection):
+        try:
+            for number in numbers:
+                connection.ask(request_for(number))
+        except Refused as refusal:
+            assert str(refusal) == "ERR down" and number >= 10, (refusal, number)
+
+    with ThreadPoolExecutor(clients) as pool:
+        list(pool.map(send_all, [connect(role) for _ in range(clients)]))
 
 
 def read_published_shot():
@@ -41,22 +47,23 @@ def read_published_shot():
 
 
 # Each list and text is tried at just over a power of two, where spare capacity would cost the most.
+# Small rows come from many clients, whose saves share the disk's syncs.
 fillers = [
-    sheets(129),
-    sheets(8_193),
-    sheets(1, passes=9, comments=1),
-    sheets(1, comments=65),
-    publications(1_025),
-    publications(9_999),
-    pictures(33),
-    pictures(64),
+    (sheets(129), 16),
+    (sheets(8_193), 1),
+    (sheets(1, passes=9, comments=1), 16),
+    (sheets(1, comments=65), 1),
+    (publications(1_025), 1),
+    (publications(9_999), 1),
+    (pictures(33), 16),
+    (pictures(64), 16),
 ]
-for at, (role, request_for) in enumerate(fillers):
+for at, ((role, request_for), clients) in enumerate(fillers):
     with running_server(f"data{at}", STET_MEMORY="64M"):
         assert connect("stage").ask(f"OFFER kept a/1 key {DIGEST}") == ["OK"]
         assert revise("kept", 1, ["key"], ["hold a/1 1"]) == ["OK", "1"]
         assert pull("kept", {DIGEST: PIECE}) == ["OK", "1", "1"]
-        fill(role, request_for)
+        fill(role, request_for, clients)
         read_published_shot()
     with running_server(f"data{at}", STET_MEMORY="64M"):
         read_published_shot()
