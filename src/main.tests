@@ -229,6 +229,20 @@ test "a pull that's cut off carries on from the piece that didn't arrive" {
   })
 }
 
+test "a pull that's cut off while its piece is being saved keeps the shot until that's done" {
+  with_server(() => {
+    shoot("a/1", "key")
+    expect revise("ann", 1, "passes key, hold a/1 1") == "OK 1"
+    _ = send("stage", "PULL sc1")
+    scenarios.set_disk_fault(:slow(700ms))
+    _ = write_bytes("stage", "PIECE 11\na/1-key-top", 100ms)
+    close("stage")
+    expect pull_all("stage-2") == "ERR busy"
+    wait(10s)
+    expect pull_all("stage-2") == "a/1-key-bottom, OK 1 1"
+  })
+}
+
 test "a stage that never answers loses its shot after 30 seconds" {
   with_server(() => {
     shoot("a/1", "key")
@@ -513,6 +527,7 @@ test "whatever fails, a shot is whole or unpublished, and a confirmed piece isn'
     want = send("stage", "PULL sc1")
     transcript = simulate(() => answer_all("stage", want))
     close("stage")
+    wait(10s)  // A pull that was cut off keeps the shot until a slow disk has saved its piece.
 
     fetched = send("comp", "FETCH sc1 1")
     rest = pull_all("stage-2")
