@@ -4,10 +4,12 @@
 SPEC.md is a short brief. These are the choices that its owner is likeliest to want otherwise.
 
 - **Who picks the take?** The sheet does, by number. A new take changes nothing until a revision names it.
-- **When may pictures be deleted?** Never, so far. A pose that's cut from the sheet stays on the server, so that putting it back costs no upload, and every published revision can still be fetched. The data folder only grows.
+- **When may pictures be deleted?** Never, so far. A pose that's cut from the sheet stays on the server, so that putting it back costs no upload, and every published revision can still be fetched. The data folder only grows, and so does the memory that the sheets take. Once that's full, nothing can be saved until the server is given more. The alternative is to keep publications on disk, or to retire finished shots.
 - **Is "only once" per shot or per server?** Per shot. A picture that two shots share is requested once for each.
 - **How do compositors receive a shot?** They fetch it over the same protocol. The server writes no sequences to a shared folder.
-- **Should a piece whose file is later damaged or lost be pulled again?** It isn't. It still counts as having arrived, so a revision that uses it is published, and `GET` answers `ERR damaged` until the file is restored.
+- **Should a piece whose file is later damaged or lost be pulled again?** It isn't. It still counts as having arrived, so a revision that uses it is published, and `GET` answers `ERR damaged` until the file is restored, or the stage uploads the same piece for another shot. The server also starts without complaint if all of pieces/ is gone. The alternative is to ask the stage again, as a second exception to rule 5.
+- **Is the revision's number enough to show that an animator has read the sheet?** It's taken to be. One who answers `ERR stale` by just raising the number overwrites a colleague's revision, whose text is lost unless it was published. The alternative is to send the digest of the sheet that was edited, or to keep every revision's text.
+- **Should one client's unread replies be capped?** They aren't. A stalled `GET` holds up to 8 MiB and a stalled `STATUS` up to 1.5 MiB, so with 256 MB of memory, 60 of the one or 300 of the other delay everyone's pieces. The alternative is a quota for each token, which a render farm might reach.
 
 ## Rules that must always hold
 1. The lighting passes of one frame always come from the same take.
@@ -31,5 +33,5 @@ SPEC.md is a short brief. These are the choices that its owner is likeliest to w
 - If a take lacks one of the sheet's passes, its other passes are still pulled, and the shot waits.
 - A connection is closed after 30 seconds of silence before signing in, partway through a request or after a `WANT`, which frees the shot for another pull. One request or piece may take 5 minutes to arrive. Between requests the limit is an hour, and a `WAIT` has none.
 - A client that reads none of a reply for a minute is dropped, or sooner if memory is short. While it's short, a piece or a long `STATUS` waits for up to a minute, and then gets `ERR busy` and is closed.
-- On SIGTERM, a pull has 2 seconds to finish the piece that's on its way, and is then closed with no reply.
+- On SIGTERM, a pull has 3 seconds to finish the piece that's on its way, and is then closed with no reply.
 - A token is good for every shot. Several tokens may have the same role, and the server won't start with a role that it doesn't know.
