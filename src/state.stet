@@ -439,7 +439,7 @@ pub fn State.lacks(self, name: Name) -> List<Lack> {
   sheet = @sheet(name) else return []
   var lacks = List<Lack>(), seen = Set<TakeId>()
   for position, take_id in sheet.frames {
-    // Every take so far has been looked at. The prover needs a long search to find this itself.
+    // A frame is skipped only if its take has already been looked at.
     invariant every shown in sheet.frames[..position] { seen.has(shown) }
     invariant if lacks.is_empty() {
       every shown in seen { @has_passes(name, shown, sheet.passes) }
