@@ -1,0 +1,124 @@
+// Scenes in which a piece's file is lost. Each begins with the shot `walk` published as revision 1.
+// Its pictures are one piece each, which is the text "A" or "B".
+import server/scenarios { send_sigterm, start, write_bytes, write_file }
+import ./helpers { digests, say, send, send_piece, with_server }
+
+with scenarios
+
+const both_poses = "passes key\nhold a/1 2\nhold b/1 1"
+
+fn revise(shot: Str, revision: Int, sheet: Str = both_poses) -> Text {
+  send("ann", "SHEET {shot} {revision}\n{sheet}\nEND")
+}
+
+fn want(piece: Str) -> Text { "WANT {piece.lower_ascii()}/1 key 1 {digests(piece)}" }
+
+fn film(shot: Str) {
+  expect revise(shot, 1) == "OK 3"
+  expect send("stage", "OFFER {shot} a/1 key {digests("A")}") == "OK"
+  expect send("stage", "OFFER {shot} b/1 key {digests("B")}") == "OK"
+  expect send("stage", "PULL {shot}") == want("A")
+  expect send_piece("stage", "A") == want("B")
+  expect send_piece("stage", "B") == "OK 1 1"
+}
+
+fn with_walk(scenario: fn()) {
+  with_server(() => {
+    film("walk")
+    scenario()
+  })
+}
+
+fn file_of(piece: Str) -> Text { "data/pieces/{digests(piece)}" }
+
+fn remove(piece: Str) { scenarios.remove_file(file_of(piece)) }
+
+fn restore(piece: Str) { write_file(file_of(piece), piece) }
+
+fn get(shot: Str, piece: Str) -> Text { send("comp", "GET {shot} {digests(piece)}") }
+
+fn status(shot: Str) -> Text { send("comp", "STATUS {shot}") }
+
+fn receive(connection: Str) -> Text { write_bytes(connection, "", 1s).bytes().utf8_lossy() }
+
+fn start_again() {
+  start([])
+  for connection in ["ann", "stage", "comp"] {
+    _ = receive(connection)  // `close` needs one that has been opened.
+    scenarios.close(connection)
+  }
+}
+
+test "a piece that GET finds missing is listed, and the stage is asked for it once" {
+  with_walk(() => {
+    listing = send("comp", "FETCH walk 1")
+    remove("A")
+    expect get("walk", "A") == "ERR damaged"
+    expect status("walk") == "OK 1 1 1\na/1 key 0/1"
+    expect send("comp", "FETCH walk 1") == listing
+    expect send("stage", "PULL walk") == want("A")
+    expect send_piece("stage", "A") == "OK 1 1"
+    expect get("walk", "A") == "OK 1\nA"
+    expect status("walk") == "OK 1 1 0"
+    expect send("stage", "PULL walk") == "OK 1 1"
+  })
+}
+
+test "a changed piece stays lost across a restart, and a new revision waits for it" {
+  with_walk(() => {
+    write_file(file_of("A"), "a")
+    expect get("walk", "A") == "ERR damaged"
+    if each(true, false) { send_sigterm() } else { scenarios.power_loss() }
+    start_again()
+    expect revise("walk", 2) == "OK 3"
+    expect status("walk") == "OK 2 1 1\na/1 key 0/1"
+    expect send("comp", "FETCH walk 2") == "ERR unknown"
+    expect send("stage", "PULL walk") == want("A")
+    expect say("stage", "SKIP") == "OK 2 1"
+    expect send("stage", "PULL walk") == want("A")
+    expect send_piece("stage", "A") == "OK 2 2"
+  })
+}
+
+test "starting finds missing files, and once they're put back a pull needn't ask for them" {
+  with_walk(() => {
+    send_sigterm()
+    for piece in ["A", "B"] { remove(piece) }
+    start_again()
+    expect status("walk") == "OK 1 1 2\na/1 key 0/1\nb/1 key 0/1"
+    expect revise("walk", 2) == "OK 3"
+    expect send("comp", "WAIT walk 2 1") == ""
+    for piece in ["A", "B"] { restore(piece) }
+    expect send("stage", "PULL walk") == "OK 2 2"
+    expect receive("comp") == "OK 2 2\n"
+  })
+}
+
+test "a lost piece is asked for only while the sheet uses it" {
+  with_walk(() => {
+    remove("A")
+    expect get("walk", "A") == "ERR damaged"
+    expect revise("walk", 2, "passes key\nhold b/1 1") == "OK 1"
+    expect status("walk") == "OK 2 2 0"
+    expect send("stage", "PULL walk") == "OK 2 2"
+    expect get("walk", "A") == "ERR damaged"
+    expect revise("walk", 3) == "OK 3"
+    expect send("stage", "PULL walk") == want("A")
+    expect send_piece("stage", "A") == "OK 3 3"
+  })
+}
+
+test "a shared piece is lost, and comes back, for one shot at a time" {
+  with_walk(() => {
+    film("run")
+    remove("A")
+    expect get("walk", "A") == "ERR damaged"
+    expect status("run") == "OK 1 1 0"
+    expect get("run", "A") == "ERR damaged"
+    expect status("run") == "OK 1 1 1\na/1 key 0/1"
+    expect send("stage", "PULL walk") == want("A")
+    expect send_piece("stage", "A") == "OK 1 1"
+    expect get("run", "A") == "OK 1\nA"
+    expect status("run") == "OK 1 1 0"
+  })
+}
