@@ -43,15 +43,19 @@ fn random_sheet(edit rng: Rng) -> Sheet {
 
 // ## The model
 
+// The pieces that have a file, which the shots share, and whether each one's is sound.
+type Files = Map<Text, Bool>
+
 data Shot {
   name: Text,
   revision: Int = 0,
   sheet: Sheet = Sheet {},
   pictures: Map<Text, List<Text>> = Map(),  // by exposure, such as "a/1 key"
   arrived: Set<Text> = Set(),
+  lost: Set<Text> = Set(),  // the pieces that had arrived, until their files were found to be bad
   listings: Map<Int, Text> = Map(),  // FETCH's reply, for each revision that has been whole
-  wanted: Text? = none,              // the piece that a pull is waiting for
-  passed_over: Set<Text> = Set(),    // the pieces that the latest pull skipped or damaged
+  wanted: Text? = none,  // the piece that a pull is waiting for
+  passed_over: Set<Text> = Set(),  // the pieces that the latest pull skipped or damaged
 }
 
 // The exposures that the sheet uses, in the order that it first shows them.
@@ -81,6 +85,16 @@ fn Shot.publish_if_whole(edit self) {
   }
 
   @listings[@revision] = listing
+}
+
+fn Shot.gain(edit self, piece: Text) {
+  @lost.swap_remove(piece)
+  @arrived.add(piece)
+  @publish_if_whole()
+}
+
+fn Shot.lose(edit self, piece: Text) {
+  if @arrived.swap_remove(piece) { @lost.add(piece) }
 }
 
 fn Shot.revisions(self) -> Text { "OK {@revision} {@listings.keys().max() else 0}" }
@@ -117,49 +131,104 @@ fn Shot.offer_most_of_sheet(edit self, edit rng: Rng) {
 
 fn Shot.stage(self) -> Text { "stage-{@name}" }
 
-fn Shot.start_pull(edit self) {
+fn Shot.start_pull(edit self, files: Files) {
   if @wanted is not none {
     expect send("camera", "PULL {@name}") == "ERR busy"
     return
   }
 
   @passed_over = Set()
-  @hear(send(@stage(), "PULL {@name}"))
+  @hear(files, send(@stage(), "PULL {@name}"))
 }
 
 // Checks the line with which the server asks for a piece or ends the pull. It may choose any piece
 // that's needed.
-fn Shot.hear(edit self, line: Str) {
-  var allowed = Map<Text, Text>()
+fn Shot.hear(edit self, files: Files, line: Str) {
+  var allowed = Map<Text, Text>(), restored = List<Text>()
   for exposure in @exposures() {
     for at, piece in @pieces_of(exposure) {
       if @arrived.has(piece) or @passed_over.has(piece) { continue }
-      allowed["WANT {exposure} {at + 1} {digests(piece)}"] = piece
+      if @lost.has(piece) and files.get(piece) == true {
+        restored.push_unique(piece)
+      } else {
+        allowed["WANT {exposure} {at + 1} {digests(piece)}"] = piece
+      }
     }
   }
 
-  if allowed.is_empty() { expect line == @revisions() } else { expect allowed.has(line) }
+  if allowed.is_empty() {
+    for piece in restored { @gain(piece) }
+    expect line == @revisions()
+  } else {
+    expect allowed.has(line)
+    @get(files, restored)  // The pull may or may not have come to these yet, so this settles it.
+  }
+
   @wanted = allowed.get(line)
 }
 
 // Sends, skips or damages the piece that's wanted.
-fn Shot.answer(edit self, edit rng: Rng) {
+fn Shot.answer(edit self, edit rng: Rng, edit files: Files) {
   piece = @wanted.take() else return
   if rng.chance(0.85) {
-    expect @arrived.add(piece)
-    @publish_if_whole()
-    return @hear(send_piece(@stage(), piece))
+    files[piece] = true
+    @gain(piece)
+    return @hear(files, send_piece(@stage(), piece))
   }
 
   @passed_over.add(piece)
-  if rng.chance(0.5) { return @hear(say(@stage(), "SKIP")) }
+  if rng.chance(0.5) { return @hear(files, say(@stage(), "SKIP")) }
 
   // These bytes may be another piece that the shot needs, and still mustn't count.
   wrong = one_of(edit rng, all_pieces.filter(other => other != piece))
   reply = send_piece(@stage(), wrong)
   (complaint, next) = reply.cut('\n')
   expect complaint == "DAMAGED {digests(piece)}"
-  @hear(next else "")
+  @hear(files, next else "")
+}
+
+fn Shot.get(edit self, files: Files, pieces: [Text]) {
+  if pieces.is_empty() { return }
+  var exchanges = List<(Text, Text)>()
+  for piece in pieces {
+    reply: Text = if not @arrived.has(piece) and not @lost.has(piece) {
+      "ERR unknown\n"
+    } else if files.get(piece) == true {
+      @gain(piece)
+      "OK {piece.size}\n{piece}"
+    } else {
+      @lose(piece)
+      "ERR damaged\n"
+    }
+
+    // A piece's bytes end with no newline, so another request marks their end.
+    exchanges.push(("GET {@name} {digests(piece)}\nSHOW nothing", "{reply}ERR unknown"))
+  }
+
+  expect_replies(exchanges)
+}
+
+// Removes, changes or restores a piece's file, behind the server's back.
+fn tamper(edit rng: Rng, edit files: Files, piece: Text) {
+  path = "data/pieces/{digests(piece)}"
+  if rng.chance(0.4) {
+    if files.swap_remove(piece) is not none { scenarios.remove_file(path) }
+  } else {
+    contents = one_of(edit rng, [piece, piece, "", "{piece}!", piece.upper_ascii()])
+    files[piece] = contents == piece
+    scenarios.write_file(path, contents)
+  }
+}
+
+// A compositor often comes across what has happened to a file, but not always.
+fn Shot.have_mishaps(edit self, edit rng: Rng, edit files: Files) {
+  used = @exposures().flat_map(exposure => @pieces_of(exposure))
+  for pieces in [used, @arrived.keys(), @lost.keys()] {
+    if pieces.is_empty() or rng.chance(0.6) { continue }
+    piece = one_of(edit rng, pieces)
+    tamper(edit rng, edit files, piece)
+    if rng.chance(0.5) { @get(files, [piece]) }
+  }
 }
 
 // ## What a reader should see
@@ -187,14 +256,9 @@ fn Shot.check_current_revision(self) {
   ])
 }
 
-fn Shot.check_history(self) {
+fn Shot.check_history(edit self, files: Files) {
   expect_replies(List.filled_by(@revision + 2, revision => @fetch(revision)))
-  expect_replies(all_pieces.map(piece => {
-    reply: Text = if @arrived.has(piece) { "OK {piece.size}\n{piece}" } else { "ERR unknown\n" }
-
-    // A piece's bytes end with no newline, so another request marks their end.
-    ("GET {@name} {digests(piece)}\nSHOW nothing", "{reply}ERR unknown")
-  }))
+  @get(files, all_pieces)
 }
 
 // ## The day
@@ -204,11 +268,16 @@ fn disconnect(connection: Str) {
   close(connection)
 }
 
-fn restart(edit shots: [Shot], edit rng: Rng) {
+fn restart(edit shots: [Shot], edit rng: Rng, files: Files) {
   if rng.chance(0.5) { kill() } else { power_loss() }
   start([])
   for connection in ["ann", "camera", "comp"] { disconnect(connection) }
-  for edit shot in shots { shot.hang_up() }
+  for edit shot in shots {
+    shot.hang_up()
+    for piece in all_pieces {
+      if not files.has(piece) { shot.lose(piece) }
+    }
+  }
 }
 
 fn Shot.hang_up(edit self) {
@@ -218,7 +287,8 @@ fn Shot.hang_up(edit self) {
 
 // A turn often leaves a piece on its way, so that the next turn's step falls in the middle of a
 // pull.
-fn Shot.take_turn(edit self, edit rng: Rng) {
+fn Shot.take_turn(edit self, edit rng: Rng, edit files: Files) {
+  @have_mishaps(edit rng, edit files)
   match rng.below(10) {
     0..=4 => @revise(edit rng)
     5..=7 => {
@@ -231,8 +301,8 @@ fn Shot.take_turn(edit self, edit rng: Rng) {
 
   @check_current_revision()
   if rng.chance(0.7) { @offer_most_of_sheet(edit rng) }
-  @start_pull()
-  for _ in 0..rng.between(1, 4) { @answer(edit rng) }
+  @start_pull(files)
+  for _ in 0..rng.between(1, 4) { @answer(edit rng, edit files) }
   @check_current_revision()
 }
 
@@ -241,11 +311,12 @@ test "through a day's work on two shots, the server agrees with a model" (seed: 
   with_server(() => {
     // One name begins with the other, in case keys are ever matched by a prefix.
     var rng = random.new(seed), shots = [Shot { name: "sc1" }, Shot { name: "sc10" }]
+    var files: Files = Map()
     for round in 1..=12 {
-      for edit shot in shots { shot.take_turn(edit rng) }
-      if rng.chance(0.15) { restart(edit shots, edit rng) }
+      for edit shot in shots { shot.take_turn(edit rng, edit files) }
+      if rng.chance(0.15) { restart(edit shots, edit rng, files) }
       if round % 6 == 0 {
-        for shot in shots { shot.check_history() }
+        for edit shot in shots { shot.check_history(files) }
       }
     }
   })
