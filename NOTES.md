@@ -7,7 +7,6 @@ SPEC.md is a short brief. These are the choices that its owner is likeliest to w
 - **When may pictures be deleted?** Never, so far. A pose that's cut from the sheet stays on the server, so that putting it back costs no upload, and every published revision can still be fetched. The data folder only grows, and so does the memory that the sheets take. Once that's full, nothing can be saved until the server is given more. The alternative is to keep publications on disk, or to retire finished shots.
 - **Is "only once" per shot or per server?** Per shot. A picture that two shots share is requested once for each.
 - **How do compositors receive a shot?** They fetch it over the same protocol. The server writes no sequences to a shared folder.
-- **Should a piece whose file is later damaged or lost be pulled again?** It isn't. It still counts as having arrived, so a revision that uses it is published, and `GET` answers `ERR damaged` until the file is restored, or the stage uploads the same piece for another shot. The server also starts without complaint if all of pieces/ is gone. The alternative is to ask the stage again, as a second exception to rule 5.
 - **Is the revision's number enough to show that an animator has read the sheet?** It's taken to be. One who answers `ERR stale` by just raising the number overwrites a colleague's revision, whose text is lost unless it was published. The alternative is to send the digest of the sheet that was edited, or to keep every revision's text.
 - **Should one client's unread replies be capped?** They aren't. A stalled `GET` holds up to 8 MiB and a stalled `STATUS` up to 1.5 MiB, so with 256 MB of memory, 60 of the one or 300 of the other delay everyone's pieces. The alternative is a quota for each token, which a render farm might reach.
 
@@ -16,20 +15,24 @@ SPEC.md is a short brief. These are the choices that its owner is likeliest to w
 2. Every published pass has exactly the frame count and order given by one revision of the sheet.
 3. A shot is published whole or not at all, and what's published never changes.
 4. The stage is asked only for pictures that the current sheet uses.
-5. A held or repeated picture crosses the connection only once, even if the sheet changes or the server restarts.
+5. A held or repeated picture crosses the connection only once, even if the sheet changes or the server restarts. A piece that has arrived for a shot is asked for again only if its file has been found missing or changed, and only for the current sheet.
 6. A damaged piece never reaches a compositor.
 7. No animator's revision is overwritten by someone who hasn't seen it.
 8. Shots are kept apart: a request neither changes nor serves anything but the shot that it names.
-9. The `published` that a reply reports is the shot's latest revision that can be fetched.
+9. The `published` that a reply reports is the shot's latest revision that can be fetched, and never goes back.
+10. No revision becomes published while it uses a piece that's lost for its shot.
 
 ## Other rules
 - A revision that's replaced before it's whole is never published, and its text isn't kept.
-- A piece that was cut off, damaged or unconfirmed crosses the connection again. That's the only exception to rule 5.
+- A piece that was cut off, damaged on its way or unconfirmed hasn't arrived, and so crosses the connection again.
 - Pieces with the same bytes count as one within a shot, whichever takes or passes they belong to.
 - A `FETCH` lists a held picture's digests at each of its frames. It's for the compositor's client to `GET` each only once, as the example does.
 - `GET` serves any piece that has arrived, even before its revision is published.
 - Sending the current revision again with the same text, or the same offer again, succeeds and changes nothing.
-- Once the saved state takes 70% of the memory limit, less 16 MiB, every write gets `ERR down`, even a repeat. What's published can still be fetched.
+- Once the saved state takes 70% of the memory limit, less 16 MiB, every write gets `ERR down`, even a repeat. What's published can still be fetched, and a loss is still saved, since it takes no room.
+- While the memory or the disk is full, `GET` sends a lost piece whose file is sound again, but the piece stays lost until it's looked at when there's room.
+- If the disk can't save a new loss, the `GET` that found it gets `ERR down` and not `ERR damaged`, since rule 10 couldn't be kept after that reply.
+- A file that's there but can't be read, as with the wrong permissions, isn't a loss. A request that reads it gets `ERR down`, and the log names the file.
 - If a take lacks one of the sheet's passes, its other passes are still pulled, and the shot waits.
 - A connection is closed after 30 seconds of silence before signing in, partway through a request or after a `WANT`, which frees the shot for another pull. One request or piece may take 5 minutes to arrive. Between requests the limit is an hour, and a `WAIT` has none.
 - A client that reads none of a reply for a minute is dropped, or sooner if memory is short. While it's short, a piece or a long `STATUS` waits for up to a minute, and then gets `ERR busy` and is closed.

@@ -1,5 +1,6 @@
 // Scenes in which a piece's file is lost. Each begins with the shot `walk` published as revision 1.
 // Its pictures are one piece each, which is the text "A" or "B".
+import tasks
 import server/scenarios { send_sigterm, start, write_bytes, write_file }
 import ./helpers { digests, say, send, send_piece, with_server }
 
@@ -120,5 +121,80 @@ test "a shared piece is lost, and comes back, for one shot at a time" {
     expect send_piece("stage", "A") == "OK 1 1"
     expect get("run", "A") == "OK 1\nA"
     expect status("run") == "OK 1 1 0"
+  })
+}
+
+test "a loss doesn't wake a WAIT, but a GET that brings the last piece back does" {
+  with_walk(() => {
+    expect send("ann-2", "WAIT walk 1 1") == ""
+    remove("A")
+    expect get("walk", "A") == "ERR damaged"
+    expect receive("ann-2") == ""
+    expect revise("walk", 2) == "OK 3"
+    expect receive("ann-2") == "OK 2 1\n"
+    expect send("ann-2", "WAIT walk 2 1") == ""
+    restore("A")
+    expect get("walk", "A") == "OK 1\nA"
+    expect receive("ann-2") == "OK 2 2\n"
+  })
+}
+
+// ## Races and failures
+
+test "when compositors ask for a piece while it's being mended, it stays mended" {
+  with_walk(() => {
+    write_file(file_of("A"), "a")
+    expect get("walk", "A") == "ERR damaged"
+    expect send("stage", "PULL walk") == want("A")
+    for i in 0..3 { helpers.sign_in("comp-{i}") }
+    (line, replies) = simulate(
+      only: [],
+      () => tasks.all(
+        () => send_piece("stage", "A"),
+        () => tasks.map_index(3, i => say("comp-{i}", "GET walk {digests("A")}")),
+      ),
+    )
+
+    expect line == "OK 1 1"
+    expect replies.all(reply => reply == "ERR damaged" or reply == "OK 1\nA")
+    expect status("walk") == "OK 1 1 0"
+  })
+}
+
+test "a file that's found missing while its arrival is being saved is still lost afterwards" {
+  with_walk(() => {
+    remove("A")
+    expect get("walk", "A") == "ERR damaged"
+    expect send("stage", "PULL walk") == want("A")
+    scenarios.set_disk_fault(:slow(700ms))
+    _ = write_bytes("stage", "PIECE 1\nA", 100ms)
+    scenarios.wait_for(5s, () => scenarios.read_file(file_of("A")) is not none)
+    remove("A")
+    expect get("walk", "A") == "ERR damaged"
+    scenarios.wait(10s)
+    expect status("walk") == "OK 1 1 1\na/1 key 0/1"
+  })
+}
+
+test "whatever fails, a piece that GET has called damaged holds up the next revision" {
+  with_walk(() => {
+    write_file(file_of("A"), "a")
+    reply = simulate(() => get("walk", "A"))
+    expect not reply.starts_with("OK")
+    expect send("ann-2", "SHEET walk 2\n{both_poses}\nEND") == "OK 3"
+    seen = send("comp-2", "STATUS walk")
+    expect seen == "OK 2 1 1\na/1 key 0/1" or (seen == "OK 2 2 0" and reply != "ERR damaged")
+  })
+}
+
+test "with a full disk, a restored piece is sent, and a loss that can't be saved is ERR down" {
+  with_walk(() => {
+    remove("A")
+    expect get("walk", "A") == "ERR damaged"
+    restore("A")
+    remove("B")
+    scenarios.set_disk_fault(:full)
+    expect get("walk", "A") == "OK 1\nA"
+    expect get("walk", "B") == "ERR down"
   })
 }

@@ -9,9 +9,9 @@ import server/config
 import server/listener
 import server/saved_state
 import server/store
+import ./arrivals
 import ./names { Digest, Name }
 import ./pieces
-import ./pull
 import ./roles
 import ./state { database }
 import ./talk
@@ -21,17 +21,30 @@ data Options is cli.Cli {
   data: cli.File,       // the folder that holds the sheets and pictures
 }
 
-// **Arrived means saved.** A piece is recorded only during a pull that has checked and saved it.
-claim before store.Table<(Name, Digest), state.Received>.put(_, key, _) inside pull.run {
-  pieces.Folder.save(digest: key.1) returned some(_)
+// **Arrived means saved, and lost means found bad.** What's recorded of a piece is what has just
+// been found in its file, or written there.
+claim before store.Table<(Name, Digest), state.Received>.put(_, key, row) inside arrivals.save,
+    arrivals.recover,
+    arrivals.load {
+  if row.is_lost {
+    pieces.Folder.load(digest: key.1) returned none
+  } else {
+    pieces.Folder.save(digest: key.1) returned some(_)
+      or pieces.Folder.load(digest: key.1) returned some(_)
+  }
 }
 
 // `insert` is the other way to add a row, and both of these claim to leave `received` alone.
 claim never uses store.Table.insert except [state.State.offer, state.State.publish_if_whole]
 
+// And this is the other way to change one.
+claim never uses store.Table.update
+
 // **Room to read.** Nothing is ever deleted, so no write may take the memory that a `GET` needs.
+// Recording a loss takes none.
 claim before saved_state.Database.change(_, _, _) inside talk.serve_request {
-  last config.has_memory_for_growth(spare) returned true and spare >= 2 * pieces.max_piece_size
+  (last config.has_memory_for_growth(spare) returned true and spare >= 2 * pieces.max_piece_size)
+    or arrivals.record_losses called
 }
 
 // Nothing gets round the checks of `save` and `load`, or removes a piece's file.

@@ -15,7 +15,7 @@ pub fn open(path: Path) -> Folder {
   Folder { path }
 }
 
-// Shows that a piece was checked against its digest, and is safely on disk.
+// Shows that a piece was checked against its digest, and is in its file.
 pub check Saved { pub digest: Digest }
 
 // Returns none, and saves nothing, if the bytes don't match the digest.
@@ -34,8 +34,11 @@ pub fn Folder.save(self, digest: Digest, bytes: [u8]) -> Saved? {
 }
 
 // Returns none if the file has been damaged or lost since it was saved.
-pub fn Folder.load(self, digest: Digest) -> List<u8>? {
-  claim if succeeds and result is some(loaded) { sha256.sha256(loaded) == digest }
+pub fn Folder.load(self, digest: Digest) -> (List<u8>, Saved)? {
+  claim if succeeds and result is some((loaded, saved)) {
+    sha256.sha256(loaded) == digest and saved.digest == digest
+  }
+
   claim never uses files except [io.read]
 
   bytes = io.read(@path_of(digest), max_piece_size) catch e {
@@ -43,7 +46,7 @@ pub fn Folder.load(self, digest: Digest) -> List<u8>? {
     fail e
   }
 
-  if sha256.sha256(bytes) == digest { bytes } else { none }
+  if sha256.sha256(bytes) == digest { (bytes, Saved { digest }) } else { none }
 }
 
 fn Folder.path_of(self, digest: Digest) -> Path { "{@path}/{codec.hex(digest)}" }

@@ -1,10 +1,9 @@
 // The exchange in which the server does the asking, and the stage answers with pieces.
 import codec
 import server/listener
-import server/rules
 import server/saved_state
 import server/slots
-import ./memory
+import ./arrivals
 import ./names { Digest, Name }
 import ./pieces
 import ./protocol
@@ -26,12 +25,21 @@ fn request_all(edit connection: listener.Connection, folder: pieces.Folder, shot
   // A pull keeps to its own shot.
   claim before State.next_want(_, name, _, _) { name == shot }
   claim before State.keep_piece(_, name, _) { name == shot }
+  claim never uses State.lose_piece
 
-  // **Only what's used.** Each request is for a piece that was chosen since the one before it.
+  // **Only what's used.** Each request is for a piece that was chosen since the one before it, and
+  // since any file was looked at.
   claim before send_want(_, asked) {
     last State.next_want returned some(chosen)
       and chosen == asked
-      and State.next_want.calls.size == send_want.calls.size + 1
+      and State.next_want.calls.size == send_want.calls.size + arrivals.recover.calls.size + 1
+  }
+
+  // **Asked again only if it's bad.** A lost piece is requested only if the latest look says so.
+  claim before send_want(_, asked) {
+    if asked.is_lost {
+      last arrivals.recover(_, _, looked_at) returned false and looked_at == asked.digest
+    }
   }
 
   // Each choice is made from the saved state as it is then, and never from an earlier snapshot.
@@ -44,7 +52,8 @@ fn request_all(edit connection: listener.Connection, folder: pieces.Folder, shot
   // **Only once.** A piece that's saved is recorded before the next is chosen.
   claim before State.next_want(_, _, _, _) {
     after pieces.Folder.save(_, _, _) returned some(on_disk) {
-      any record(_, kept) returned _ { kept.digest == on_disk.digest }
+      saved_state.Database.change returned _
+        and any State.keep_piece(_, _, kept) returned _ { kept.digest == on_disk.digest }
     }
   }
 
@@ -52,6 +61,7 @@ fn request_all(edit connection: listener.Connection, folder: pieces.Folder, shot
 
   // A piece that the stage skips or damages waits for the next pull, so that this one can end.
   var passed_over = Set<Digest>(), position: Size = 0
+  var found_bad: Digest? = none  // the lost piece whose file was looked at just now, if any
   loop {
     if listener.is_draining() { fail listener.EndReason.draining }
 
@@ -59,6 +69,15 @@ fn request_all(edit connection: listener.Connection, folder: pieces.Folder, shot
     want = database.state().next_want(shot, position, passed_over) else return
     position = want.position
     digest = want.digest
+
+    // The sheet may change while the file is read, so this chooses again, whatever it finds.
+    if want.is_lost and found_bad != digest {
+      connection.reserve_memory(pieces.max_piece_size)
+      found_bad = if arrivals.recover(folder, shot, digest) { none } else { digest }
+      continue
+    }
+
+    found_bad = none
     send_want(edit connection, want)
 
     bytes = read_piece(edit connection) else {
@@ -66,9 +85,7 @@ fn request_all(edit connection: listener.Connection, folder: pieces.Folder, shot
       continue
     }
 
-    if folder.save(digest, bytes) is some(saved) {
-      record(shot, saved)
-    } else {
+    if not arrivals.save(folder, shot, digest, bytes) {
       passed_over.add(digest)
       connection.send("DAMAGED {codec.hex(digest)}\n")
     }
@@ -86,14 +103,4 @@ fn read_piece(edit connection: listener.Connection) -> List<u8>? {
     :piece(size) => connection.read_exact(size)
     :skip => none
   }
-}
-
-fn record(shot: Name, saved: pieces.Saved) {
-  claim before State.keep_piece(_, name, kept) { name == shot and kept.digest == saved.digest }
-  claim if succeeds {
-    saved_state.Database.change returned _ and State.keep_piece returned _
-  }
-
-  memory.check_room_to_save()
-  database.change(rules.no_caller(), (draft, _) => draft.keep_piece(shot, saved))
 }

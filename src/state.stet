@@ -19,7 +19,9 @@ pub Exposure is Ordered
 // A picture's bytes are those of its pieces, in order.
 pub data Picture { pieces: List<Digest> } where 1 <= pieces.size <= max_pieces_per_picture
 
-data Received {}
+// A piece is lost from when its file is found missing or changed, until it's found sound again.
+// Meanwhile it counts as not having arrived.
+pub data Received { is_lost: Bool = false }
 
 // The counters are kept apart from the sheet, which is large and seldom changes.
 pub data Shot {
@@ -61,9 +63,12 @@ pub State is saved_state.Stored {
       tx.keeps_rule("an offered picture is never changed or removed", pictures_are_fixed)
     proved require kept_pictures_are_fixed
 
-    pieces_are_kept = after.received.all_old_rows(before.received, _ => false)
+    pieces_are_kept = after.received.all_changes(
+      before.received,
+      (_, earlier, later) => later is some(row) and (earlier is not none or not row.is_lost),
+    )
     kept_pieces_are_kept =
-      tx.keeps_rule("a piece that has arrived is never forgotten", pieces_are_kept)
+      tx.keeps_rule("a piece is never forgotten, or lost before it has arrived", pieces_are_kept)
     proved require kept_pieces_are_kept
 
     publications_are_sound = after.publications.all_changes(
@@ -126,13 +131,23 @@ fn is_revised(before: State, after: State, name: Name) -> Bool {
 // What's true of every state that the server saves. Nothing checks this as it runs.
 spec fn State.is_valid(self) -> Bool {
   every name: Name {
-    @is_up_to_date(name) and @has_whole_publications(name) and @knows_latest_publication(name)
+    @is_up_to_date(name) and @has_complete_publications(name) and @knows_latest_publication(name)
   }
 }
 
-spec fn State.has_whole_publications(self, name: Name) -> Bool {
+spec fn State.has_complete_publications(self, name: Name) -> Bool {
   every revision: Size {
-    if @publications.row((name, revision)) is some(sheet) { @is_whole(name, sheet) }
+    if @publications.row((name, revision)) is some(sheet) { @is_complete(name, sheet) }
+  }
+}
+
+// Like `is_whole`, but pieces may have been lost since they arrived.
+spec fn State.is_complete(self, name: Name, sheet: Sheet) -> Bool {
+  every take_id in sheet.frames {
+    every pass in sheet.passes {
+      @pictures.row(Exposure { shot: name, take_id, pass }) is some(picture)
+        and every digest in picture.pieces { @received.row((name, digest)) is not none }
+    }
   }
 }
 
@@ -227,7 +242,7 @@ pub fn State.offer(edit self, exposure: Exposure, picture: Picture) {
 // A piece is kept even if the sheet dropped it while it was on its way, since a later revision may
 // bring it back.
 pub fn State.keep_piece(edit self, name: Name, saved: pieces.Saved) {
-  claim @received.row((name, saved.digest)) is not none
+  claim @holds(name, saved.digest)
   claim @received.differs_only_at(old @received, (name, saved.digest))
   claim identical(@pictures, old @pictures) and @has_same_sheets(old self)
   claim @is_up_to_date(name)
@@ -238,10 +253,32 @@ pub fn State.keep_piece(edit self, name: Name, saved: pieces.Saved) {
   @publish_if_whole(name)
 }
 
+// This replaces a row with one of the same size, so it takes no more memory.
+pub fn State.lose_piece(edit self, name: Name, digest: Digest) {
+  claim not @holds(name, digest)
+  claim @received.differs_only_at(old @received, (name, digest))
+
+  // No sheet or publication changes, and nor does anything that a WAIT watches.
+  claim identical(self, State { ..old self, received: @received })
+
+  if @has_piece(name, digest) { @received.put((name, digest), Received { is_lost: true }) }
+}
+
 pub fn State.has_piece(self, name: Name, digest: Digest) -> Bool {
+  claim result == @holds(name, digest)
+
+  @received.get((name, digest)) is some(row) and not row.is_lost
+}
+
+pub fn State.has_ever_had_piece(self, name: Name, digest: Digest) -> Bool {
   claim result == (@received.row((name, digest)) is not none)
 
   @received.has((name, digest))
+}
+
+// Whether the piece has arrived for the shot, and isn't lost.
+spec fn State.holds(self, name: Name, digest: Digest) -> Bool {
+  @received.row((name, digest)) == some(Received { is_lost: false })
 }
 
 // Whether every shot has the sheet and the revision that it had in `earlier`.
@@ -272,7 +309,14 @@ spec fn State.differs_only_in_shot(self, earlier: State, name: Name) -> Bool {
 
 // A piece to request. `position` is that of a frame which needs it, and `index` is the piece's own
 // in its picture. Both count from 0.
-pub data Want { position: Size, take_id: TakeId, pass: Name, index: Size, digest: Digest }
+pub data Want {
+  position: Size,
+  take_id: TakeId,
+  pass: Name,
+  index: Size,
+  digest: Digest,
+  is_lost: Bool,
+}
 
 // Returns a piece that the shot's sheet needs, looking first at the frames from `start` on.
 pub fn State.next_want(self, name: Name, start: Size, passed_over: Set<Digest>) -> Want? {
@@ -286,9 +330,12 @@ pub fn State.next_want(self, name: Name, start: Size, passed_over: Set<Digest>) 
       and picture.pieces.get(want.index) == some(want.digest)
   }
 
-  // **Only once.** It hasn't arrived before, under any name or revision.
+  // **Only once.** It hasn't arrived before, under any name or revision, unless it's now lost.
   claim if result is some(want) {
-    @received.row((name, want.digest)) is none and not passed_over.has(want.digest)
+    not passed_over.has(want.digest) and match @received.row((name, want.digest)) {
+      some(row) => row.is_lost and want.is_lost
+      none => not want.is_lost
+    }
   }
 
   // **Nothing is missed.** There's an answer as long as the sheet needs anything that's on offer.
@@ -310,7 +357,8 @@ pub fn State.next_want(self, name: Name, start: Size, passed_over: Set<Digest>) 
   take_id = sheet.frames[position]
   for pass in sheet.passes {
     if @first_wanted(Exposure { shot: name, take_id, pass }, passed_over) is some((index, digest)) {
-      return Want { position, take_id, pass, index, digest }
+      is_lost = @has_ever_had_piece(name, digest)
+      return Want { position, take_id, pass, index, digest, is_lost }
     }
   }
 
@@ -331,14 +379,12 @@ fn State.first_wanted(self, exposure: Exposure, passed_over: Set<Digest>) -> (Si
 // Whether there's nothing to ask the stage for in this exposure.
 spec fn State.is_settled(self, exposure: Exposure, passed_over: Set<Digest>) -> Bool {
   picture = @pictures.row(exposure) else return true
-  every digest in picture.pieces {
-    @received.row((exposure.shot, digest)) is not none or passed_over.has(digest)
-  }
+  every digest in picture.pieces { @holds(exposure.shot, digest) or passed_over.has(digest) }
 }
 
 // ## Publishing
 
-// Whether every piece of every pass of every frame has arrived.
+// Whether every piece of every pass of every frame has arrived, and none is lost.
 spec fn State.is_whole(self, name: Name, sheet: Sheet) -> Bool {
   every take_id in sheet.frames { @has_passes(name, take_id, sheet.passes) }
 }
@@ -346,7 +392,7 @@ spec fn State.is_whole(self, name: Name, sheet: Sheet) -> Bool {
 spec fn State.has_passes(self, name: Name, take_id: TakeId, passes: [Name]) -> Bool {
   every pass in passes {
     @pictures.row(Exposure { shot: name, take_id, pass }) is some(picture)
-      and every digest in picture.pieces { @received.row((name, digest)) is not none }
+      and every digest in picture.pieces { @holds(name, digest) }
   }
 }
 

@@ -10,7 +10,7 @@ fn sheet_of(cue: Str) -> Frozen<Sheet> { Frozen.of(sheets.parse("passes key\n{cu
 
 // Returns the name of the first rule that this edit breaks, or "" if it breaks none. The server's
 // own code would never make it. Revision 1 is published, and revision 2 is waiting for a take.
-fn rule_broken_by(make_edit: fn(edit State) fails sheets.BadSheet) -> Text {
+fn rule_broken_by(make_edit: fn(edit State) fails sheets.BadSheet | Refusal) -> Text {
   var before = State {}
   before.offer(exposure, Picture { pieces: [digest] })
   before.received.put(("sc1", digest), Received {})
@@ -31,6 +31,23 @@ test "a picture or a piece can't be taken back" {
   expect rule_broken_by(state => state.pictures.put(exposure, longer)).contains("offered picture")
   expect rule_broken_by(state => state.pictures.remove(exposure)).contains("offered picture")
   expect rule_broken_by(state => state.received.remove(("sc1", digest))).contains("never forgotten")
+}
+
+test "a piece can be lost, but only if it has arrived" {
+  lost = Received { is_lost: true }
+  expect rule_broken_by(state => state.received.put(("sc1", digest), lost)) == ""
+  expect rule_broken_by(state => state.received.put(("sc2", digest), lost))
+    .contains("before it has")
+}
+
+test "a sheet that uses a lost piece can't be published" {
+  is_lost = each(false, true)
+  broken = rule_broken_by(state => {
+    state.revise("sc1", 3, sheet_of("hold a/1 2"))
+    state.received.put(("sc1", digest), Received { is_lost })
+  })
+
+  expect broken.contains("only a whole, current sheet is published") == is_lost
 }
 
 test "a publication can't be changed, or made from a sheet that isn't whole and current" {

@@ -9,6 +9,7 @@ import server/config
 import server/listener
 import server/rules
 import server/saved_state
+import ./arrivals
 import ./memory
 import ./names { Digest, Name }
 import ./pieces
@@ -220,7 +221,9 @@ fn send_piece(
   digest: Digest,
 ) {
   // **Its own shot.** Nothing is sent unless the piece has arrived for the shot that was named.
-  claim before listener.Connection.send(_, _) { State.has_piece(_, shot, digest) returned true }
+  claim before listener.Connection.send(_, _) {
+    State.has_ever_had_piece(_, shot, digest) returned true
+  }
 
   // **Undamaged.** All that follows the first line is bytes that match the digest.
   claim before listener.Connection.send(_, sent) {
@@ -229,9 +232,9 @@ fn send_piece(
 
   claim if succeeds { listener.Connection.send.calls.size == 2 }
 
-  if not database.state().has_piece(shot, digest) { fail Refusal.unknown }
+  if not database.state().has_ever_had_piece(shot, digest) { fail Refusal.unknown }
   connection.reserve_memory(pieces.max_piece_size)
-  bytes = folder.load(digest) else {
+  bytes = arrivals.load(folder, shot, digest) else {
     Log.line("the file of piece {codec.hex(digest)} is damaged or missing")
     fail Refusal.damaged
   }

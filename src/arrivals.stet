@@ -1,0 +1,78 @@
+// Keeps each shot's record of its pieces in step with what the server finds in their files.
+import codec
+import server/listener
+import server/rules
+import server/saved_state
+import server/slots
+import ./memory
+import ./names { Digest, Name }
+import ./pieces
+import ./state { State, database }
+
+// Saves a piece that the stage has sent. Returns false if the bytes don't match the digest.
+pub fn save(folder: pieces.Folder, shot: Name, digest: Digest, bytes: [u8]) -> Bool {
+  in_turn(shot, digest, () => {
+    saved = folder.save(digest, bytes) else return false
+    record(shot, saved)
+    true
+  })
+}
+
+// Looks at a lost piece's file again. Returns whether it's sound, and so the piece is back.
+pub fn recover(folder: pieces.Folder, shot: Name, digest: Digest) -> Bool {
+  in_turn(shot, digest, () => {
+    (_, saved) = folder.load(digest) else return false
+    record(shot, saved)
+    true
+  })
+}
+
+// Returns a piece's bytes, or none if its file is bad, and records that it's back or that it's
+// lost.
+pub fn load(folder: pieces.Folder, shot: Name, digest: Digest) -> List<u8>? {
+  // There's usually nothing to record, and then readers needn't take turns.
+  if database.state().has_piece(shot, digest) and folder.load(digest) is some((bytes, _)) {
+    return bytes
+  }
+
+  in_turn(shot, digest, () => {
+    (bytes, saved) = folder.load(digest) else {
+      record_losses([(shot, digest)])
+      return none
+    }
+
+    // If this fails, the piece stays lost until the next look, but it can still be sent.
+    record(shot, saved) catch e { Log.line("can't record that a piece is back: {e}") }
+    some(bytes)
+  })
+}
+
+// Using a file and recording the outcome both wait. Without turns, an old finding could be recorded
+// after a newer one, and leave a mended piece lost, or a lost one counted.
+fn in_turn<R, E>(shot: Name, digest: Digest, work: fn() -> R fails E) -> R
+    fails E | listener.EndReason {
+  slots.run_when_free("{shot} {codec.hex(digest)}", () => 1, forever, work)
+    else fail listener.EndReason.aborted
+}
+
+fn record(shot: Name, saved: pieces.Saved) {
+  claim before State.keep_piece(_, name, kept) { name == shot and kept.digest == saved.digest }
+  claim if succeeds {
+    saved_state.Database.change returned _ and State.keep_piece returned _
+  }
+
+  memory.check_room_to_save()
+  database.change(rules.no_caller(), (draft, _) => draft.keep_piece(shot, saved))
+}
+
+// A loss takes no room, so it's saved even when memory is full, and is known once there's more.
+fn record_losses(lost: [(Name, Digest)]) {
+  database.change(rules.no_caller(), (draft, tx) => {
+    tx.allow_when_full()
+    for (shot, digest) in lost { draft.lose_piece(shot, digest) }
+  }) catch e {
+    // Going on is safe only while nothing can be published.
+    if not memory.is_full() { fail e }
+    Log.line("can't record that a piece is lost: {e}")
+  }
+}
