@@ -29,9 +29,9 @@ SPEC.md is a short brief. These are the choices that its owner is likeliest to w
 - A `FETCH` lists a held picture's digests at each of its frames. It's for the compositor's client to `GET` each only once, as the example does.
 - `GET` serves any piece that has arrived, even before its revision is published.
 - Sending the current revision again with the same text, or the same offer again, succeeds and changes nothing.
-- Once the saved state takes 70% of the memory limit, less 16 MiB, every write gets `ERR down`, even a repeat. What's published can still be fetched, and a loss is still saved, since it takes no room.
+- Once the saved state takes 70% of the memory limit, less 16 MiB, every write gets `ERR down`, even a repeat. What's published can still be fetched, and a loss is still saved.
 - While the memory or the disk is full, `GET` sends a lost piece whose file is sound again, but the piece stays lost until it's looked at when there's room.
-- If the disk can't save a new loss, the `GET` that found it gets `ERR down` and not `ERR damaged`, since rule 10 couldn't be kept after that reply.
+- If the disk can't save a new loss, the `GET` that found it gets `ERR down` and not `ERR damaged`, since rule 10 couldn't be kept after that reply. For the same reason, a server that finds a new loss as it starts, and whose disk can't save that, exits.
 - A file that's there but can't be read, as with the wrong permissions, isn't a loss. A request that reads it gets `ERR down`, and the log names the file.
 - If a take lacks one of the sheet's passes, its other passes are still pulled, and the shot waits.
 - A connection is closed after 30 seconds of silence before signing in, partway through a request or after a `WANT`, which frees the shot for another pull. One request or piece may take 5 minutes to arrive. Between requests the limit is an hour, and a `WAIT` has none.

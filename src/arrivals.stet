@@ -9,6 +9,34 @@ import ./names { Digest, Name }
 import ./pieces
 import ./state { State, database }
 
+// This keeps the search for missing files within what memory is left when it's full.
+const pieces_per_batch = 1_000
+
+// Records which pieces have no file. Call this before serving anyone, since it doesn't take turns.
+pub fn find_missing(folder: pieces.Folder) {
+  var last: (Name, Digest)? = none, count = 0
+  loop {
+    batch = database.state().pieces_after(last, pieces_per_batch)
+    if batch.is_empty() { break }
+    last = batch.last()
+
+    var missing = List<(Name, Digest)>()
+    for (shot, digest) in batch {
+      is_missing = folder.is_missing(digest) catch e {
+        Log.line("can't use a piece's file: {e}")
+        continue
+      }
+
+      if is_missing { missing.push((shot, digest)) }
+    }
+
+    if not missing.is_empty() { record_losses(missing) }
+    count += missing.size
+  }
+
+  if count > 0 { Log.line("pieces whose files are missing: {count}") }
+}
+
 // Saves a piece that the stage has sent. Returns false if the bytes don't match the digest.
 pub fn save(folder: pieces.Folder, shot: Name, digest: Digest, bytes: [u8]) -> Bool {
   in_turn(shot, digest, () => {
@@ -65,7 +93,8 @@ fn record(shot: Name, saved: pieces.Saved) {
   database.change(rules.no_caller(), (draft, _) => draft.keep_piece(shot, saved))
 }
 
-// A loss takes no room, so it's saved even when memory is full, and is known once there's more.
+// Losses are saved even when memory is full, so that they're known once there's more. Each adds 3
+// bytes to a row, which is too little to use up what `memory` keeps spare.
 fn record_losses(lost: [(Name, Digest)]) {
   database.change(rules.no_caller(), (draft, tx) => {
     tx.allow_when_full()

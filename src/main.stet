@@ -25,9 +25,11 @@ data Options is cli.Cli {
 // been found in its file, or written there.
 claim before store.Table<(Name, Digest), state.Received>.put(_, key, row) inside arrivals.save,
     arrivals.recover,
-    arrivals.load {
+    arrivals.load,
+    arrivals.find_missing {
   if row.is_lost {
     pieces.Folder.load(digest: key.1) returned none
+      or pieces.Folder.is_missing(digest: key.1) returned true
   } else {
     pieces.Folder.save(digest: key.1) returned some(_)
       or pieces.Folder.load(digest: key.1) returned some(_)
@@ -41,7 +43,7 @@ claim never uses store.Table.insert except [state.State.offer, state.State.publi
 claim never uses store.Table.update
 
 // **Room to read.** Nothing is ever deleted, so no write may take the memory that a `GET` needs.
-// Recording a loss takes none.
+// Recording a loss adds no row, and is let off.
 claim before saved_state.Database.change(_, _, _) inside talk.serve_request {
   (last config.has_memory_for_growth(spare) returned true and spare >= 2 * pieces.max_piece_size)
     or arrivals.record_losses called
@@ -52,6 +54,7 @@ claim never uses files except [
   pieces.open,
   pieces.Folder.save,
   pieces.Folder.load,
+  pieces.Folder.is_missing,
   saved_state.Database.open_in,
   saved_state.Database.attend,
   saved_state.Store,
@@ -64,7 +67,10 @@ fn main() {
   data = options.data.path()
   with saved_state.Store = database.open_in(data) {
     folder = pieces.open("{data}/pieces")
-    database.upkeep().run(() => serve(options.listen, folder, tokens))
+    database.upkeep().run(() => {
+      arrivals.find_missing(folder)
+      serve(options.listen, folder, tokens)
+    })
   }
 }
 

@@ -49,4 +49,13 @@ pub fn Folder.load(self, digest: Digest) -> (List<u8>, Saved)? {
   if sha256.sha256(bytes) == digest { (bytes, Saved { digest }) } else { none }
 }
 
+// This doesn't read the file, so it can't tell whether it has changed.
+pub fn Folder.is_missing(self, digest: Digest) -> Bool {
+  claim before io.stat(path) { path == @path_of(digest) }
+  claim if succeeds { last io.stat returned found and result == (found is none) }
+  claim never uses files except [io.stat]
+
+  io.stat(@path_of(digest)) is none
+}
+
 fn Folder.path_of(self, digest: Digest) -> Path { "{@path}/{codec.hex(digest)}" }

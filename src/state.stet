@@ -253,7 +253,6 @@ pub fn State.keep_piece(edit self, name: Name, saved: pieces.Saved) {
   @publish_if_whole(name)
 }
 
-// This replaces a row with one of the same size, so it takes no more memory.
 pub fn State.lose_piece(edit self, name: Name, digest: Digest) {
   claim not @holds(name, digest)
   claim @received.differs_only_at(old @received, (name, digest))
@@ -274,6 +273,11 @@ pub fn State.has_ever_had_piece(self, name: Name, digest: Digest) -> Bool {
   claim result == (@received.row((name, digest)) is not none)
 
   @received.has((name, digest))
+}
+
+// Returns the next of the pieces that have ever arrived, for any shot.
+pub fn State.pieces_after(self, last: (Name, Digest)?, limit: Size) -> List<(Name, Digest)> {
+  @received.all().after(last).limit(limit).keys()
 }
 
 // Whether the piece has arrived for the shot, and isn't lost.

@@ -1,14 +1,15 @@
 #!/usr/bin/env python3
-"""Fills the server's memory with each kind of saved data, and reads a shot before and after a restart."""
+"""Fills the server's memory with each kind of saved data, and reads sound and bad pieces before and after a restart."""
 import socket
 from concurrent.futures import ThreadPoolExecutor
 from itertools import count
 
-from harness import PASSES, PIECE_SIZE, Refused, connect, digest_of, get_piece, pull, revise, running_server
+from harness import PASSES, PIECE_SIZE, Refused, connect, digest_of, file_of, get_piece, pull, revise, running_server
 
 socket.setdefaulttimeout(60)
 PIECE = b"x" * PIECE_SIZE
 DIGEST = digest_of(PIECE)
+CHANGED, REMOVED = digest_of(b"changed"), digest_of(b"removed")
 
 
 def sheets(frames, passes=1, comments=0):
@@ -46,6 +47,15 @@ def read_published_shot():
     assert get_piece(compositor, "kept", DIGEST) == PIECE
 
 
+def expect_damaged(digest):
+    try:
+        get_piece(connect("compositor"), "hurt", digest)
+    except Refused as refusal:
+        assert str(refusal) == "ERR damaged", refusal
+    else:
+        raise AssertionError("it was sent")
+
+
 # Each list and text is tried at just over a power of two, where spare capacity would cost the most.
 # Small rows come from many clients, whose saves share the disk's syncs.
 fillers = [
@@ -59,15 +69,30 @@ fillers = [
     (pictures(64), 16),
 ]
 for at, ((role, request_for), clients) in enumerate(fillers):
-    with running_server(f"data{at}", STET_MEMORY="64M"):
+    data = f"data{at}"
+    with running_server(data, STET_MEMORY="64M"):
+        assert connect("stage").ask(f"OFFER hurt a/1 key {CHANGED} {REMOVED}") == ["OK"]
+        assert revise("hurt", 1, ["key"], ["hold a/1 1"]) == ["OK", "1"]
+        assert pull("hurt", {CHANGED: b"changed", REMOVED: b"removed"}) == ["OK", "1", "1"]
         assert connect("stage").ask(f"OFFER kept a/1 key {DIGEST}") == ["OK"]
         assert revise("kept", 1, ["key"], ["hold a/1 1"]) == ["OK", "1"]
         assert pull("kept", {DIGEST: PIECE}) == ["OK", "1", "1"]
         fill(role, request_for, clients)
         read_published_shot()
-    with running_server(f"data{at}", STET_MEMORY="64M"):
+        file_of(CHANGED, data).write_bytes(b"Changed")
+        expect_damaged(CHANGED)
+    file_of(REMOVED, data).unlink()
+    with running_server(data, STET_MEMORY="64M"):
         read_published_shot()
+        expect_damaged(REMOVED)
+        file_of(REMOVED, data).write_bytes(b"removed")
+        assert get_piece(connect("compositor"), "hurt", REMOVED) == b"removed"
 
     # The data takes no more memory than when it was saved, so a little more is room for a write.
-    with running_server(f"data{at}", STET_MEMORY="66M"):
+    with running_server(data, STET_MEMORY="66M"):
         assert revise("next", 1, ["key"], ["hold a/1 1"]) == ["OK", "1"], at
+
+        # What was found while there was no room hasn't been forgotten.
+        assert revise("hurt", 2, ["key"], ["hold a/1 1"]) == ["OK", "1"]
+        assert connect("stage").ask("STATUS hurt") == ["OK", "2", "1", "1"], at
+        assert pull("hurt", {CHANGED: b"changed"}) == ["OK", "2", "2"]

@@ -28,6 +28,10 @@ def running_server(data="data", **settings):
     assert code == 0
 
 
+def file_of(digest, data="data"):
+    return Path(data, "pieces", digest)
+
+
 def connect(role):
     return Connection(SERVER, f"{role}-secret-token")
 

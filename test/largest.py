@@ -6,6 +6,8 @@ from concurrent.futures import ThreadPoolExecutor
 
 from harness import PASSES, PIECE_SIZE, Refused, connect, digest_of, get_piece, pull, revise, running_server
 
+CROWD = [f"crowd{number}" for number in range(20)]
+
 
 def slowest_sheet():
     cues = ["hold a/1 9999"] + ["replace a/1 a/2", "replace a/2 a/1"] * 9_999
@@ -79,8 +81,44 @@ def many_stages():
         list(pool.map(film, [f"set{number}" for number in range(32)]))
 
 
-with running_server():
-    for check in [slowest_sheet, oversized_sheet, longest_status, fullest_shot, largest_picture, many_stages]:
-        began = time.monotonic()
-        check()
-        print(f"{check.__name__}: {time.monotonic() - began:.1f} s", flush=True)
+def many_pieces():
+    """There are more than the server looks for in one batch as it starts."""
+    def film(shot):
+        pieces = {digest_of(b"%d" % number): b"%d" % number for number in range(64)}
+        assert connect("stage").ask(f"OFFER {shot} a/1 key {' '.join(pieces)}") == ["OK"]
+        assert revise(shot, 1, ["key"], ["hold a/1 1"]) == ["OK", "1"]
+        assert pull(shot, pieces) == ["OK", "1", "1"]
+
+    with ThreadPoolExecutor(len(CROWD)) as pool:
+        list(pool.map(film, CROWD))
+
+
+def everything_lost():
+    stage = connect("stage")
+    for shot in ["big", *CROWD]:
+        assert stage.ask(f"STATUS {shot}") == ["OK", "1", "1", "1"]
+        assert stage.read() == ["a/1", "key", "0/64"]
+    assert connect("stage").ask("STATUS full") == ["OK", "1", "1", "15616"]
+
+
+def everything_restored():
+    def recover(shot):
+        assert pull(shot, {}) == ["OK", "1", "1"]
+        assert connect("stage").ask(f"STATUS {shot}") == ["OK", "1", "1", "0"]
+
+    os.replace("moved", "data/pieces")
+    with ThreadPoolExecutor(len(CROWD)) as pool:
+        list(pool.map(recover, ["big", "full", *CROWD]))
+
+
+def run(*checks):
+    with running_server():
+        for check in checks:
+            began = time.monotonic()
+            check()
+            print(f"{check.__name__}: {time.monotonic() - began:.1f} s", flush=True)
+
+
+run(slowest_sheet, oversized_sheet, longest_status, fullest_shot, largest_picture, many_stages, many_pieces)
+os.rename("data/pieces", "moved")
+run(everything_lost, everything_restored)
