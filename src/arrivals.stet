@@ -1,5 +1,6 @@
 // Keeps each shot's record of its pieces in step with what the server finds in their files.
 import codec
+import sha256
 import server/listener
 import server/rules
 import server/saved_state
@@ -22,6 +23,8 @@ pub fn find_missing(folder: pieces.Folder) {
 
     var missing = List<(Name, Digest)>()
     for (shot, digest) in batch {
+      invariant every key in missing { pieces.Folder.is_missing(digest: key.1) returned true }
+
       is_missing = folder.is_missing(digest) catch e {
         Log.line("can't use a piece's file: {e}")
         continue
@@ -39,6 +42,8 @@ pub fn find_missing(folder: pieces.Folder) {
 
 // Saves a piece that the stage has sent. Returns false if the bytes don't match the digest.
 pub fn save(folder: pieces.Folder, shot: Name, digest: Digest, bytes: [u8]) -> Bool {
+  claim if succeeds { result == (sha256.sha256(bytes) == digest) }
+
   in_turn(shot, digest, () => {
     saved = folder.save(digest, bytes) else return false
     record(shot, saved)
@@ -48,6 +53,8 @@ pub fn save(folder: pieces.Folder, shot: Name, digest: Digest, bytes: [u8]) -> B
 
 // Looks at a lost piece's file again. Returns whether it's sound, and so the piece is back.
 pub fn recover(folder: pieces.Folder, shot: Name, digest: Digest) -> Bool {
+  claim if succeeds and not result { pieces.Folder.load(digest: digest) returned none }
+
   in_turn(shot, digest, () => {
     (_, saved) = folder.load(digest) else return false
     record(shot, saved)
@@ -55,24 +62,38 @@ pub fn recover(folder: pieces.Folder, shot: Name, digest: Digest) -> Bool {
   })
 }
 
-// Returns a piece's bytes, or none if its file is bad, and records that it's back or that it's
-// lost.
+// Returns a piece's bytes, or none if its file is bad. It may find the piece lost, or back.
 pub fn load(folder: pieces.Folder, shot: Name, digest: Digest) -> List<u8>? {
+  claim if succeeds and result is some(loaded) { sha256.sha256(loaded) == digest }
+
+  // It keeps to the shot and the piece that were named.
+  claim before State.keep_piece(_, name, kept) { name == shot and kept.digest == digest }
+  claim before State.lose_pieces(_, lost) { lost == [(shot, digest)] }
+
   // There's usually nothing to record, and then readers needn't take turns.
   if database.state().has_piece(shot, digest) and folder.load(digest) is some((bytes, _)) {
     return bytes
   }
 
-  in_turn(shot, digest, () => {
-    (bytes, saved) = folder.load(digest) else {
-      record_losses([(shot, digest)])
-      return none
-    }
+  in_turn(shot, digest, () => load_and_record(folder, shot, digest))
+}
 
-    // If this fails, the piece stays lost until the next look, but it can still be sent.
-    record(shot, saved) catch e { Log.line("can't record that a piece is back: {e}") }
-    some(bytes)
-  })
+fn load_and_record(folder: pieces.Folder, shot: Name, digest: Digest) -> List<u8>? {
+  claim if succeeds {
+    match result {
+      some(loaded) => sha256.sha256(loaded) == digest
+      none => record_losses returned _
+    }
+  }
+
+  (bytes, saved) = folder.load(digest) else {
+    record_losses([(shot, digest)])
+    return none
+  }
+
+  // If this fails, the piece stays lost until the next look, but it can still be sent.
+  record(shot, saved) catch e { Log.line("can't record that a piece is back: {e}") }
+  bytes
 }
 
 // Using a file and recording the outcome both wait. Without turns, an old finding could be recorded
@@ -96,9 +117,14 @@ fn record(shot: Name, saved: pieces.Saved) {
 // Losses are saved even when memory is full, so that they're known once there's more. Each adds 3
 // bytes to a row, which is too little to use up what `memory` keeps spare.
 fn record_losses(lost: [(Name, Digest)]) {
+  claim if succeeds {
+    (saved_state.Database.change returned _ and State.lose_pieces returned _)
+      or memory.is_full returned true
+  }
+
   database.change(rules.no_caller(), (draft, tx) => {
     tx.allow_when_full()
-    for (shot, digest) in lost { draft.lose_piece(shot, digest) }
+    draft.lose_pieces(lost)
   }) catch e {
     // Going on is safe only while nothing can be published.
     if not memory.is_full() { fail e }

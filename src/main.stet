@@ -44,9 +44,15 @@ claim never uses store.Table.update
 
 // **Room to read.** Nothing is ever deleted, so no write may take the memory that a `GET` needs.
 // Recording a loss adds no row, and is let off.
-claim before saved_state.Database.change(_, _, _) inside talk.serve_request {
+claim before saved_state.Database.change(_, _, _) inside talk.receive_sheet,
+    talk.receive_offer,
+    arrivals.save,
+    arrivals.recover,
+    arrivals.load,
+    arrivals.find_missing {
   (last config.has_memory_for_growth(spare) returned true and spare >= 2 * pieces.max_piece_size)
-    or arrivals.record_losses called
+    or last pieces.Folder.load returned none
+    or pieces.Folder.is_missing called
 }
 
 // Nothing gets round the checks of `save` and `load`, or removes a piece's file.

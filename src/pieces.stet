@@ -39,6 +39,13 @@ pub fn Folder.load(self, digest: Digest) -> (List<u8>, Saved)? {
     sha256.sha256(loaded) == digest and saved.digest == digest
   }
 
+  // A sound file is never taken for a bad one.
+  claim before io.read(path, max_bytes) { path == @path_of(digest) and max_bytes >= 8 << 20 }
+  claim if succeeds and result is none {
+    (any io.read failed problem { problem.reason is :too_large | :missing })
+      or any io.read returned contents { sha256.sha256(contents) != digest }
+  }
+
   claim never uses files except [io.read]
 
   bytes = io.read(@path_of(digest), max_piece_size) catch e {

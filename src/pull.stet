@@ -25,7 +25,7 @@ fn request_all(edit connection: listener.Connection, folder: pieces.Folder, shot
   // A pull keeps to its own shot.
   claim before State.next_want(_, name, _, _) { name == shot }
   claim before State.keep_piece(_, name, _) { name == shot }
-  claim never uses State.lose_piece
+  claim never uses State.lose_pieces
 
   // **Only what's used.** Each request is for a piece that was chosen since the one before it, and
   // since any file was looked at.
@@ -52,8 +52,7 @@ fn request_all(edit connection: listener.Connection, folder: pieces.Folder, shot
   // **Only once.** A piece that's saved is recorded before the next is chosen.
   claim before State.next_want(_, _, _, _) {
     after pieces.Folder.save(_, _, _) returned some(on_disk) {
-      saved_state.Database.change returned _
-        and any State.keep_piece(_, _, kept) returned _ { kept.digest == on_disk.digest }
+      any arrivals.record(_, kept) returned _ { kept.digest == on_disk.digest }
     }
   }
 
@@ -63,6 +62,10 @@ fn request_all(edit connection: listener.Connection, folder: pieces.Folder, shot
   var passed_over = Set<Digest>(), position: Size = 0
   var found_bad: Digest? = none  // the lost piece whose file was looked at just now, if any
   loop {
+    invariant if found_bad is some(bad) {
+      last arrivals.recover(_, _, looked_at) returned false and looked_at == bad
+    }
+
     if listener.is_draining() { fail listener.EndReason.draining }
 
     // Choosing each piece afresh is what makes a pull follow a sheet that changes.

@@ -253,14 +253,27 @@ pub fn State.keep_piece(edit self, name: Name, saved: pieces.Saved) {
   @publish_if_whole(name)
 }
 
-pub fn State.lose_piece(edit self, name: Name, digest: Digest) {
-  claim not @holds(name, digest)
-  claim @received.differs_only_at(old @received, (name, digest))
+pub fn State.lose_pieces(edit self, lost: [(Name, Digest)]) {
+  claim every key in lost { not @holds(key.0, key.1) }
+  claim @has_only_lost(old self, lost)
 
-  // No sheet or publication changes, and nor does anything that a WAIT watches.
-  claim identical(self, State { ..old self, received: @received })
+  for done, (name, digest) in lost {
+    invariant every key in lost[..done] { not @holds(key.0, key.1) }
+    invariant @has_only_lost(old self, lost)
 
-  if @has_piece(name, digest) { @received.put((name, digest), Received { is_lost: true }) }
+    if @has_piece(name, digest) { @received.put((name, digest), Received { is_lost: true }) }
+  }
+}
+
+// Whether all that's different is that some of these pieces had arrived, and are now lost. So no
+// sheet or publication has changed, and nor has anything that a WAIT watches.
+spec fn State.has_only_lost(self, earlier: State, lost: [(Name, Digest)]) -> Bool {
+  identical(self, State { ..earlier, received: @received }) and every key: (Name, Digest) {
+    identical(@received.row(key), earlier.received.row(key))
+      or (lost.has(key)
+        and earlier.holds(key.0, key.1)
+        and @received.row(key) == some(Received { is_lost: true }))
+  }
 }
 
 pub fn State.has_piece(self, name: Name, digest: Digest) -> Bool {
