@@ -7,16 +7,20 @@ import tempfile
 from itertools import combinations, product
 from pathlib import Path
 
-from harness import PIECE_SIZE, SERVER, connect, running_server
+from harness import PIECE_SIZE, SERVER, connect, digest_of, file_of, running_server
 
 CLIENT = Path(__file__).resolve().parent.parent / "examples" / "client.py"
 PROTOCOL_WORDS = ["OK", "ERR", "END", "WANT", "DAMAGED", "PIECE", "SKIP"]
 
 
+def outcome(role, *arguments):
+    settings = {**os.environ, "SERVER": SERVER, "TOKEN": f"{role}-secret-token"}
+    return subprocess.run([sys.executable, CLIENT, *arguments], env=settings, capture_output=True, text=True, timeout=60)
+
+
 def run(role, *arguments):
     """Returns what the client printed, after `failed: ` if it failed."""
-    settings = {**os.environ, "SERVER": SERVER, "TOKEN": f"{role}-secret-token"}
-    done = subprocess.run([sys.executable, CLIENT, *arguments], env=settings, capture_output=True, text=True, timeout=60)
+    done = outcome(role, *arguments)
     return f"failed: {done.stderr.strip()}" if done.returncode else done.stdout.strip()
 
 
@@ -113,6 +117,19 @@ def every_piece_that_the_folder_has_is_sent():
         check(upload(f"parts{at}", files), f"sent {sent} pieces: revision 1, published {int(sent == 2)}")
 
 
+def two_damaged_pictures():
+    files = {"a/1/key.raw": "pose a", "b/1/key.raw": "pose b"}
+    submit("walk", "passes key\nhold a/1 2\nhold b/1 1\n")
+    upload("walk", files)
+    for content in files.values():
+        file_of(digest_of(content.encode())).write_text("rotten")
+    done = outcome("compositor", "fetch", "walk", "comp", "raw")
+    assert done.returncode == 1 and "a/1 key" in done.stderr and "b/1 key" in done.stderr, done
+    assert not Path("comp/walk-r1").exists()
+    check(upload("walk", files), "sent 2 pieces: revision 1, published 1")
+    check(fetch("walk"), {"key/0001.raw": "pose a", "key/0002.raw": "pose a", "key/0003.raw": "pose b"})
+
+
 with running_server():
     sheet_with_an_end_line()
     pass_called_err()
@@ -122,3 +139,4 @@ with running_server():
     two_files_for_one_picture()
     same_bytes_under_another_name()
     every_piece_that_the_folder_has_is_sent()
+    two_damaged_pictures()
