@@ -130,6 +130,35 @@ def two_damaged_pictures():
     check(fetch("walk"), {"key/0001.raw": "pose a", "key/0002.raw": "pose a", "key/0003.raw": "pose b"})
 
 
+def one_fetch_finds_all_the_damage():
+    """Whichever pieces are bad, each picture that has one is named once, and one upload mends them."""
+    full = "f" * PIECE_SIZE
+    pictures = {"a/1 key": [full, "tail"], "a/1 rim": ["blank"], "b/1 key": ["tail"], "b/1 rim": ["blank"]}
+    files = {f"{name.replace(' ', '/')}.raw": "".join(pieces) for name, pieces in pictures.items()}
+    submit("hurt", "passes key rim\nhold a/1 2\nhold b/1 1\nrepeat 1 3 1\n")
+    upload("hurt", files)
+    for count in [1, 2, 3]:
+        for bad in combinations([full, "tail", "blank"], count):
+            for piece in bad:
+                file_of(digest_of(piece.encode())).unlink()
+            done = outcome("compositor", "fetch", "hurt", "unsaved", "raw")
+            check((done.returncode, done.stdout, os.listdir("unsaved")), (1, "", []))
+            for name, pieces in pictures.items():
+                check((name, done.stderr.count(name)), (name, int(any(piece in bad for piece in pieces))))
+            check(upload("hurt", files), f"sent {count} pieces: revision 1, published 1")
+    check(len(fetch("hurt")), 12)
+
+
+def each_piece_of_a_damaged_picture_is_tried():
+    files = {"a/1/key.raw": "g" * PIECE_SIZE + "end"}
+    submit("long", "passes key\nhold a/1 1\n")
+    upload("long", files)
+    for piece in [b"g" * PIECE_SIZE, b"end"]:
+        file_of(digest_of(piece)).unlink()
+    check(outcome("compositor", "fetch", "long", "comp", "raw").returncode, 1)
+    check(run("stage", "status", "long"), "revision 1, published 1\na/1 key 0/2")
+
+
 with running_server():
     sheet_with_an_end_line()
     pass_called_err()
@@ -139,4 +168,6 @@ with running_server():
     two_files_for_one_picture()
     same_bytes_under_another_name()
     every_piece_that_the_folder_has_is_sent()
+    one_fetch_finds_all_the_damage()
+    each_piece_of_a_damaged_picture_is_tried()
     two_damaged_pictures()
