@@ -21,6 +21,10 @@ class Refused(Exception):
     pass
 
 
+class Damaged(Refused):
+    pass
+
+
 class Connection:
     def __init__(self, server, token):
         host, port = server.rsplit(":", 1)
@@ -40,12 +44,16 @@ class Connection:
         """Like `read`, for a line that may be a refusal. One in a listing may just be a pass called ERR."""
         words = self.read()
         if words[0] == "ERR":
-            raise Refused(" ".join(words))
+            raise (Damaged if words[1] == "damaged" else Refused)(" ".join(words))
         return words
 
     def ask(self, request, body=b""):
         self.socket.sendall(f"{request}\n".encode() + body)
         return self.read_reply()
+
+
+def complain(problem):
+    print(f"client.py: {problem}", file=sys.stderr)
 
 
 def digest_of(piece):
@@ -113,8 +121,20 @@ def get_piece(connection, shot, digest):
     _, size = connection.ask(f"GET {shot} {digest}")
     piece = connection.input.read(int(size))
     if digest_of(piece) != digest:
-        raise Refused(f"piece {digest} was damaged on its way")
+        raise Damaged(f"piece {digest} was damaged on its way")
     return piece
+
+
+def save_picture(connection, shot, digests, file):
+    """Returns why it's damaged, if it is. The server learns of a loss only by a GET, so this tries every piece."""
+    damage = None
+    with file.open("wb") as picture:
+        for digest in digests:
+            try:
+                picture.write(get_piece(connection, shot, digest))
+            except Damaged as failure:
+                damage = failure
+    return damage
 
 
 def fetch(connection, shot, folder, extension):
@@ -131,17 +151,21 @@ def fetch(connection, shot, folder, extension):
     os.makedirs(folder, exist_ok=True)
     with tempfile.TemporaryDirectory(dir=folder, prefix=".") as scratch:
         draft = Path(scratch, shot)
-        saved = {}
-        for lighting, number, _, *digests in frames:
+        saved, damaged = {}, set()
+        for lighting, number, take, *digests in frames:
             file = draft / lighting / f"{number}.{extension}"
             file.parent.mkdir(parents=True, exist_ok=True)
             if tuple(digests) in saved:
-                os.link(saved[tuple(digests)], file)
-                continue
-            with file.open("wb") as picture:
-                for digest in digests:
-                    picture.write(get_piece(connection, shot, digest))
-            saved[tuple(digests)] = file
+                first, damage = saved[tuple(digests)]
+                os.link(first, file)
+            else:
+                damage = save_picture(connection, shot, digests, file)
+                saved[tuple(digests)] = file, damage
+            if damage and (take, lighting) not in damaged:
+                damaged.add((take, lighting))
+                complain(f"{take} {lighting}: {damage}")
+        if damaged:
+            raise Refused(f"{target} wasn't saved. Have the stage upload the shot, and fetch it again")
         draft.rename(target)
     print(f"{target}: {count} frames of {' '.join(passes)}, from {len(saved)} pictures")
 
