@@ -7,7 +7,7 @@ import tempfile
 from itertools import combinations, product
 from pathlib import Path
 
-from harness import PIECE_SIZE, SERVER, connect, digest_of, file_of, running_server
+from harness import PIECE_SIZE, SERVER, connect, digest_of, file_of, revise, running_server
 
 CLIENT = Path(__file__).resolve().parent.parent / "examples" / "client.py"
 PROTOCOL_WORDS = ["OK", "ERR", "END", "WANT", "DAMAGED", "PIECE", "SKIP"]
@@ -29,12 +29,17 @@ def submit(shot, text):
     return run("animator", "sheet", shot, "1", "sheet")
 
 
-def upload(shot, files):
-    """Uploads a new folder that holds just these files."""
+def folder_of(files):
+    """Makes a new folder that holds just these files."""
     folder = tempfile.mkdtemp(dir=".")
     for name, content in files.items():
         Path(folder, name).parent.mkdir(parents=True, exist_ok=True)
         Path(folder, name).write_text(content)
+    return folder
+
+
+def upload(shot, files):
+    folder = folder_of(files)
     return run("stage", "upload", shot, folder).replace(f"{Path(folder)}/", "")
 
 
@@ -159,6 +164,26 @@ def each_piece_of_a_damaged_picture_is_tried():
     check(run("stage", "status", "long"), "revision 1, published 1\na/1 key 0/2")
 
 
+def upload_with_problems(shot, folder):
+    """Returns the usual line, and the reason for each file that was named."""
+    done = outcome("stage", "upload", shot, folder)
+    check(done.returncode, 1)
+    problems = [line.removeprefix(f"client.py: {Path(folder)}/").split(": ", 1) for line in done.stderr.splitlines()]
+    check(len(dict(problems)), len(problems))
+    return done.stdout.strip(), dict(problems)
+
+
+def picture_offered_while_it_was_being_written():
+    check(upload("jump", {"a/1/key.txt": "hal"}), "sent 0 pieces: revision 0, published 0")
+    bad = {"a/1/key.txt": "half", "a/1/rim.txt": "1", "b/1/key.txt": "", "b/2/key copy.txt": "2", "b/notes/key.txt": "3"}
+    submit("jump", "passes key\nhold a/2 2\n")
+    line, problems = upload_with_problems("jump", folder_of({**bad, "a/2/key.txt": "retake"}))
+    check((line, set(problems)), ("sent 1 pieces: revision 1, published 1", set(bad)))
+    check(problems["a/1/key.txt"], "ERR conflict")
+    revise("jump", 2, ["rim"], ["hold a/1 1"])
+    check(run("stage", "status", "jump"), "revision 2, published 1\na/1 rim unoffered")
+
+
 with running_server():
     sheet_with_an_end_line()
     pass_called_err()
@@ -171,3 +196,4 @@ with running_server():
     one_fetch_finds_all_the_damage()
     each_piece_of_a_damaged_picture_is_tried()
     two_damaged_pictures()
+    picture_offered_while_it_was_being_written()
