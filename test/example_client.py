@@ -4,10 +4,14 @@ import os
 import subprocess
 import sys
 import tempfile
+from concurrent.futures import ThreadPoolExecutor
+from contextlib import redirect_stderr, redirect_stdout
+from io import StringIO
 from itertools import combinations, product
 from pathlib import Path
 
 from harness import PIECE_SIZE, SERVER, connect, digest_of, file_of, revise, running_server
+import client  # from examples/, which harness has put on the path
 
 CLIENT = Path(__file__).resolve().parent.parent / "examples" / "client.py"
 PROTOCOL_WORDS = ["OK", "ERR", "END", "WANT", "DAMAGED", "PIECE", "SKIP"]
@@ -184,6 +188,81 @@ def picture_offered_while_it_was_being_written():
     check(run("stage", "status", "jump"), "revision 2, published 1\na/1 rim unoffered")
 
 
+def sized(size):
+    def make(file):
+        with file.open("wb") as picture:
+            picture.truncate(size)
+    return make
+
+
+def no_bad_file_stops_the_good_ones():
+    """Each way in which a name or a file can be bad comes between good ones, some at the limits."""
+    bad_names = ["two words", "wälk", "a.b", "x" * 65, "tab\tbed", " lead", "trail ", f"key {digest_of(b'')}"]
+    bad = {
+        **{f"{name}/1/key.raw": sized(1) for name in bad_names},
+        **{f"m/1/{name}.raw": sized(1) for name in bad_names},
+        **{f"m/{take}/key.raw": sized(1) for take in ["notes", "-1", "1.5", "1 2", "²", 2**56 + 1, "9" * 200]},
+        "m/1/empty.raw": sized(0),
+        "m/1/huge.raw": sized(64 * PIECE_SIZE + 1),
+        "m/1/folder": Path.mkdir,
+        "m/1/link.raw": lambda file: file.symlink_to("nowhere"),
+        "m/1/pipe.raw": os.mkfifo,
+    }
+    takes = ["0/0", "m/1", f"{'z' * 64}/{2**56}"]
+    good = {f"{take}/{lighting}.raw": f"{take} {lighting}" for take in takes for lighting in ["A", "z" * 64]}
+    folder = folder_of(good)
+    for name, make in {**bad, "m/1/largest.raw": sized(64 * PIECE_SIZE)}.items():
+        Path(folder, name).parent.mkdir(parents=True, exist_ok=True)
+        make(Path(folder, name))
+    revise("mixed", 1, ["A", "z" * 64], [f"hold {take} 1" for take in takes])
+    for sent in [6, 0]:
+        line, problems = upload_with_problems("mixed", folder)
+        check((line, set(problems)), (f"sent {sent} pieces: revision 1, published 1", set(bad)))
+
+
+def conflict_stops_just_its_take():
+    """However its number is written. What was offered earlier, and is unchanged, can still be sent."""
+    upload("reshot", {"a/1/key.raw": "first", "a/1/matte.raw": "kept"})
+    submit("reshot", "passes matte\nhold a/1 1\nhold a/10 1\nhold b/1 1\n")
+    stopped = {"a/01/key.raw": "second", "a/1/matte.raw": "kept", "a/1/rim.raw": "new"}
+    line, problems = upload_with_problems("reshot", folder_of({**stopped, "a/10/matte.raw": "10", "b/1/matte.raw": "b"}))
+    check((line, set(problems)), ("sent 3 pieces: revision 1, published 1", set(stopped)))
+    revise("reshot", 2, ["rim"], ["hold a/1 1"])
+    check(run("stage", "status", "reshot"), "revision 2, published 1\na/1 rim unoffered")
+
+
+def full_shot_is_still_pulled():
+    def offer_pass(lighting):
+        stage = connect("stage")
+        for pose in range(625):
+            count = 63 if (lighting, pose) == (0, 0) else 64
+            stage.ask(f"OFFER full p{pose}/1 {lighting} {' '.join([digest_of(b'')] * count)}")
+
+    with ThreadPoolExecutor(25) as pool:
+        list(pool.map(offer_pass, range(25)))
+    submit("full", "passes key\nhold a/1 1\n")
+    found = upload_with_problems("full", folder_of({"a/1/key.raw": "last", "b/1/key.raw": "too many"}))
+    check(found, ("sent 1 pieces: revision 1, published 1", {"b/1/key.raw": "ERR full"}))
+
+
+def file_that_goes_bad_after_its_offer():
+    for shot, spoil in [("gone", Path.unlink), ("emptied", sized(0))]:
+        submit(shot, "passes key\nhold a/1 1\nhold b/1 1\n")
+        folder = folder_of({"a/1/key.raw": "a", "b/1/key.raw": "b"})
+        stage = connect("stage")
+
+        def ask(request, body=b""):
+            if request.startswith("PULL"):
+                spoil(Path(folder, "a/1/key.raw"))
+            return client.Connection.ask(stage, request, body)
+
+        stage.ask = ask
+        with redirect_stdout(StringIO()) as line, redirect_stderr(StringIO()) as problems:
+            check(client.upload(stage, shot, folder), 1)
+        check(line.getvalue(), "sent 1 pieces: revision 1, published 0\n")
+        assert "a/1/key.raw" in problems.getvalue()
+
+
 with running_server():
     sheet_with_an_end_line()
     pass_called_err()
@@ -196,4 +275,8 @@ with running_server():
     one_fetch_finds_all_the_damage()
     each_piece_of_a_damaged_picture_is_tried()
     two_damaged_pictures()
+    no_bad_file_stops_the_good_ones()
+    conflict_stops_just_its_take()
+    full_shot_is_still_pulled()
+    file_that_goes_bad_after_its_offer()
     picture_offered_while_it_was_being_written()
