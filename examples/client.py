@@ -9,12 +9,18 @@ client.py fetch  SHOT FOLDER EXTENSION  wait until the current revision is publi
 """
 import hashlib
 import os
+import re
 import socket
 import sys
 import tempfile
+from contextlib import suppress
+from itertools import islice
 from pathlib import Path
+from stat import S_ISREG
 
 PIECE_SIZE = 8 << 20
+MAX_PIECES = 64
+MAX_TAKE = 1 << 56
 
 
 class Refused(Exception):
@@ -22,6 +28,10 @@ class Refused(Exception):
 
 
 class Damaged(Refused):
+    pass
+
+
+class BadFile(Exception):
     pass
 
 
@@ -68,28 +78,79 @@ def sheet(connection, shot, revision, file):
     print(f"revision {revision} has {frames} frames")
 
 
-def find_pictures(folder):
+def exposure_of(file):
+    """Returns a file's take and pass. They're checked here, since the server hangs up on a bad one."""
+    pose, number, lighting = file.parent.parent.name, file.parent.name, file.stem
+    for name in [pose, lighting]:
+        if not re.fullmatch(r"[A-Za-z0-9_-]{1,64}", name):
+            raise BadFile(f"{name!r} isn't 1 to 64 ASCII letters, digits, _ or -")
+    with suppress(ValueError):
+        if 0 <= int(number) <= MAX_TAKE:
+            return f"{pose}/{int(number)}", lighting
+    raise BadFile(f"{number!r} isn't a take's number")
+
+
+def find_pictures(folder, leave_out):
     """Returns the file of each take and pass. An offer is for good, so this doesn't choose between two."""
     files = {}
     for file in sorted(Path(folder).glob("*/*/[!.]*")):
-        exposure = f"{file.parent.parent.name}/{int(file.parent.name)} {file.stem}"
+        try:
+            exposure = exposure_of(file)
+        except BadFile as problem:
+            leave_out(file, problem)
+            continue
         if exposure in files:
-            raise Refused(f"{files[exposure]} and {file} are both {exposure}")
+            raise Refused(f"{files[exposure]} and {file} are both {' '.join(exposure)}")
         files[exposure] = file
     return files
 
 
-def upload(connection, shot, folder):
-    places = {}  # By digest, since the server may ask for a piece under another picture's name.
-    for exposure, file in find_pictures(folder).items():
+def read_pieces(file, start=0):
+    """Yields one piece or more, beginning with that one."""
+    try:
+        if not S_ISREG(file.stat().st_mode):
+            raise BadFile("it isn't a regular file")
         with file.open("rb") as picture:
-            digests = [digest_of(piece) for piece in iter(lambda: picture.read(PIECE_SIZE), b"")]
-        try:
-            connection.ask(f"OFFER {shot} {exposure} {' '.join(digests)}")
-        except Refused as refusal:
-            raise Refused(f"{file}: {refusal}")
-        places.update({digest: (file, at * PIECE_SIZE) for at, digest in enumerate(digests)})
+            picture.seek(start * PIECE_SIZE)
+            if not picture.peek(1):
+                raise BadFile("it has been cut short" if start else "it's empty")
+            yield from iter(lambda: picture.read(PIECE_SIZE), b"")
+    except OSError as failure:
+        raise BadFile(failure.strerror)
 
+
+def offer_pictures(connection, shot, folder, leave_out):
+    """Returns where each piece is, by digest, since the server may ask for it under another picture's name."""
+    places, conflicted = {}, set()
+    for (take, lighting), file in find_pictures(folder, leave_out).items():
+        try:
+            digests = [digest_of(piece) for piece in islice(read_pieces(file), MAX_PIECES + 1)]
+            if len(digests) > MAX_PIECES:
+                raise BadFile(f"it's over {MAX_PIECES * PIECE_SIZE >> 20} MiB")
+            places.update({digest: (file, at) for at, digest in enumerate(digests)})
+            if take in conflicted:
+                raise BadFile(f"{take} has a conflict, so it may have been shot again")
+            connection.ask(f"OFFER {shot} {take} {lighting} {' '.join(digests)}")
+        except BadFile as problem:
+            leave_out(file, problem)
+        except Refused as refusal:
+            if str(refusal) == "ERR conflict":
+                conflicted.add(take)
+            elif str(refusal) != "ERR full":
+                raise Refused(f"{file}: {refusal}")  # The others close the connection.
+            leave_out(file, refusal)
+    return places
+
+
+def upload(connection, shot, folder):
+    left_out = set()
+
+    def leave_out(file, reason):
+        if file not in left_out:
+            complain(f"{file}: {reason}")
+        left_out.add(file)
+
+    places = offer_pictures(connection, shot, folder, leave_out)
     sent = 0
     line = connection.ask(f"PULL {shot}")
     while line[0] != "OK":
@@ -101,13 +162,17 @@ def upload(connection, shot, folder):
         if digest not in places:
             line = connection.ask("SKIP")
             continue
-        file, offset = places[digest]
-        with file.open("rb") as picture:
-            picture.seek(offset)
-            piece = picture.read(PIECE_SIZE)
+        file, at = places[digest]
+        try:
+            piece = next(read_pieces(file, at))
+        except BadFile as problem:
+            leave_out(file, problem)
+            line = connection.ask("SKIP")
+            continue
         line = connection.ask(f"PIECE {len(piece)}", piece)
         sent += 1
     print(f"sent {sent} pieces: revision {line[1]}, published {line[2]}")
+    return 1 if left_out else 0
 
 
 def status(connection, shot):
@@ -177,7 +242,7 @@ def main():
     if not command or "SERVER" not in os.environ or "TOKEN" not in os.environ:
         sys.exit(__doc__)
     try:
-        command(Connection(os.environ["SERVER"], os.environ["TOKEN"]), *arguments)
+        sys.exit(command(Connection(os.environ["SERVER"], os.environ["TOKEN"]), *arguments))
     except (Refused, OSError, ValueError) as failure:
         sys.exit(f"client.py: {failure}")
 
