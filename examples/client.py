@@ -2,6 +2,7 @@
 """A small client for all three roles. Set SERVER to HOST:PORT, and TOKEN to your token.
 
 client.py sheet  SHOT REVISION FILE     submit a revision of the exposure sheet
+client.py show   SHOT                   print the sheet, and its revision on standard error
 client.py upload SHOT FOLDER            offer FOLDER/POSE/TAKE/PASS.*, and send what's requested
 client.py status SHOT                   list the pictures that the sheet is waiting for
 client.py fetch  SHOT FOLDER EXTENSION  wait until the current revision is published, and save it
@@ -43,12 +44,15 @@ class Connection:
         self.input = self.socket.makefile("rb")
         self.ask(f"AUTH {token}")
 
+    def read_line(self):
+        line = self.input.readline()
+        if not line.endswith(b"\n"):
+            raise Refused("the server closed the connection")
+        return line
+
     def read(self):
         """Returns the words of the next line."""
-        line = self.input.readline().decode()
-        if not line.endswith("\n"):
-            raise Refused("the server closed the connection")
-        return line.split()
+        return self.read_line().decode().split()
 
     def read_reply(self):
         """Like `read`, for a line that may be a refusal. One in a listing may just be a pass called ERR."""
@@ -76,6 +80,13 @@ def sheet(connection, shot, revision, file):
     text = "\n".join(" END" if line == "END" else line for line in lines)
     _, frames = connection.ask(f"SHEET {shot} {revision}\n{text}\nEND")
     print(f"revision {revision} has {frames} frames")
+
+
+def show(connection, shot):
+    # Nothing is printed until it has all arrived, since part of a sheet could pass for a whole one.
+    _, revision = connection.ask(f"SHOW {shot}")
+    sys.stdout.buffer.write(b"".join(iter(connection.read_line, b"END\n")))
+    print(f"revision {revision}", file=sys.stderr)
 
 
 def exposure_of(file):
@@ -236,7 +247,7 @@ def fetch(connection, shot, folder, extension):
 
 
 def main():
-    commands = {("sheet", 3): sheet, ("upload", 2): upload, ("status", 1): status, ("fetch", 3): fetch}
+    commands = {("sheet", 3): sheet, ("show", 1): show, ("upload", 2): upload, ("status", 1): status, ("fetch", 3): fetch}
     name, *arguments = sys.argv[1:] or [""]
     command = commands.get((name, len(arguments)))
     if not command or "SERVER" not in os.environ or "TOKEN" not in os.environ:

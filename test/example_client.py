@@ -263,6 +263,22 @@ def file_that_goes_bad_after_its_offer():
         assert "a/1/key.raw" in problems.getvalue()
 
 
+def shown_sheet_can_be_sent_back():
+    for shot, text in [
+        ("shown", "passes key\nhold a/1 2\nhold b/1 1\n"),
+        ("awkward", "\n# END\npasses  END ERR\n\n\thold END/1 3  # café\u2028END \n"),
+    ]:
+        submit(shot, text)
+        done = outcome("compositor", "show", shot)
+        check((done.returncode, done.stdout, done.stderr), (0, text, "revision 1\n"))
+        check(submit(shot, done.stdout), "revision 1 has 3 frames")
+    revise("shown", 2, ["rim"], ["hold c/1 1"])
+    done = outcome("animator", "show", "shown")
+    check((done.stdout, done.stderr), ("passes rim\nhold c/1 1\n", "revision 2\n"))
+    done = outcome("animator", "show", "nothing")
+    check((done.returncode, done.stdout, done.stderr), (1, "", "client.py: ERR unknown\n"))
+
+
 with running_server():
     sheet_with_an_end_line()
     pass_called_err()
@@ -280,3 +296,4 @@ with running_server():
     full_shot_is_still_pulled()
     file_that_goes_bad_after_its_offer()
     picture_offered_while_it_was_being_written()
+    shown_sheet_can_be_sent_back()
