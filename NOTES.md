@@ -3,12 +3,8 @@
 ## Open questions
 SPEC.md is a short brief. These are the choices that its owner is likeliest to want otherwise.
 
-- **Who picks the take?** The sheet does, by number. A new take changes nothing until a revision names it.
 - **When may pictures be deleted?** Never, so far. A pose that's cut from the sheet stays on the server, so that putting it back costs no upload, and every published revision can still be fetched. The data folder only grows, and so does the memory that the sheets take. Once that's full, nothing can be saved until the server is given more. The alternative is to keep publications on disk, or to retire finished shots.
-- **Is "only once" per shot or per server?** Per shot. A picture that two shots share is requested once for each.
-- **How do compositors receive a shot?** They fetch it over the same protocol. The server writes no sequences to a shared folder.
-- **Is the revision's number enough to show that an animator has read the sheet?** It's taken to be. One who answers `ERR stale` by just raising the number overwrites a colleague's revision, whose text is lost unless it was published. The alternative is to send the digest of the sheet that was edited, or to keep every revision's text.
-- **Should one client's unread replies be capped?** They aren't. A stalled `GET` holds up to 8 MiB and a stalled `STATUS` up to 1.5 MiB, so with 256 MB of memory, 60 of the one or 300 of the other delay everyone's pieces. The alternative is a quota for each token, which a render farm might reach.
+- **Should a take's passes be offered together?** They're offered one at a time, and the example client goes by their names. If a take is shot again under its old number with an extra pass, and that pass's name comes first, it's accepted before the conflict is found. The take then has passes from both shoots. The alternative is an offer of a whole take, or a way to ask what has been offered.
 
 ## Rules that must always hold
 1. The lighting passes of one frame always come from the same take.
@@ -17,12 +13,16 @@ SPEC.md is a short brief. These are the choices that its owner is likeliest to w
 4. The stage is asked only for pictures that the current sheet uses.
 5. A held or repeated picture crosses the connection only once, even if the sheet changes or the server restarts. A piece that has arrived for a shot is asked for again only if its file has been found missing or changed, and only for the current sheet.
 6. A damaged piece never reaches a compositor.
-7. No animator's revision is overwritten by someone who hasn't seen it.
+7. No animator's revision is overwritten by someone who hasn't seen it. The revision's number is enough to show that they have.
 8. Shots are kept apart: a request neither changes nor serves anything but the shot that it names.
 9. The `published` that a reply reports is the shot's latest revision that can be fetched, and never goes back.
 10. No revision becomes published while it uses a piece that's lost for its shot.
 
 ## Other rules
+- The sheet picks the take, by number. A new take changes nothing until a revision names it.
+- "Only once" is per shot. A picture that two shots share is requested once for each.
+- Compositors fetch over the protocol. The server writes no sequences to a shared folder.
+- Tokens have no quota, so one client's unread replies can delay everyone's pieces when memory is short.
 - A revision that's replaced before it's whole is never published, and its text isn't kept.
 - A piece that was cut off, damaged on its way or unconfirmed hasn't arrived, and so crosses the connection again.
 - Pieces with the same bytes count as one within a shot, whichever takes or passes they belong to.
