@@ -56,6 +56,13 @@ fn request_all(edit connection: listener.Connection, folder: pieces.Folder, shot
     }
   }
 
+  // Memory stays reserved until the next `send`, so a pull that went without would keep GETs
+  // waiting.
+  claim before State.next_want(_, _, _, _) {
+    listener.Connection.send.calls.size
+      >= send_want.calls.size + listener.Connection.reserve_memory.calls.size
+  }
+
   claim if succeeds { last State.next_want returned none }
 
   // A piece that the stage skips or damages waits for the next pull, so that this one can end.

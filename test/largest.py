@@ -111,8 +111,8 @@ def everything_restored():
         list(pool.map(recover, ["big", "full", *CROWD]))
 
 
-def run(*checks):
-    with running_server():
+def run(*checks, **settings):
+    with running_server(**settings):
         for check in checks:
             began = time.monotonic()
             check()
@@ -121,4 +121,4 @@ def run(*checks):
 
 run(slowest_sheet, oversized_sheet, longest_status, fullest_shot, largest_picture, many_stages, many_pieces)
 os.rename("data/pieces", "moved")
-run(everything_lost, everything_restored)
+run(everything_lost, everything_restored, STET_MEMORY="256M")  # less than a pull has to read
