@@ -84,6 +84,7 @@ fn request_all(edit connection: listener.Connection, folder: pieces.Folder, shot
     if want.is_lost and found_bad != digest {
       connection.reserve_memory(pieces.max_piece_size)
       found_bad = if arrivals.recover(folder, shot, digest) { none } else { digest }
+      connection.send("")  // This releases the memory, so that those waiting for it get a turn.
       continue
     }
 
