@@ -225,6 +225,8 @@ fn send_piece(
     State.has_ever_had_piece(_, shot, digest) returned true
   }
 
+  claim before arrivals.load(_, name, asked) { name == shot and asked == digest }
+
   // **Undamaged.** All that follows the first line is bytes that match the digest.
   claim before listener.Connection.send(_, sent) {
     if listener.Connection.send called { sha256.sha256(sent) == digest }
