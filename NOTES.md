@@ -1,22 +1,21 @@
 # Notes
 
 ## Open questions
-SPEC.md is a short brief. These are the choices that its owner is likeliest to want otherwise.
-
-- **When may pictures be deleted?** Never, so far. A pose that's cut from the sheet stays on the server, so that putting it back costs no upload, and every published revision can still be fetched. The data folder only grows, and so does the memory that the sheets take. Once that's full, nothing can be saved until the server is given more. The alternative is to keep publications on disk, or to retire finished shots.
-- **Should a take's passes be offered together?** They're offered one at a time, and the example client goes by their names. If a take is shot again under its old number with an extra pass, and that pass's name comes first, it's accepted before the conflict is found. The take then has passes from both shoots. The alternative is an offer of a whole take, or a way to ask what has been offered.
+None.
 
 ## Rules that must always hold
 1. The lighting passes of one frame always come from the same take.
 2. Every published pass has exactly the frame count and order given by one revision of the sheet.
-3. A shot is published whole or not at all, and what's published never changes.
+3. A shot is published whole or not at all. A publication is just as it was published, or is retired whole. The latest and the pinned ones are never retired.
 4. The stage is asked only for pictures that the current sheet uses.
-5. A held or repeated picture crosses the connection only once, even if the sheet changes or the server restarts. A piece that has arrived for a shot is asked for again only if its file has been found missing or changed, and only for the current sheet.
+5. A held or repeated picture crosses the connection only once, even if the sheet changes or the server restarts. A piece that has arrived for a shot is asked for again only if it was lost or dropped, and only for the current sheet. It's lost only if its file has been found missing or changed.
 6. A damaged piece never reaches a compositor.
 7. No animator's revision is overwritten by someone who hasn't seen it. The revision's number is enough to show that they have.
 8. Shots are kept apart: a request neither changes nor serves anything but the shot that it names.
 9. The `published` that a reply reports is the shot's latest revision that can be fetched, and never goes back.
 10. No revision becomes published while it uses a piece that's lost for its shot.
+11. A prune never takes a piece from a current sheet or a remaining publication, of any shot, whatever else is going on.
+12. Nothing is pruned unasked, and a whole shot is never deleted.
 
 ## Other rules
 - The sheet picks the take, by number. A new take changes nothing until a revision names it.
@@ -29,10 +28,15 @@ SPEC.md is a short brief. These are the choices that its owner is likeliest to w
 - A `FETCH` lists a held picture's digests at each of its frames. It's for the compositor's client to `GET` each only once, as the example does.
 - `GET` serves any piece that has arrived, even before its revision is published.
 - Sending the current revision again with the same text, or the same offer again, succeeds and changes nothing.
-- Once the saved state takes 70% of the memory limit, less 16 MiB, every write gets `ERR down`, even a repeat. What's published can still be fetched, and a loss is still saved.
+- Once the saved state takes 70% of the memory limit, less 16 MiB, every sheet, offer or piece gets `ERR down`, even a repeat. What's published can still be fetched, and a loss, a pin or a prune is still saved.
 - While the memory or the disk is full, `GET` sends a lost piece whose file is sound again, but the piece stays lost until it's looked at when there's room.
 - If the disk can't save a new loss, the `GET` that found it gets `ERR down` and not `ERR damaged`, since rule 10 couldn't be kept after that reply. For the same reason, a server that finds a new loss as it starts, and whose disk can't save that, exits.
 - A file that's there but can't be read, as with the wrong permissions, isn't a loss. A request that reads it gets `ERR down`, and the log names the file.
+- If a dropped piece's file can't be removed, the prune still happens and removes the others, but gets `ERR down`, and the log names the file. It's tried again at each start, and by the shot's next prune, which counts its bytes.
+- A prune counts the size that a file has when it's removed, so a changed file counts as it is now, and a missing one as 0.
+- A lost piece that's on its way again is counted as dropped if nothing uses it, and is kept when it arrives.
+- A file whose piece was never confirmed, as after a crash, belongs to no shot, and no prune removes it.
+- Prunes take turns, even those of different shots and dry ones.
 - If a take lacks one of the sheet's passes, its other passes are still pulled, and the shot waits.
 - A connection is closed after 30 seconds of silence before signing in, partway through a request or after a `WANT`, which frees the shot for another pull. One request or piece may take 5 minutes to arrive. Between requests the limit is an hour, and a `WAIT` has none.
 - A client that reads none of a reply for a minute is dropped, or sooner if memory is short. While it's short, a piece or a long `STATUS` waits for up to a minute, and then gets `ERR busy` and is closed.
