@@ -54,7 +54,8 @@ data Shot {
   arrived: Set<Text> = Set(),
   lost: Set<Text> = Set(),  // the pieces that had arrived, until their files were found to be bad
   listings: Map<Int, Text> = Map(),  // FETCH's reply, for each revision that has been whole
-  wanted: Text? = none,  // the piece that a pull is waiting for
+  pinned: Set<Int> = Set(),
+  wanted: Text? = none,            // the piece that a pull is waiting for
   passed_over: Set<Text> = Set(),  // the pieces that the latest pull skipped or damaged
 }
 
@@ -127,6 +128,16 @@ fn Shot.offer_most_of_sheet(edit self, edit rng: Rng) {
   for exposure in @exposures() {
     if not @pictures.has(exposure) and rng.chance(0.9) { @offer(edit rng, exposure) }
   }
+}
+
+fn Shot.pin_or_unpin(edit self, edit rng: Rng) {
+  revision =
+    rng.choice(@listings.keys() + [rng.between(0, @revision + 1)]) else panic("there's one")
+  is_pin = rng.chance(0.6)
+  is_known = @listings.has(revision)
+  expect send("comp", "{if is_pin { "PIN" } else { "UNPIN" }} {@name} {revision}")
+    == if is_known { "OK" } else { "ERR unknown" }
+  if is_known and is_pin { @pinned.add(revision) } else { @pinned.swap_remove(revision) }
 }
 
 fn Shot.stage(self) -> Text { "stage-{@name}" }
@@ -243,6 +254,15 @@ fn Shot.fetch(self, revision: Int) -> (Text, Text) {
   ("FETCH {@name} {revision}", @listings.get(revision) else "ERR unknown")
 }
 
+fn Shot.history(self) -> Text {
+  lines = @listings.keys().sorted().map(revision => {
+    frame_count = @listings.get(revision)?.words().get(1) else panic("it begins with `OK frames`")
+    "\n{revision} {frame_count}{if @pinned.has(revision) { " pinned" } else { "" }}"
+  })
+
+  "OK {lines.size}{lines.join("")}"
+}
+
 fn Shot.check_current_revision(self) {
   lacks = @lacks()
   expect_replies([
@@ -253,6 +273,7 @@ fn Shot.check_current_revision(self) {
       if @revision == 0 { "ERR unknown" } else { "OK {@revision}\n{@sheet.text}END" },
     ),
     @fetch(@revision),
+    ("HISTORY {@name}", @history()),
   ])
 }
 
@@ -299,6 +320,7 @@ fn Shot.take_turn(edit self, edit rng: Rng, edit files: Files) {
     else => {}
   }
 
+  if rng.chance(0.4) { @pin_or_unpin(edit rng) }
   @check_current_revision()
   if rng.chance(0.7) { @offer_most_of_sheet(edit rng) }
   @start_pull(files)

@@ -16,6 +16,8 @@ pub type Request =
   | get(shot: Name, digest: Digest)
   | status(shot: Name)
   | wait(shot: Name, revision: Size, published: Size)
+  | pin(shot: Name, revision: Size, is_pinned: Bool)
+  | history(shot: Name)
 
 pub fn parse_request(line: [u8]) -> Request? {
   words = (try line.utf8()).words().list()
@@ -35,6 +37,9 @@ pub fn parse_request(line: [u8]) -> Request? {
     ["STATUS", _] => :status(shot)
     ["WAIT", _, revision, published] =>
       :wait(shot, try parse_number(revision), try parse_number(published))
+    ["PIN", _, revision] => :pin(shot, try parse_number(revision), true)
+    ["UNPIN", _, revision] => :pin(shot, try parse_number(revision), false)
+    ["HISTORY", _] => :history(shot)
     else => none
   }
 }

@@ -27,6 +27,8 @@ pub fn allows(role: Role?, request: Request) -> Bool {
     :auth(_) => true
     :sheet(_, _) => role == :animator
     :offer(_, _) | :pull(_) => role == :stage
-    :show(_) | :status(_) | :wait(_, _, _) | :fetch(_, _) | :get(_, _) => role is not none
+    :pin(_, _, _) => role == :compositor
+    :history(_) | :show(_) | :status(_) | :wait(_, _, _) | :fetch(_, _) | :get(_, _) =>
+      role is not none
   }
 }

@@ -1,4 +1,6 @@
 // The saved state, and the rules that every change to it has to follow.
+part retention
+
 import server/saved_state
 import server/store
 import ./names { Digest, Name, TakeId }
@@ -22,6 +24,9 @@ pub data Picture { pieces: List<Digest> } where 1 <= pieces.size <= max_pieces_p
 // A piece is lost from when its file is found missing or changed, until it's found sound again.
 // Meanwhile it counts as not having arrived.
 pub data Received { is_lost: Bool = false }
+
+// A compositor's mark on a publication that has to be kept.
+data Pin {}
 
 // The counters are kept apart from the sheet, which is large and seldom changes.
 pub data Shot {
@@ -49,6 +54,8 @@ pub type State {
 
   // The sheet of each revision that has been published.
   publications: store.Table<(Name, Size), Frozen<Sheet>> = store.Table(),
+
+  pins: store.Table<(Name, Size), Pin> = store.Table(),
 }
 
 pub State is store.Tables

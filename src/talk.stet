@@ -25,6 +25,9 @@ const signed_in_idle_timeout = 1h
 // What it takes to list a frame's lacks, in all of its passes.
 const status_memory_per_frame = 400
 
+// What it takes to list a publication, allowing for the list's growth.
+const history_memory_per_revision = 48
+
 pub const options: listener.Options = listener.Options {
   idle_timeout: 30s,  // until the client has signed in
   read_timeout: 30s,
@@ -109,6 +112,8 @@ fn serve_request(
       wait_for_news(edit connection, shot, revision, published)
       send_revisions(edit connection, shot)
     }
+    :pin(shot, revision, is_pinned) => receive_pin(edit connection, shot, revision, is_pinned)
+    :history(shot) => send_history(edit connection, shot)
   }
 }
 
@@ -144,6 +149,16 @@ fn receive_offer(edit connection: listener.Connection, exposure: Exposure, pictu
 
   memory.check_room_to_save()
   database.change(rules.no_caller(), (draft, _) => draft.offer(exposure, picture))
+  connection.send("OK\n")
+}
+
+// A pin is saved even when memory is full, since that's when a prune is likeliest to follow.
+fn receive_pin(edit connection: listener.Connection, shot: Name, revision: Size, is_pinned: Bool) {
+  database.change(rules.no_caller(), (draft, tx) => {
+    tx.allow_when_full()
+    draft.set_pin(shot, revision, is_pinned)
+  })
+
   connection.send("OK\n")
 }
 
@@ -266,6 +281,22 @@ fn read_status(name: Name) -> (state.Shot, Frozen<Sheet>?, List<state.Lack>) {
   saved = database.state()
   cores.compute(() => (saved.shot(name), saved.sheet(name), saved.lacks(name)))
     else fail listener.EndReason.aborted
+}
+
+fn send_history(edit connection: listener.Connection, name: Name) {
+  connection.reserve_memory(database.state().publication_count(name) * history_memory_per_revision)
+  history = read_history(name)
+  connection.send("OK {history.size}\n")
+  for listed in history {
+    mark = if listed.is_pinned { " pinned" } else { "" }
+    connection.send("{listed.revision} {listed.frame_count}{mark}\n")
+  }
+}
+
+// The snapshot is released before a slow client is written to.
+fn read_history(name: Name) -> List<state.Listed> {
+  saved = database.state()
+  cores.compute(() => saved.history(name)) else fail listener.EndReason.aborted
 }
 
 // Returns once the shot's revisions differ from these, or the client sends its next request.

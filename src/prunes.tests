@@ -1,0 +1,109 @@
+// Scenes of pinning and pruning. Each begins with three published revisions of the shot `walk`: 1
+// shows a/1 and b/1, 2 shows b/1, and 3 shows c/1. Each picture is one piece.
+import server/scenarios { start, write_bytes }
+import ./helpers { digests, send, send_piece, with_server }
+
+with scenarios
+
+const a = "A".repeat(10)
+const b = "B".repeat(200)
+const c = "C".repeat(3_000)
+
+const first_cues = "hold a/1 2\nhold b/1 1"
+
+fn revise(shot: Str, revision: Int, cues: Str) -> Text {
+  send("ann", "SHEET {shot} {revision}\npasses key\n{cues}\nEND")
+}
+
+fn take_of(piece: Str) -> Text { "{piece[..1].lower_ascii()}/1" }
+
+fn want(piece: Str) -> Text { "WANT {take_of(piece)} key 1 {digests(piece)}" }
+
+fn offer_all(shot: Str) {
+  for piece in [a, b, c] {
+    expect send("stage", "OFFER {shot} {take_of(piece)} key {digests(piece)}") == "OK"
+  }
+}
+
+// Pulls the shot, which has to ask for just these pieces. Returns the last reply.
+fn pull(shot: Str, wanted: [Text]) -> Text {
+  var line = send("stage", "PULL {shot}")
+  for piece in wanted {
+    expect line == want(piece)
+    line = send_piece("stage", piece)
+  }
+
+  line
+}
+
+fn with_walk(scenario: fn()) {
+  with_server(() => {
+    offer_all("walk")
+    expect revise("walk", 1, first_cues) == "OK 3"
+    expect pull("walk", [a, b]) == "OK 1 1"
+    expect revise("walk", 2, "hold b/1 4") == "OK 4"
+    expect revise("walk", 3, "hold c/1 5") == "OK 5"
+    expect pull("walk", [c]) == "OK 3 3"
+    scenario()
+  })
+}
+
+fn receive(connection: Str) -> Text { write_bytes(connection, "", 1s).bytes().utf8_lossy() }
+
+fn reconnect() {
+  for connection in ["ann", "stage", "comp"] {
+    _ = receive(connection)  // `close` needs one that has been opened.
+    scenarios.close(connection)
+  }
+}
+
+fn restart() {
+  scenarios.power_loss()
+  start([])
+  reconnect()
+}
+
+fn history(shot: Str) -> Text { send("comp", "HISTORY {shot}") }
+
+// ## Pins
+
+test "a pin is one mark, whoever set it, and it survives a restart" {
+  with_walk(() => {
+    expect history("walk") == "OK 3\n1 3\n2 4\n3 5"
+    for compositor in ["comp", "comp-2"] { expect send(compositor, "PIN walk 2") == "OK" }
+    restart()
+    for role in ["ann", "stage", "comp"] {
+      expect send(role, "HISTORY walk") == "OK 3\n1 3\n2 4 pinned\n3 5"
+    }
+
+    for _ in 0..2 {
+      expect send("comp-3", "UNPIN walk 2") == "OK"
+      expect history("walk") == "OK 3\n1 3\n2 4\n3 5"
+    }
+  })
+}
+
+test "only a revision that can be fetched is listed, pinned or unpinned" {
+  with_walk(() => {
+    expect revise("walk", 4, "hold d/1 1") == "OK 1"
+    for request in ["PIN walk 0", "PIN walk 4", "UNPIN walk 4", "PIN none 1", "UNPIN none 1"] {
+      expect send("comp", request) == "ERR unknown"
+    }
+
+    expect history("walk") == "OK 3\n1 3\n2 4\n3 5"
+    expect history("none") == "OK 0"
+  })
+}
+
+test "only a compositor may pin or unpin" {
+  with_walk(() => {
+    expect send("comp", "PIN walk 3") == "OK"
+    for at, request in ["PIN walk 2", "UNPIN walk 3"] {
+      for role in ["ann", "stage"] { expect send("{role}-{at}", request) == "ERR denied" }
+      expect helpers.say("stranger-{at}", request) == "ERR denied"
+    }
+
+    expect helpers.say("stranger", "HISTORY walk") == "ERR denied"
+    expect history("walk") == "OK 3\n1 3\n2 4\n3 5 pinned"
+  })
+}
