@@ -12,6 +12,7 @@ import server/store
 import ./arrivals
 import ./names { Digest, Name }
 import ./pieces
+import ./prune
 import ./roles
 import ./state { database }
 import ./talk
@@ -74,6 +75,7 @@ fn main() {
   with saved_state.Store = database.open_in(data) {
     folder = pieces.open("{data}/pieces")
     database.upkeep().run(() => {
+      prune.finish_all()
       arrivals.find_missing(folder)
       serve(options.listen, folder, tokens)
     })

@@ -53,7 +53,7 @@ data Shot {
   pictures: Map<Text, List<Text>> = Map(),  // by exposure, such as "a/1 key"
   arrived: Set<Text> = Set(),
   lost: Set<Text> = Set(),  // the pieces that had arrived, until their files were found to be bad
-  listings: Map<Int, Text> = Map(),  // FETCH's reply, for each revision that has been whole
+  listings: Map<Int, Text> = Map(),  // FETCH's reply, for each revision that can be fetched
   pinned: Set<Int> = Set(),
   wanted: Text? = none,            // the piece that a pull is waiting for
   passed_over: Set<Text> = Set(),  // the pieces that the latest pull skipped or damaged
@@ -138,6 +138,20 @@ fn Shot.pin_or_unpin(edit self, edit rng: Rng) {
   expect send("comp", "{if is_pin { "PIN" } else { "UNPIN" }} {@name} {revision}")
     == if is_known { "OK" } else { "ERR unknown" }
   if is_known and is_pin { @pinned.add(revision) } else { @pinned.swap_remove(revision) }
+}
+
+fn Shot.prune(edit self, edit rng: Rng) {
+  revision = if rng.chance(0.9) { @revision } else { rng.between(0, @revision + 1) }
+  reply = send("ann", "PRUNE {@name} {revision}")
+  if @revision == 0 or revision != @revision {
+    expect reply == if @revision == 0 { "ERR unknown" } else { "ERR stale" }
+    return
+  }
+
+  latest = @listings.keys().max()
+  retired = @listings.keys().filter(number => number != latest and not @pinned.has(number))
+  expect reply == "OK {retired.size} 0 0"
+  for number in retired { @listings.swap_remove(number) }
 }
 
 fn Shot.stage(self) -> Text { "stage-{@name}" }
@@ -321,6 +335,7 @@ fn Shot.take_turn(edit self, edit rng: Rng, edit files: Files) {
   }
 
   if rng.chance(0.4) { @pin_or_unpin(edit rng) }
+  if rng.chance(0.3) { @prune(edit rng) }
   @check_current_revision()
   if rng.chance(0.7) { @offer_most_of_sheet(edit rng) }
   @start_pull(files)

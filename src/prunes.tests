@@ -107,3 +107,73 @@ test "only a compositor may pin or unpin" {
     expect history("walk") == "OK 3\n1 3\n2 4\n3 5 pinned"
   })
 }
+
+// ## Retiring
+
+fn prune(shot: Str, revision: Int) -> Text { send("ann", "PRUNE {shot} {revision}") }
+
+fn fetch(shot: Str, revision: Int) -> Text { send("comp", "FETCH {shot} {revision}") }
+
+fn status(shot: Str) -> Text { send("comp", "STATUS {shot}") }
+
+test "only an animator who names the current revision may prune" {
+  with_walk(() => {
+    for revision in [0, 2, 4] { expect prune("walk", revision) == "ERR stale" }
+    offer_all("run")
+    for shot in ["none", "run"] { expect prune(shot, 0) == "ERR unknown" }
+    for role in ["comp-2", "stage-2"] { expect send(role, "PRUNE walk 3") == "ERR denied" }
+    expect helpers.say("stranger", "PRUNE walk 3") == "ERR denied"
+    expect history("walk") == "OK 3\n1 3\n2 4\n3 5"
+  })
+}
+
+test "a prune retires all but the latest, for good" {
+  with_walk(() => {
+    expect prune("walk", 3) == "OK 2 0 0"
+    if each(false, true) { restart() }
+    expect history("walk") == "OK 1\n3 5"
+    expect status("walk") == "OK 3 3 0"
+    expect prune("walk", 3) == "OK 0 0 0"
+    expect fetch("walk", 1) == "ERR unknown"
+    expect send("comp", "PIN walk 1") == "ERR unknown"
+  })
+}
+
+test "a pinned revision is kept, until the first prune after it's unpinned" {
+  with_walk(() => {
+    listing = fetch("walk", 2)
+    for _ in 0..2 { expect send("comp", "PIN walk 2") == "OK" }
+    restart()
+    expect prune("walk", 3) == "OK 1 0 0"
+    expect history("walk") == "OK 2\n2 4 pinned\n3 5"
+    expect fetch("walk", 2) == listing
+    expect send("comp", "UNPIN walk 2") == "OK"
+    if each(false, true) { restart() }
+    expect fetch("walk", 2) == listing
+    expect prune("walk", 3) == "OK 1 0 0"
+    expect history("walk") == "OK 1\n3 5"
+  })
+}
+
+test "a prune doesn't wake a WAIT" {
+  with_walk(() => {
+    expect send("comp", "WAIT walk 3 3") == ""
+    expect prune("walk", 3) == "OK 2 0 0"
+    expect receive("comp") == ""
+    expect revise("walk", 4, "hold c/1 1") == "OK 1"
+    expect receive("comp") == "OK 4 4\n"
+  })
+}
+
+test "a FETCH that has begun is sent whole, though its revision is retired" {
+  with_walk(() => {
+    expect revise("walk", 4, "hold a/1 2000") == "OK 2000"
+    listing = fetch("walk", 4)
+    expect revise("walk", 5, "hold c/1 1") == "OK 1"
+    begun = write_bytes("comp", "FETCH walk 4\n", 0s).bytes().utf8_lossy()
+    scenarios.wait(1s)  // The reply is too long to be sent while nobody reads it.
+    expect prune("walk", 5) == "OK 4 0 0"
+    expect begun.size < listing.size and begun + receive("comp") == "{listing}\n"
+    expect fetch("walk", 4) == "ERR unknown"
+  })
+}

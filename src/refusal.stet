@@ -3,7 +3,7 @@ pub type Refusal =
   | syntax    // The request is malformed.
   | denied    // The token is wrong, or its role may not do this.
   | conflict  // The exposure was already offered, as a different picture.
-  | stale     // The revision isn't the one after the shot's current revision.
+  | stale     // The revision isn't the next one, or for a prune, the current one.
   | unknown   // There's no such sheet, publication or piece.
   | busy      // Another connection is pulling this shot.
   | full      // The shot has been offered too many pieces.

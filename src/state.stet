@@ -25,15 +25,18 @@ pub data Picture { pieces: List<Digest> } where 1 <= pieces.size <= max_pieces_p
 // Meanwhile it counts as not having arrived.
 pub data Received { is_lost: Bool = false }
 
-// A compositor's mark on a publication that has to be kept.
-data Pin {}
+// A compositor's mark on a publication that has to be kept. Clearing it gives it the number of the
+// shot's next prune, and the publication stays at least until then.
+data Pin { cleared_for: Size? = none }
 
 // The counters are kept apart from the sheet, which is large and seldom changes.
 pub data Shot {
   revision: Size = 0,   // the current revision, or 0 if there's no sheet yet
   published: Size = 0,  // the latest revision to be published, or 0
   offered_pieces: Size = 0,
-  first_gap: Size = 0,  // the position of the frame that was last found incomplete, as a hint
+  first_gap: Size = 0,      // the position of the frame that was last found incomplete, as a hint
+  prunes: Size = 0,         // how many times it has been pruned
+  retired_below: Size = 0,  // what `published` was at the latest prune
 }
 
 pub fn Shot.has_moved_from(self, revision: Size, published: Size) -> Bool {
@@ -52,7 +55,7 @@ pub type State {
   // The pieces that have arrived for each shot. A row is added only after its file is saved.
   received: store.Table<(Name, Digest), Received> = store.Table(),
 
-  // The sheet of each revision that has been published.
+  // The sheet of each revision that has been published. A retired one stays until it's swept.
   publications: store.Table<(Name, Size), Frozen<Sheet>> = store.Table(),
 
   pins: store.Table<(Name, Size), Pin> = store.Table(),
@@ -81,8 +84,8 @@ pub State is saved_state.Stored {
     publications_are_sound = after.publications.all_changes(
       before.publications,
       ((name, revision), earlier, later) => {
+        sheet = later else return before.is_retired(name, revision)
         earlier is none
-          and later is some(sheet)
           and after.shot(name).revision == revision
           and after.sheet(name) == later
           and after.find_gap(name, sheet, 0) is none
@@ -93,6 +96,12 @@ pub State is saved_state.Stored {
       publications_are_sound,
     )
     proved require kept_publications_are_sound
+
+    kept_retiring_is_sound = tx.keeps_rule(
+      "only a prune retires a publication, for good, and never the latest or a pinned one",
+      retiring_is_sound(before, after),
+    )
+    proved require kept_retiring_is_sound
 
     kept_published_is_true = tx.keeps_rule(
       "a shot's `published` moves to each new publication, and at no other time",
@@ -112,9 +121,24 @@ pub State is saved_state.Stored {
   }
 }
 
+fn retiring_is_sound(before: State, after: State) -> Bool {
+  after.shots.all_changes(before.shots, (name, _, _) => {
+    (earlier, later) = (before.shot(name), after.shot(name))
+    (later.prunes == earlier.prunes and later.retired_below == earlier.retired_below)
+      or (later.prunes == earlier.prunes + 1 and later.retired_below == earlier.published)
+  })
+    and after.pins.all_changes(before.pins, ((name, revision), _, _) => {
+      if before.publication(name, revision) is none {
+        not after.publications.has((name, revision)) and not after.pins.has((name, revision))
+      } else {
+        not after.is_retired(name, revision)
+      }
+    })
+}
+
 fn published_follows_publications(before: State, after: State) -> Bool {
-  after.publications.all_changes(before.publications, ((name, revision), _, _) => {
-    after.shot(name).published == revision
+  after.publications.all_changes(before.publications, ((name, revision), _, later) => {
+    later is none or after.shot(name).published == revision
   })
     and after.shots.all_changes(before.shots, (name, _, _) => {
       published = after.shot(name).published
@@ -458,9 +482,7 @@ fn State.has_arrived(self, exposure: Exposure) -> Bool {
 }
 
 pub fn State.publication(self, name: Name, revision: Size) -> Frozen<Sheet>? {
-  claim identical(result, @publications.row((name, revision)))
-
-  @publications.get((name, revision))
+  if @is_retired(name, revision) { none } else { @publications.get((name, revision)) }
 }
 
 pub data Frame { number: Size, take_id: TakeId, picture: Frozen<Picture> }

@@ -88,3 +88,12 @@ test "a shot can be offered its quota of pieces, and no more" {
   for _ in 0..2 { state.offer(exposure, Picture { pieces: [digest] }) }
   expect state.shot("sc1").offered_pieces == 1_000_000
 }
+
+test "a publication can't be retired but by a prune, or if it's the latest" {
+  rule = "only a prune retires"
+  (prunes, retired_below) = each((0, 1), (1, 2), (2, 1))
+  shot = Shot { revision: 2, published: 1, prunes, retired_below }
+  expect rule_broken_by(state => state.shots.put("sc1", shot)).contains(rule)
+  expect rule_broken_by(state => _ = state.prune("sc1", 2)) == ""
+  expect rule_broken_by(state => state.pins.put(("sc1", 2), Pin {})).contains(rule)
+}

@@ -14,6 +14,7 @@ import ./memory
 import ./names { Digest, Name }
 import ./pieces
 import ./protocol
+import ./prune
 import ./pull
 import ./refusal { Refusal }
 import ./roles { Role }
@@ -114,6 +115,10 @@ fn serve_request(
     }
     :pin(shot, revision, is_pinned) => receive_pin(edit connection, shot, revision, is_pinned)
     :history(shot) => send_history(edit connection, shot)
+    :prune(shot, revision) => {
+      report = prune.run(shot, revision)
+      connection.send("OK {report.retired} {report.dropped} {report.bytes}\n")
+    }
   }
 }
 
