@@ -8,6 +8,7 @@ import server/slots
 import ./memory
 import ./names { Digest, Name }
 import ./pieces
+import ./refusal { Refusal }
 import ./state { State, database }
 
 // This keeps the search for missing files within what memory is left when it's full.
@@ -51,13 +52,14 @@ pub fn save(folder: pieces.Folder, shot: Name, digest: Digest, bytes: [u8]) -> B
   })
 }
 
-// Looks at a lost piece's file again. Returns whether it's sound, and so the piece is back.
+// Looks at a lost piece's file again. Returns whether it's sound, and so the piece is back, unless
+// it has been dropped.
 pub fn recover(folder: pieces.Folder, shot: Name, digest: Digest) -> Bool {
   claim if succeeds and not result { pieces.Folder.load(digest: digest) returned none }
 
   in_turn(shot, digest, () => {
     (_, saved) = folder.load(digest) else return false
-    record(shot, saved)
+    record_return(shot, saved)
     true
   })
 }
@@ -86,13 +88,14 @@ fn load_and_record(folder: pieces.Folder, shot: Name, digest: Digest) -> List<u8
     }
   }
 
+  if not database.state().has_received(shot, digest) { fail Refusal.unknown }  // It's been dropped.
   (bytes, saved) = folder.load(digest) else {
     record_losses([(shot, digest)])
     return none
   }
 
   // If this fails, the piece stays lost until the next look, but it can still be sent.
-  record(shot, saved) catch e { Log.line("can't record that a piece is back: {e}") }
+  record_return(shot, saved) catch e { Log.line("can't record that a piece is back: {e}") }
   bytes
 }
 
@@ -112,6 +115,11 @@ fn record(shot: Name, saved: pieces.Saved) {
 
   memory.check_room_to_save()
   database.change(rules.no_caller(), (draft, _) => draft.keep_piece(shot, saved))
+}
+
+fn record_return(shot: Name, saved: pieces.Saved) {
+  memory.check_room_to_save()
+  database.change(rules.no_caller(), (draft, _) => draft.bring_back(shot, saved))
 }
 
 // Losses are saved even when memory is full, so that they're known once there's more. Each adds 3

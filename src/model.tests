@@ -54,6 +54,7 @@ data Shot {
   arrived: Set<Text> = Set(),
   lost: Set<Text> = Set(),  // the pieces that had arrived, until their files were found to be bad
   listings: Map<Int, Text> = Map(),  // FETCH's reply, for each revision that can be fetched
+  pieces_used: Map<Int, List<Text>> = Map(),  // by each of those revisions
   pinned: Set<Int> = Set(),
   wanted: Text? = none,            // the piece that a pull is waiting for
   passed_over: Set<Text> = Set(),  // the pieces that the latest pull skipped or damaged
@@ -65,6 +66,10 @@ fn Shot.exposures(self) -> List<Text> {
 }
 
 fn Shot.pieces_of(self, exposure: Str) -> List<Text> { @pictures.get(exposure) else [] }
+
+fn Shot.pieces_on_sheet(self) -> List<Text> {
+  @exposures().flat_map(exposure => @pieces_of(exposure))
+}
 
 // The lines of STATUS.
 fn Shot.lacks(self) -> List<Text> {
@@ -86,6 +91,7 @@ fn Shot.publish_if_whole(edit self) {
   }
 
   @listings[@revision] = listing
+  @pieces_used[@revision] = @pieces_on_sheet()
 }
 
 fn Shot.gain(edit self, piece: Text) {
@@ -150,8 +156,19 @@ fn Shot.prune(edit self, edit rng: Rng) {
 
   latest = @listings.keys().max()
   retired = @listings.keys().filter(number => number != latest and not @pinned.has(number))
-  expect reply == "OK {retired.size} 0 0"
-  for number in retired { @listings.swap_remove(number) }
+  for number in retired {
+    @listings.swap_remove(number)
+    @pieces_used.swap_remove(number)
+  }
+
+  used = @pieces_on_sheet() + @pieces_used.values().flat_map(pieces => pieces)
+  dropped = (@arrived.keys() + @lost.keys()).filter(piece => not used.has(piece))
+  for piece in dropped {
+    @arrived.swap_remove(piece)
+    @lost.swap_remove(piece)
+  }
+
+  expect reply == "OK {retired.size} {dropped.size} 0"
 }
 
 fn Shot.stage(self) -> Text { "stage-{@name}" }
@@ -247,8 +264,7 @@ fn tamper(edit rng: Rng, edit files: Files, piece: Text) {
 
 // A compositor often comes across what has happened to a file, but not always.
 fn Shot.have_mishaps(edit self, edit rng: Rng, edit files: Files) {
-  used = @exposures().flat_map(exposure => @pieces_of(exposure))
-  for pieces in [used, @arrived.keys(), @lost.keys()] {
+  for pieces in [@pieces_on_sheet(), @arrived.keys(), @lost.keys()] {
     if pieces.is_empty() or rng.chance(0.6) { continue }
     piece = one_of(edit rng, pieces)
     tamper(edit rng, edit files, piece)

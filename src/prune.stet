@@ -1,9 +1,10 @@
-// Carries out a prune. It takes effect in one small change, and what it leaves behind is then swept
-// away in batches, so that a prune of any size fits in the memory that's left when it's full.
+// Carries out a prune. It takes effect in one small change. The marking before that and the
+// sweeping after it go in batches, so that any prune fits in the memory that's left when it's full.
+import cores
 import server/listener
 import server/rules
 import server/slots
-import ./names { Name }
+import ./names { Digest, Name }
 import ./state { State, database }
 
 const rows_per_batch = 1_000
@@ -12,10 +13,29 @@ pub data Report { retired: Size, dropped: Size, bytes: Size }
 
 pub fn run(shot: Name, revision: Size) -> Report {
   one_at_a_time(() => {
-    retired = change(draft => draft.prune(shot, revision))
+    mark_ahead(shot, revision)
+    (retired, dropped) = change(draft => draft.prune(shot, revision))
     sweep(shot)
-    Report { retired, dropped: 0, bytes: 0 }
+    Report { retired, dropped, bytes: 0 }
   })
+}
+
+// No client can tell that this has happened.
+fn mark_ahead(shot: Name, revision: Size) {
+  plan = read_plan(shot, revision)
+  var last: Digest? = none
+  loop {
+    batch = database.state().mismarked(shot, plan.unused, last, rows_per_batch)
+    if batch.is_empty() { return }
+    last = batch.last()
+    change(draft => draft.mark(shot, plan.unused, batch))
+  }
+}
+
+fn read_plan(shot: Name, revision: Size) -> Frozen<state.Plan> {
+  saved = database.state()
+  cores.compute(() => Frozen.of(saved.plan_prune(shot, revision)))
+    else fail listener.EndReason.aborted
 }
 
 // Sweeps up after any prune that was cut short. What can't be swept now is out of sight meanwhile.

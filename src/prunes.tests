@@ -1,7 +1,8 @@
 // Scenes of pinning and pruning. Each begins with three published revisions of the shot `walk`: 1
 // shows a/1 and b/1, 2 shows b/1, and 3 shows c/1. Each picture is one piece.
+import tasks
 import server/scenarios { start, write_bytes }
-import ./helpers { digests, send, send_piece, with_server }
+import ./helpers { digests, say, send, send_piece, with_server }
 
 with scenarios
 
@@ -100,10 +101,10 @@ test "only a compositor may pin or unpin" {
     expect send("comp", "PIN walk 3") == "OK"
     for at, request in ["PIN walk 2", "UNPIN walk 3"] {
       for role in ["ann", "stage"] { expect send("{role}-{at}", request) == "ERR denied" }
-      expect helpers.say("stranger-{at}", request) == "ERR denied"
+      expect say("stranger-{at}", request) == "ERR denied"
     }
 
-    expect helpers.say("stranger", "HISTORY walk") == "ERR denied"
+    expect say("stranger", "HISTORY walk") == "ERR denied"
     expect history("walk") == "OK 3\n1 3\n2 4\n3 5 pinned"
   })
 }
@@ -114,6 +115,8 @@ fn prune(shot: Str, revision: Int) -> Text { send("ann", "PRUNE {shot} {revision
 
 fn fetch(shot: Str, revision: Int) -> Text { send("comp", "FETCH {shot} {revision}") }
 
+fn get(shot: Str, piece: Str) -> Text { send("comp", "GET {shot} {digests(piece)}") }
+
 fn status(shot: Str) -> Text { send("comp", "STATUS {shot}") }
 
 test "only an animator who names the current revision may prune" {
@@ -122,19 +125,20 @@ test "only an animator who names the current revision may prune" {
     offer_all("run")
     for shot in ["none", "run"] { expect prune(shot, 0) == "ERR unknown" }
     for role in ["comp-2", "stage-2"] { expect send(role, "PRUNE walk 3") == "ERR denied" }
-    expect helpers.say("stranger", "PRUNE walk 3") == "ERR denied"
+    expect say("stranger", "PRUNE walk 3") == "ERR denied"
     expect history("walk") == "OK 3\n1 3\n2 4\n3 5"
   })
 }
 
 test "a prune retires all but the latest, for good" {
   with_walk(() => {
-    expect prune("walk", 3) == "OK 2 0 0"
+    expect prune("walk", 3) == "OK 2 2 0"
     if each(false, true) { restart() }
     expect history("walk") == "OK 1\n3 5"
     expect status("walk") == "OK 3 3 0"
     expect prune("walk", 3) == "OK 0 0 0"
     expect fetch("walk", 1) == "ERR unknown"
+    expect get("walk", a) == "ERR unknown"
     expect send("comp", "PIN walk 1") == "ERR unknown"
   })
 }
@@ -144,13 +148,14 @@ test "a pinned revision is kept, until the first prune after it's unpinned" {
     listing = fetch("walk", 2)
     for _ in 0..2 { expect send("comp", "PIN walk 2") == "OK" }
     restart()
-    expect prune("walk", 3) == "OK 1 0 0"
+    expect prune("walk", 3) == "OK 1 1 0"
+    expect get("walk", b) == "OK 200\n{b}"
     expect history("walk") == "OK 2\n2 4 pinned\n3 5"
     expect fetch("walk", 2) == listing
     expect send("comp", "UNPIN walk 2") == "OK"
     if each(false, true) { restart() }
     expect fetch("walk", 2) == listing
-    expect prune("walk", 3) == "OK 1 0 0"
+    expect prune("walk", 3) == "OK 1 1 0"
     expect history("walk") == "OK 1\n3 5"
   })
 }
@@ -158,7 +163,7 @@ test "a pinned revision is kept, until the first prune after it's unpinned" {
 test "a prune doesn't wake a WAIT" {
   with_walk(() => {
     expect send("comp", "WAIT walk 3 3") == ""
-    expect prune("walk", 3) == "OK 2 0 0"
+    expect prune("walk", 3) == "OK 2 2 0"
     expect receive("comp") == ""
     expect revise("walk", 4, "hold c/1 1") == "OK 1"
     expect receive("comp") == "OK 4 4\n"
@@ -172,8 +177,78 @@ test "a FETCH that has begun is sent whole, though its revision is retired" {
     expect revise("walk", 5, "hold c/1 1") == "OK 1"
     begun = write_bytes("comp", "FETCH walk 4\n", 0s).bytes().utf8_lossy()
     scenarios.wait(1s)  // The reply is too long to be sent while nobody reads it.
-    expect prune("walk", 5) == "OK 4 0 0"
+    expect prune("walk", 5) == "OK 4 2 0"
     expect begun.size < listing.size and begun + receive("comp") == "{listing}\n"
     expect fetch("walk", 4) == "ERR unknown"
+  })
+}
+
+// ## Dropping
+
+fn file_of(piece: Str) -> Text { "data/pieces/{digests(piece)}" }
+
+test "offers outlast a prune, and a dropped piece is asked for if a later sheet uses it" {
+  with_walk(() => {
+    expect prune("walk", 3) == "OK 2 2 0"
+    expect send("stage", "OFFER walk a/1 key {digests(b)}") == "ERR conflict"
+    expect revise("walk", 4, first_cues) == "OK 3"
+    expect status("walk") == "OK 4 3 2\na/1 key 0/1\nb/1 key 0/1"
+    expect pull("walk", [a, b]) == "OK 4 4"
+    expect fetch("walk", 1) == "ERR unknown"
+  })
+}
+
+test "a sheet that isn't whole keeps its pieces, and so does the latest publication" {
+  with_walk(() => {
+    listing = fetch("walk", 3)
+    expect revise("walk", 4, "hold a/1 1\nhold d/1 1") == "OK 2"
+    expect status("walk") == "OK 4 3 1\nd/1 key unoffered"
+    expect prune("walk", 4) == "OK 2 1 0"
+    expect status("walk") == "OK 4 3 1\nd/1 key unoffered"
+    expect fetch("walk", 3) == listing
+    for piece in [a, c] { expect get("walk", piece) == "OK {piece.size}\n{piece}" }
+  })
+}
+
+test "a pull carries on, and the piece that's on its way is kept until the next prune" {
+  with_walk(() => {
+    expect prune("walk", 3) == "OK 2 2 0"
+    expect revise("walk", 4, "hold a/1 1") == "OK 1"
+    expect send("stage", "PULL walk") == want(a)
+    expect revise("walk", 5, "hold b/1 1") == "OK 1"
+    expect prune("walk", 5) == "OK 0 0 0"
+    expect send_piece("stage", a) == want(b)
+    expect send_piece("stage", b) == "OK 5 5"
+    restart()
+    expect get("walk", a) == "OK 10\n{a}"
+    expect prune("walk", 5) == "OK 1 2 0"
+  })
+}
+
+test "a GET that races a prune gives the bytes or ERR unknown, and doesn't undo the drop" {
+  with_walk(() => {
+    // A is lost, and its file is back, so a GET has something to record.
+    scenarios.remove_file(file_of(a))
+    expect get("walk", a) == "ERR damaged"
+    scenarios.write_file(file_of(a), a)
+    asked = [a, a, b, b]
+    for i in 0..asked.size { helpers.sign_in("comp-{i}") }
+    scenarios.set_disk_fault(:slow(10ms))
+    delay = each(0ms, 5ms, 15ms, 25ms)
+    (pruned, replies) = simulate(only: [], () => {
+      tasks.all(
+        () => say("ann", "PRUNE walk 3"),
+        () => tasks.map_index(asked.size, i => {
+          _ = tasks.sleep(delay)
+          say("comp-{i}", "GET walk {digests(asked[i])}")
+        }),
+      )
+    })
+
+    expect pruned == "OK 2 2 0"
+    for i, piece in asked {
+      expect replies[i] == "OK {piece.size}\n{piece}" or replies[i] == "ERR unknown"
+      expect get("walk", piece) == "ERR unknown"
+    }
   })
 }

@@ -43,20 +43,26 @@ pub fn State.history(self, name: Name) -> List<Listed> {
 
 // ## Pruning
 
-// Retires every publication but the latest and the pinned ones, and returns how many that is.
-pub fn State.prune(edit self, name: Name, revision: Size) -> Size {
-  @check_current(name, revision)
-  retired = @count_to_retire(name)
+// How many publications a prune would retire, and which pieces it would drop.
+pub data Plan { retired: Size, unused: Set<Digest> }
+
+pub fn State.plan_prune(self, name: Name, revision: Size) -> Plan {
+  sheet = @sheet(name) else fail Refusal.unknown
+  if revision != @shot(name).revision { fail Refusal.stale }
+  Plan { retired: @count_to_retire(name), unused: @unused_pieces(name, sheet) }
+}
+
+// Returns how many publications were retired, and how many pieces dropped. This doesn't trust the
+// marks that it finds, but it has few rows to write if they were made from a recent plan.
+pub fn State.prune(edit self, name: Name, revision: Size) -> (Size, Size) {
+  plan = @plan_prune(name, revision)
+  @mark(name, plan.unused, @mismarked(name, plan.unused, none, system.no_limit))
   shot = @shot(name)
   @shots.put(name, Shot { ..shot, prunes: shot.prunes + 1, retired_below: shot.published })
-  retired
+  (plan.retired, plan.unused.size)
 }
 
-fn State.check_current(self, name: Name, revision: Size) {
-  if not @sheets.has(name) { fail Refusal.unknown }
-  if revision != @shot(name).revision { fail Refusal.stale }
-}
-
+// Whether a prune would leave this publication.
 fn State.is_kept(self, name: Name, revision: Size) -> Bool {
   revision >= @shot(name).published or @is_pinned(name, revision)
 }
@@ -69,6 +75,73 @@ fn State.count_to_retire(self, name: Name) -> Size {
   }
 
   count
+}
+
+fn State.unused_pieces(self, name: Name, current: Sheet) -> Set<Digest> {
+  var unused = Set<Digest>()
+  unused.reserve(@received.count_under(name))
+  for row in @received.all().under(name) {
+    if not @has_had_prune(name, row.value().dropped_by) { unused.add(row.key().1) }
+  }
+
+  // Revisions mostly show the same takes, so each is looked up once for as long as the passes stay.
+  var seen = Set<TakeId>(), passes = copy current.passes
+  @spare(name, current, edit unused, edit seen)
+  for row in @publications.all().under(name) {
+    if not @is_kept(name, row.key().1) { continue }
+    sheet = row.value()
+    if sheet.passes != passes {
+      seen.clear()
+      passes = sheet.passes
+    }
+
+    @spare(name, sheet, edit unused, edit seen)
+  }
+
+  unused
+}
+
+// Takes the pieces that the sheet uses out of `unused`. That's been done for the takes in `seen`.
+fn State.spare(self, name: Name, sheet: Sheet, edit unused: Set<Digest>, edit seen: Set<TakeId>) {
+  for take_id in sheet.frames {
+    if not seen.add(take_id) { continue }
+    for pass in sheet.passes {
+      picture = @pictures.get(Exposure { shot: name, take_id, pass }) else continue
+      for digest in picture.pieces { unused.swap_remove(digest) }
+    }
+  }
+}
+
+fn State.mark_for(self, name: Name, unused: Set<Digest>, digest: Digest) -> Size? {
+  if unused.has(digest) { @shot(name).prunes + 1 } else { none }
+}
+
+// Returns the next pieces after `last` that are unused but not marked, or marked but in use.
+pub fn State.mismarked(
+  self,
+  name: Name,
+  unused: Set<Digest>,
+  last: Digest?,
+  limit: Size,
+) -> List<Digest> {
+  var found = List<Digest>()
+  for row in @received.all().under(name).after(last.map(digest => (name, digest))) {
+    if found.size == limit { break }
+    (digest, mark) = (row.key().1, row.value().dropped_by)
+    if not @has_had_prune(name, mark) and mark != @mark_for(name, unused, digest) {
+      found.push(digest)
+    }
+  }
+
+  found
+}
+
+// Marks those of these pieces that are unused for the shot's next prune, and unmarks the others.
+pub fn State.mark(edit self, name: Name, unused: Set<Digest>, digests: [Digest]) {
+  for digest in digests {
+    row = @arrival(name, digest) else continue
+    @received.put((name, digest), Received { ..row, dropped_by: @mark_for(name, unused, digest) })
+  }
 }
 
 // ## Sweeping

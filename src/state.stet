@@ -1,6 +1,7 @@
 // The saved state, and the rules that every change to it has to follow.
 part retention
 
+import system
 import server/saved_state
 import server/store
 import ./names { Digest, Name, TakeId }
@@ -23,7 +24,10 @@ pub data Picture { pieces: List<Digest> } where 1 <= pieces.size <= max_pieces_p
 
 // A piece is lost from when its file is found missing or changed, until it's found sound again.
 // Meanwhile it counts as not having arrived.
-pub data Received { is_lost: Bool = false }
+//
+// A prune marks the pieces that it's about to drop with its own number. A mark means nothing until
+// the shot has had that many prunes, and from then on the piece counts as never having arrived.
+pub data Received { is_lost: Bool = false, dropped_by: Size? = none }
 
 // A compositor's mark on a publication that has to be kept. Clearing it gives it the number of the
 // shot's next prune, and the publication stays at least until then.
@@ -52,7 +56,8 @@ pub type State {
   // What the stage has offered, whether or not a sheet uses it.
   pictures: store.Table<Exposure, Frozen<Picture>> = store.Table(),
 
-  // The pieces that have arrived for each shot. A row is added only after its file is saved.
+  // The pieces that have arrived for each shot. A row is added only after its file is saved, and a
+  // dropped one stays until it's swept.
   received: store.Table<(Name, Digest), Received> = store.Table(),
 
   // The sheet of each revision that has been published. A retired one stays until it's swept.
@@ -73,12 +78,10 @@ pub State is saved_state.Stored {
       tx.keeps_rule("an offered picture is never changed or removed", pictures_are_fixed)
     proved require kept_pictures_are_fixed
 
-    pieces_are_kept = after.received.all_changes(
-      before.received,
-      (_, earlier, later) => later is some(row) and (earlier is not none or not row.is_lost),
+    kept_pieces_are_kept = tx.keeps_rule(
+      "a piece is never forgotten except by a prune, or lost before it has arrived",
+      pieces_are_kept(before, after),
     )
-    kept_pieces_are_kept =
-      tx.keeps_rule("a piece is never forgotten, or lost before it has arrived", pieces_are_kept)
     proved require kept_pieces_are_kept
 
     publications_are_sound = after.publications.all_changes(
@@ -119,6 +122,14 @@ pub State is saved_state.Stored {
       proved require if before.is_valid() { after.is_valid() }
     }
   }
+}
+
+fn pieces_are_kept(before: State, after: State) -> Bool {
+  after.received.all_changes(before.received, ((name, digest), _, later) => {
+    had_arrived = before.has_received(name, digest)
+    row = later else return not had_arrived
+    not before.has_had_prune(name, row.dropped_by) and (had_arrived or not row.is_lost)
+  })
 }
 
 fn retiring_is_sound(before: State, after: State) -> Bool {
@@ -284,6 +295,11 @@ pub fn State.keep_piece(edit self, name: Name, saved: pieces.Saved) {
   @publish_if_whole(name)
 }
 
+// Records that a lost piece's file is sound again, unless the piece has been dropped meanwhile.
+pub fn State.bring_back(edit self, name: Name, saved: pieces.Saved) {
+  if @has_received(name, saved.digest) { @keep_piece(name, saved) }
+}
+
 pub fn State.lose_pieces(edit self, lost: [(Name, Digest)]) {
   claim every key in lost { not @holds(key.0, key.1) }
   claim @has_only_lost(old self, lost)
@@ -310,16 +326,20 @@ spec fn State.has_only_lost(self, earlier: State, lost: [(Name, Digest)]) -> Boo
 pub fn State.has_piece(self, name: Name, digest: Digest) -> Bool {
   claim result == @holds(name, digest)
 
-  @received.get((name, digest)) is some(row) and not row.is_lost
+  @arrival(name, digest) is some(row) and not row.is_lost
 }
 
-pub fn State.has_ever_had_piece(self, name: Name, digest: Digest) -> Bool {
-  claim result == (@received.row((name, digest)) is not none)
-
-  @received.has((name, digest))
+// Whether the piece has arrived for the shot, lost or not, and hasn't been dropped since.
+pub fn State.has_received(self, name: Name, digest: Digest) -> Bool {
+  @arrival(name, digest) is not none
 }
 
-// Returns the next of the pieces that have ever arrived, for any shot.
+fn State.arrival(self, name: Name, digest: Digest) -> Received? {
+  row = try @received.get((name, digest))
+  if @has_had_prune(name, row.dropped_by) { none } else { row }
+}
+
+// Returns the next of the pieces that have a row, for any shot.
 pub fn State.pieces_after(self, last: (Name, Digest)?, limit: Size) -> List<(Name, Digest)> {
   @received.all().after(last).limit(limit).keys()
 }
@@ -405,7 +425,7 @@ pub fn State.next_want(self, name: Name, start: Size, passed_over: Set<Digest>) 
   take_id = sheet.frames[position]
   for pass in sheet.passes {
     if @first_wanted(Exposure { shot: name, take_id, pass }, passed_over) is some((index, digest)) {
-      is_lost = @has_ever_had_piece(name, digest)
+      is_lost = @has_received(name, digest)
       return Want { position, take_id, pass, index, digest, is_lost }
     }
   }

@@ -97,3 +97,22 @@ test "a publication can't be retired but by a prune, or if it's the latest" {
   expect rule_broken_by(state => _ = state.prune("sc1", 2)) == ""
   expect rule_broken_by(state => state.pins.put(("sc1", 2), Pin {})).contains(rule)
 }
+
+test "a piece can be marked for the next prune, but not for one that has happened" {
+  marked = Received { dropped_by: 1 }
+  expect rule_broken_by(state => state.received.put(("sc1", digest), marked)) == ""
+  dropped = Received { dropped_by: 0 }
+  expect rule_broken_by(state => state.received.put(("sc1", digest), dropped))
+    .contains("never forgotten")
+}
+
+test "a prune goes by what's in use, whatever marks it finds" {
+  var state = State {}
+  other: Digest = [8; 32]
+  state.offer(exposure, Picture { pieces: [digest] })
+  state.received.put(("sc1", digest), Received { dropped_by: 1 })
+  state.received.put(("sc1", other), Received {})
+  state.revise("sc1", 1, sheet_of("hold a/1 1"))
+  expect state.prune("sc1", 1) == (0, 1)
+  expect state.has_piece("sc1", digest) and not state.has_received("sc1", other)
+}
