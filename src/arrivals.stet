@@ -14,6 +14,11 @@ import ./state { State, database }
 // This keeps the search for missing files within what memory is left when it's full.
 const pieces_per_batch = 1_000
 
+// Any number of tasks can be using pieces' files, each with one share of this lock, unless a prune
+// has taken every share.
+const files_lock = "files"
+const all_shares = 1 << 40
+
 // Records which pieces have no file. Call this before serving anyone, since it doesn't take turns.
 pub fn find_missing(folder: pieces.Folder) {
   var last: (Name, Digest)? = none, count = 0
@@ -103,7 +108,18 @@ fn load_and_record(folder: pieces.Folder, shot: Name, digest: Digest) -> List<u8
 // after a newer one, and leave a mended piece lost, or a lost one counted.
 fn in_turn<R, E>(shot: Name, digest: Digest, work: fn() -> R fails E) -> R
     fails E | listener.EndReason {
-  slots.run_when_free("{shot} {codec.hex(digest)}", () => 1, forever, work)
+  slots.run_when_free("{shot} {codec.hex(digest)}", () => 1, forever, () => with_shares(1, work))
+    else fail listener.EndReason.aborted
+}
+
+// Runs `work` while no shot is between using a file and recording the outcome. Otherwise a file
+// could be removed just as a shot was about to count on it.
+pub fn with_files_to_itself<R, E>(work: fn() -> R fails E) -> R fails E | listener.EndReason {
+  with_shares(all_shares, work)
+}
+
+fn with_shares<R, E>(shares: Size, work: fn() -> R fails E) -> R fails E | listener.EndReason {
+  slots.run_when_free_by_size(files_lock, shares, all_shares, forever, work)
     else fail listener.EndReason.aborted
 }
 

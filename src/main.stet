@@ -56,12 +56,15 @@ claim before saved_state.Database.change(_, _, _) inside talk.receive_sheet,
     or pieces.Folder.is_missing called
 }
 
-// Nothing gets round the checks of `save` and `load`, or removes a piece's file.
+// Nothing gets round the checks of `save` and `load`, and only `remove` removes a piece's file.
 claim never uses files except [
   pieces.open,
   pieces.Folder.save,
   pieces.Folder.load,
   pieces.Folder.is_missing,
+  pieces.Folder.size_of,
+  pieces.Folder.remove,
+  pieces.Folder.sync,
   saved_state.Database.open_in,
   saved_state.Database.attend,
   saved_state.Store,
@@ -75,7 +78,7 @@ fn main() {
   with saved_state.Store = database.open_in(data) {
     folder = pieces.open("{data}/pieces")
     database.upkeep().run(() => {
-      prune.finish_all()
+      prune.finish_all(folder)
       arrivals.find_missing(folder)
       serve(options.listen, folder, tokens)
     })

@@ -43,8 +43,8 @@ fn random_sheet(edit rng: Rng) -> Sheet {
 
 // ## The model
 
-// The pieces that have a file, which the shots share, and whether each one's is sound.
-type Files = Map<Text, Bool>
+// What's in the file of each piece that has one. The shots share these.
+type Files = Map<Text, Text>
 
 data Shot {
   name: Text,
@@ -146,7 +146,7 @@ fn Shot.pin_or_unpin(edit self, edit rng: Rng) {
   if is_known and is_pin { @pinned.add(revision) } else { @pinned.swap_remove(revision) }
 }
 
-fn Shot.prune(edit self, edit rng: Rng) {
+fn Shot.prune(edit self, edit rng: Rng, edit files: Files, other: Shot) {
   revision = if rng.chance(0.9) { @revision } else { rng.between(0, @revision + 1) }
   reply = send("ann", "PRUNE {@name} {revision}")
   if @revision == 0 or revision != @revision {
@@ -163,12 +163,18 @@ fn Shot.prune(edit self, edit rng: Rng) {
 
   used = @pieces_on_sheet() + @pieces_used.values().flat_map(pieces => pieces)
   dropped = (@arrived.keys() + @lost.keys()).filter(piece => not used.has(piece))
+  var bytes = 0
   for piece in dropped {
     @arrived.swap_remove(piece)
     @lost.swap_remove(piece)
+    if other.arrived.has(piece) or other.lost.has(piece) { continue }
+    bytes += (files.swap_remove(piece)?.size else 0)
   }
 
-  expect reply == "OK {retired.size} {dropped.size} 0"
+  expect reply == "OK {retired.size} {dropped.size} {bytes}"
+  for piece in all_pieces {
+    expect scenarios.read_file("data/pieces/{digests(piece)}") == files.get(piece)
+  }
 }
 
 fn Shot.stage(self) -> Text { "stage-{@name}" }
@@ -190,7 +196,7 @@ fn Shot.hear(edit self, files: Files, line: Str) {
   for exposure in @exposures() {
     for at, piece in @pieces_of(exposure) {
       if @arrived.has(piece) or @passed_over.has(piece) { continue }
-      if @lost.has(piece) and files.get(piece) == true {
+      if @lost.has(piece) and files.get(piece) == piece {
         restored.push_unique(piece)
       } else {
         allowed["WANT {exposure} {at + 1} {digests(piece)}"] = piece
@@ -213,7 +219,7 @@ fn Shot.hear(edit self, files: Files, line: Str) {
 fn Shot.answer(edit self, edit rng: Rng, edit files: Files) {
   piece = @wanted.take() else return
   if rng.chance(0.85) {
-    files[piece] = true
+    files[piece] = piece
     @gain(piece)
     return @hear(files, send_piece(@stage(), piece))
   }
@@ -235,7 +241,7 @@ fn Shot.get(edit self, files: Files, pieces: [Text]) {
   for piece in pieces {
     reply: Text = if not @arrived.has(piece) and not @lost.has(piece) {
       "ERR unknown\n"
-    } else if files.get(piece) == true {
+    } else if files.get(piece) == piece {
       @gain(piece)
       "OK {piece.size}\n{piece}"
     } else {
@@ -257,7 +263,7 @@ fn tamper(edit rng: Rng, edit files: Files, piece: Text) {
     if files.swap_remove(piece) is not none { scenarios.remove_file(path) }
   } else {
     contents = one_of(edit rng, [piece, piece, "", "{piece}!", piece.upper_ascii()])
-    files[piece] = contents == piece
+    files[piece] = contents
     scenarios.write_file(path, contents)
   }
 }
@@ -338,7 +344,7 @@ fn Shot.hang_up(edit self) {
 
 // A turn often leaves a piece on its way, so that the next turn's step falls in the middle of a
 // pull.
-fn Shot.take_turn(edit self, edit rng: Rng, edit files: Files) {
+fn Shot.take_turn(edit self, edit rng: Rng, edit files: Files, other: Shot) {
   @have_mishaps(edit rng, edit files)
   match rng.below(10) {
     0..=4 => @revise(edit rng)
@@ -351,7 +357,7 @@ fn Shot.take_turn(edit self, edit rng: Rng, edit files: Files) {
   }
 
   if rng.chance(0.4) { @pin_or_unpin(edit rng) }
-  if rng.chance(0.3) { @prune(edit rng) }
+  if rng.chance(0.3) { @prune(edit rng, edit files, other) }
   @check_current_revision()
   if rng.chance(0.7) { @offer_most_of_sheet(edit rng) }
   @start_pull(files)
@@ -366,7 +372,8 @@ test "through a day's work on two shots, the server agrees with a model" (seed: 
     var rng = random.new(seed), shots = [Shot { name: "sc1" }, Shot { name: "sc10" }]
     var files: Files = Map()
     for round in 1..=12 {
-      for edit shot in shots { shot.take_turn(edit rng, edit files) }
+      shots[0].take_turn(edit rng, edit files, shots[1])
+      shots[1].take_turn(edit rng, edit files, shots[0])
       if rng.chance(0.15) { restart(edit shots, edit rng, files) }
       if round % 6 == 0 {
         for edit shot in shots { shot.check_history(files) }

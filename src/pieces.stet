@@ -65,4 +65,18 @@ pub fn Folder.is_missing(self, digest: Digest) -> Bool {
   io.stat(@path_of(digest)) is none
 }
 
+// Returns 0 if the file is missing.
+pub fn Folder.size_of(self, digest: Digest) -> Int {
+  io.stat_no_follow(@path_of(digest))?.size else 0
+}
+
+// Returns the size of the file that was removed. A power cut may bring it back, until `sync`.
+pub fn Folder.remove(self, digest: Digest) -> Int {
+  size = @size_of(digest)
+  io.remove(@path_of(digest), durable: false)
+  size
+}
+
+pub fn Folder.sync(self) { io.sync(@path) }
+
 fn Folder.path_of(self, digest: Digest) -> Path { "{@path}/{codec.hex(digest)}" }

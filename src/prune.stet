@@ -1,22 +1,25 @@
 // Carries out a prune. It takes effect in one small change. The marking before that and the
 // sweeping after it go in batches, so that any prune fits in the memory that's left when it's full.
 import cores
+import error
+import tasks
 import server/listener
 import server/rules
 import server/slots
+import ./arrivals
 import ./names { Digest, Name }
+import ./pieces
 import ./state { State, database }
 
 const rows_per_batch = 1_000
 
-pub data Report { retired: Size, dropped: Size, bytes: Size }
+pub data Report { retired: Size, dropped: Size, bytes: Int }
 
-pub fn run(shot: Name, revision: Size) -> Report {
+pub fn run(folder: pieces.Folder, shot: Name, revision: Size) -> Report {
   one_at_a_time(() => {
     mark_ahead(shot, revision)
     (retired, dropped) = change(draft => draft.prune(shot, revision))
-    sweep(shot)
-    Report { retired, dropped, bytes: 0 }
+    Report { retired, dropped, bytes: sweep(folder, shot) }
   })
 }
 
@@ -39,18 +42,57 @@ fn read_plan(shot: Name, revision: Size) -> Frozen<state.Plan> {
 }
 
 // Sweeps up after any prune that was cut short. What can't be swept now is out of sight meanwhile.
-pub fn finish_all() {
+pub fn finish_all(folder: pieces.Folder) {
   for shot in database.state().pruned_shots() {
-    sweep(shot) catch e { Log.line("can't finish pruning {shot}: {e}") }
+    _ = sweep(folder, shot) catch e { Log.line("can't finish pruning {shot}: {e}") }
   }
 }
 
-fn sweep(shot: Name) {
+// Returns the total size of the files that it removed.
+fn sweep(folder: pieces.Folder, shot: Name) -> Int {
   loop {
     revisions = database.state().retired_revisions(shot, rows_per_batch)
     if revisions.is_empty() { break }
     change(draft => draft.forget_retired(shot, revisions))
   }
+
+  var last: Digest? = none, bytes = 0, is_clean = true
+  loop {
+    batch = database.state().dropped_pieces(shot, last, rows_per_batch)
+    if batch.is_empty() { break }
+    last = batch.last()
+    stuck = arrivals.with_files_to_itself(() => remove_unclaimed(folder, batch, edit bytes))
+    if not stuck.is_empty() { is_clean = false }
+
+    // A row is all that says that a file has to go, so it stays until the file is gone for good.
+    folder.sync()
+    swept = batch.filter(digest => not stuck.has(digest))
+    change(draft => draft.forget_dropped(shot, swept))
+  }
+
+  if not is_clean {
+    fail error.new(500, "some dropped pieces' files couldn't be removed")
+  }
+
+  bytes
+}
+
+// Adds the size of each file that it removes to `bytes`. Returns the pieces whose files it
+// couldn't.
+fn remove_unclaimed(folder: pieces.Folder, dropped: [Digest], edit bytes: Int) -> Set<Digest> {
+  // Asking in a change puts this after any arrival that's been written but not yet confirmed.
+  unclaimed = change(draft => draft.unclaimed(dropped))
+  var stuck = Set<Digest>()
+  for digest in unclaimed {
+    if not tasks.yield_now() { fail listener.EndReason.aborted }
+    bytes += folder.remove(digest) catch e {
+      Log.line("can't remove a piece's file: {e}")
+      stuck.add(digest)
+      continue
+    }
+  }
+
+  stuck
 }
 
 fn one_at_a_time<R, E>(work: fn() -> R fails E) -> R fails E | listener.EndReason {

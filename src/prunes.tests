@@ -132,7 +132,8 @@ test "only an animator who names the current revision may prune" {
 
 test "a prune retires all but the latest, for good" {
   with_walk(() => {
-    expect prune("walk", 3) == "OK 2 2 0"
+    expect prune("walk", 3) == "OK 2 2 210"
+    expect files() == "C"
     if each(false, true) { restart() }
     expect history("walk") == "OK 1\n3 5"
     expect status("walk") == "OK 3 3 0"
@@ -148,14 +149,14 @@ test "a pinned revision is kept, until the first prune after it's unpinned" {
     listing = fetch("walk", 2)
     for _ in 0..2 { expect send("comp", "PIN walk 2") == "OK" }
     restart()
-    expect prune("walk", 3) == "OK 1 1 0"
+    expect prune("walk", 3) == "OK 1 1 10"
     expect get("walk", b) == "OK 200\n{b}"
     expect history("walk") == "OK 2\n2 4 pinned\n3 5"
     expect fetch("walk", 2) == listing
     expect send("comp", "UNPIN walk 2") == "OK"
     if each(false, true) { restart() }
     expect fetch("walk", 2) == listing
-    expect prune("walk", 3) == "OK 1 1 0"
+    expect prune("walk", 3) == "OK 1 1 200"
     expect history("walk") == "OK 1\n3 5"
   })
 }
@@ -163,7 +164,7 @@ test "a pinned revision is kept, until the first prune after it's unpinned" {
 test "a prune doesn't wake a WAIT" {
   with_walk(() => {
     expect send("comp", "WAIT walk 3 3") == ""
-    expect prune("walk", 3) == "OK 2 2 0"
+    expect prune("walk", 3) == "OK 2 2 210"
     expect receive("comp") == ""
     expect revise("walk", 4, "hold c/1 1") == "OK 1"
     expect receive("comp") == "OK 4 4\n"
@@ -177,7 +178,7 @@ test "a FETCH that has begun is sent whole, though its revision is retired" {
     expect revise("walk", 5, "hold c/1 1") == "OK 1"
     begun = write_bytes("comp", "FETCH walk 4\n", 0s).bytes().utf8_lossy()
     scenarios.wait(1s)  // The reply is too long to be sent while nobody reads it.
-    expect prune("walk", 5) == "OK 4 2 0"
+    expect prune("walk", 5) == "OK 4 2 210"
     expect begun.size < listing.size and begun + receive("comp") == "{listing}\n"
     expect fetch("walk", 4) == "ERR unknown"
   })
@@ -189,7 +190,7 @@ fn file_of(piece: Str) -> Text { "data/pieces/{digests(piece)}" }
 
 test "offers outlast a prune, and a dropped piece is asked for if a later sheet uses it" {
   with_walk(() => {
-    expect prune("walk", 3) == "OK 2 2 0"
+    expect prune("walk", 3) == "OK 2 2 210"
     expect send("stage", "OFFER walk a/1 key {digests(b)}") == "ERR conflict"
     expect revise("walk", 4, first_cues) == "OK 3"
     expect status("walk") == "OK 4 3 2\na/1 key 0/1\nb/1 key 0/1"
@@ -203,7 +204,7 @@ test "a sheet that isn't whole keeps its pieces, and so does the latest publicat
     listing = fetch("walk", 3)
     expect revise("walk", 4, "hold a/1 1\nhold d/1 1") == "OK 2"
     expect status("walk") == "OK 4 3 1\nd/1 key unoffered"
-    expect prune("walk", 4) == "OK 2 1 0"
+    expect prune("walk", 4) == "OK 2 1 200"
     expect status("walk") == "OK 4 3 1\nd/1 key unoffered"
     expect fetch("walk", 3) == listing
     for piece in [a, c] { expect get("walk", piece) == "OK {piece.size}\n{piece}" }
@@ -212,7 +213,7 @@ test "a sheet that isn't whole keeps its pieces, and so does the latest publicat
 
 test "a pull carries on, and the piece that's on its way is kept until the next prune" {
   with_walk(() => {
-    expect prune("walk", 3) == "OK 2 2 0"
+    expect prune("walk", 3) == "OK 2 2 210"
     expect revise("walk", 4, "hold a/1 1") == "OK 1"
     expect send("stage", "PULL walk") == want(a)
     expect revise("walk", 5, "hold b/1 1") == "OK 1"
@@ -221,7 +222,7 @@ test "a pull carries on, and the piece that's on its way is kept until the next 
     expect send_piece("stage", b) == "OK 5 5"
     restart()
     expect get("walk", a) == "OK 10\n{a}"
-    expect prune("walk", 5) == "OK 1 2 0"
+    expect prune("walk", 5) == "OK 1 2 3010"
   })
 }
 
@@ -245,10 +246,186 @@ test "a GET that races a prune gives the bytes or ERR unknown, and doesn't undo 
       )
     })
 
-    expect pruned == "OK 2 2 0"
+    expect pruned == "OK 2 2 210"
     for i, piece in asked {
       expect replies[i] == "OK {piece.size}\n{piece}" or replies[i] == "ERR unknown"
       expect get("walk", piece) == "ERR unknown"
     }
+  })
+}
+
+// ## Files
+
+// Returns the first letter of each piece that has a file.
+fn files() -> Text {
+  kept = [a, b, c].filter(piece => scenarios.read_file(file_of(piece)) is not none)
+  kept.map(piece => copy piece[..1]).join("")
+}
+
+// Starts the shot `run`, whose sheet needs just A.
+fn start_run() {
+  offer_all("run")
+  expect revise("run", 1, "hold a/1 1") == "OK 1"
+}
+
+test "a shared file stays until the last shot drops it" {
+  with_walk(() => {
+    start_run()
+    expect pull("run", [a]) == "OK 1 1"
+    expect prune("walk", 3) == "OK 2 2 200"
+    expect get("walk", a) == "ERR unknown"
+    expect get("run", a) == "OK 10\n{a}"
+    expect revise("run", 2, "hold c/1 1") == "OK 1"
+    expect pull("run", [c]) == "OK 2 2"
+    expect prune("run", 2) == "OK 1 1 10"
+    expect files() == "C"
+  })
+}
+
+test "a file stays if another shot has its piece as a lost one" {
+  with_walk(() => {
+    start_run()
+    expect pull("run", [a]) == "OK 1 1"
+    scenarios.write_file(file_of(a), "rotten")
+    expect get("run", a) == "ERR damaged"
+    expect prune("walk", 3) == "OK 2 2 200"
+    expect files() == "AC"
+  })
+}
+
+test "a lost piece is dropped, and files that aren't the server's stay" {
+  with_walk(() => {
+    scenarios.remove_file(file_of(a))
+    expect get("walk", a) == "ERR damaged"
+    mine: List<Text> = ["data/pieces/notes.txt", file_of("mine")]
+    for path in mine { scenarios.write_file(path, "mine") }
+    expect prune("walk", 3) == "OK 2 2 200"
+    expect get("walk", a) == "ERR unknown"
+    restart()
+    for path in mine { expect scenarios.read_file(path) == "mine" }
+  })
+}
+
+test "a file that can't be removed holds up no other, and goes once it can" {
+  with_walk(() => {
+    scenarios.remove_file(file_of(a))
+    scenarios.write_file("{file_of(a)}/in-the-way", "")
+    expect prune("walk", 3) == "ERR down"
+    expect files() == "C" and history("walk") == "OK 1\n3 5"
+    restart()
+    expect get("walk", a) == "ERR unknown"
+    scenarios.remove_file("{file_of(a)}/in-the-way")
+    scenarios.main_host().edit_disk(disk => _ = disk.folders.swap_remove(file_of(a)))
+    scenarios.write_file(file_of(a), a)
+    if each(false, true) { restart() } else { expect prune("walk", 3) == "OK 0 0 10" }
+    expect files() == "C"
+  })
+}
+
+// ## Races and failures
+
+// Runs `other` a little before or after a prune of `walk` begins, with a disk that's slow enough
+// for them to overlap. Returns both replies.
+fn race_prune(other: concurrent fn() -> Text) -> (Text, Text) {
+  scenarios.set_disk_fault(:slow(10ms))
+  lead = each(-15ms, -5ms, 0ms, 5ms, 15ms, 25ms)
+  simulate(only: [], () => {
+    tasks.all(
+      () => {
+        _ = tasks.sleep(max(-lead, 0s))
+        say("ann", "PRUNE walk 3")
+      },
+      () => {
+        _ = tasks.sleep(max(lead, 0s))
+        other()
+      },
+    )
+  })
+}
+
+test "a piece that arrives for another shot during a prune keeps its file" {
+  with_walk(() => {
+    start_run()
+    expect send("stage", "PULL run") == want(a)
+    (pruned, line) = race_prune(() => send_piece("stage", a))
+    expect line == "OK 1 1" and (pruned == "OK 2 2 200" or pruned == "OK 2 2 210")
+    expect get("run", a) == "OK 10\n{a}"
+  })
+}
+
+test "a pin that races a prune either keeps its revision whole, or is refused" {
+  with_walk(() => {
+    helpers.sign_in("comp")
+    replies = race_prune(() => say("comp", "PIN walk 2"))
+    if replies == ("OK 1 1 10", "OK") {
+      expect history("walk") == "OK 2\n2 4 pinned\n3 5" and get("walk", b) == "OK 200\n{b}"
+    } else {
+      expect replies == ("OK 2 2 210", "ERR unknown") and files() == "C"
+    }
+  })
+}
+
+test "a revision that races a prune either keeps its pieces, or waits for them" {
+  with_walk(() => {
+    helpers.sign_in("ann-2")
+    replies = race_prune(() => say("ann-2", "SHEET walk 4\npasses key\n{first_cues}\nEND"))
+    if replies == ("ERR stale", "OK 3") {
+      expect status("walk") == "OK 4 4 0"
+    } else {
+      expect replies == ("OK 2 2 210", "OK 3") and pull("walk", [a, b]) == "OK 4 4"
+    }
+
+    for piece in [a, b] { expect get("walk", piece) == "OK {piece.size}\n{piece}" }
+  })
+}
+
+test "when two shots drop a shared piece at once, its file goes, and is counted once" {
+  with_walk(() => {
+    start_run()
+    expect pull("run", [a]) == "OK 1 1"
+    expect revise("run", 2, "hold c/1 1") == "OK 1"
+    expect pull("run", [c]) == "OK 2 2"
+    helpers.sign_in("ann-2")
+    replies = race_prune(() => say("ann-2", "PRUNE run 2"))
+    expect replies == ("OK 2 2 210", "OK 1 1 0") or replies == ("OK 2 2 200", "OK 1 1 10")
+    expect files() == "C"
+  })
+}
+
+test "whatever fails, a prune happens wholly or not at all" {
+  with_walk(() => {
+    reply = simulate(() => prune("walk", 3))
+    scenarios.wait(10s)
+    if files() != "ABC" { expect send("comp-2", "HISTORY walk") == "OK 1\n3 5" }
+    if reply.starts_with("OK") { expect reply == "OK 2 2 210" and files() == "C" }
+    restart()
+    if history("walk") == "OK 1\n3 5" {
+      expect files() == "C"
+      for piece in [a, b] { expect get("walk", piece) == "ERR unknown" }
+    } else {
+      expect history("walk") == "OK 3\n1 3\n2 4\n3 5" and not reply.starts_with("OK")
+      expect send("comp", "PIN walk 2") == "OK"
+      expect prune("walk", 3) == "OK 1 1 10"
+      expect get("walk", b) == "OK 200\n{b}"
+    }
+  })
+}
+
+test "whatever fails, a prune leaves the file of a piece that another shot has just been sent" {
+  with_walk(() => {
+    start_run()
+    expect send("stage", "PULL run") == want(a)
+    _ = simulate(() => tasks.all(() => say("ann", "PRUNE walk 3"), () => send_piece("stage", a)))
+    scenarios.wait(10s)
+    restart()
+    if fetch("run", 1) != "ERR unknown" { expect get("run", a) == "OK 10\n{a}" }
+  })
+}
+
+test "a prune that can't be saved removes no file" {
+  with_walk(() => {
+    scenarios.set_disk_fault(each(:error, :error_after(1)))
+    expect prune("walk", 3) == "ERR down"
+    expect files() == "ABC"
   })
 }

@@ -116,7 +116,7 @@ fn serve_request(
     :pin(shot, revision, is_pinned) => receive_pin(edit connection, shot, revision, is_pinned)
     :history(shot) => send_history(edit connection, shot)
     :prune(shot, revision) => {
-      report = prune.run(shot, revision)
+      report = prune.run(folder, shot, revision)
       connection.send("OK {report.retired} {report.dropped} {report.bytes}\n")
     }
   }
