@@ -353,6 +353,35 @@ test "a piece that arrives for another shot during a prune keeps its file" {
   })
 }
 
+test "a GET that waits its turn while the file is removed doesn't call the piece damaged" {
+  with_walk(() => {
+    // With nothing to retire, the prune goes straight on to the files.
+    start_run()
+    expect revise("run", 2, "hold b/1 1\nhold d/1 1") == "OK 2"
+    expect pull("run", [b]) == "OK 2 0"
+    expect revise("run", 3, "hold d/1 1") == "OK 1"
+    expect prune("walk", 3) == "OK 2 2 10"
+    scenarios.remove_file(file_of(b))
+    expect get("run", b) == "ERR damaged"
+    scenarios.write_file(file_of(b), b)
+    for i in 0..4 { helpers.sign_in("comp-{i}") }
+    scenarios.set_disk_fault(:slow(10ms))
+    delay = each(5ms, 15ms)
+    (pruned, replies) = simulate(only: [], () => {
+      tasks.all(
+        () => say("ann", "PRUNE run 3"),
+        () => tasks.map_index(4, i => {
+          _ = tasks.sleep(delay)
+          say("comp-{i}", "GET run {digests(b)}")
+        }),
+      )
+    })
+
+    expect pruned == "OK 0 1 200"
+    expect replies.all(reply => reply == "OK 200\n{b}" or reply == "ERR unknown")
+  })
+}
+
 test "a pin that races a prune either keeps its revision whole, or is refused" {
   with_walk(() => {
     helpers.sign_in("comp")
