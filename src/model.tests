@@ -148,7 +148,9 @@ fn Shot.pin_or_unpin(edit self, edit rng: Rng) {
 
 fn Shot.prune(edit self, edit rng: Rng, edit files: Files, other: Shot) {
   revision = if rng.chance(0.9) { @revision } else { rng.between(0, @revision + 1) }
-  reply = send("ann", "PRUNE {@name} {revision}")
+  reply = send("ann", "PRUNE {@name} {revision} DRY")
+  if rng.chance(0.2) { return }
+  expect say("ann", "PRUNE {@name} {revision}") == reply
   if @revision == 0 or revision != @revision {
     expect reply == if @revision == 0 { "ERR unknown" } else { "ERR stale" }
     return

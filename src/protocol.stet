@@ -18,7 +18,7 @@ pub type Request =
   | wait(shot: Name, revision: Size, published: Size)
   | pin(shot: Name, revision: Size, is_pinned: Bool)
   | history(shot: Name)
-  | prune(shot: Name, revision: Size)
+  | prune(shot: Name, revision: Size, is_dry: Bool)
 
 pub fn parse_request(line: [u8]) -> Request? {
   words = (try line.utf8()).words().list()
@@ -41,7 +41,8 @@ pub fn parse_request(line: [u8]) -> Request? {
     ["PIN", _, revision] => :pin(shot, try parse_number(revision), true)
     ["UNPIN", _, revision] => :pin(shot, try parse_number(revision), false)
     ["HISTORY", _] => :history(shot)
-    ["PRUNE", _, revision] => :prune(shot, try parse_number(revision))
+    ["PRUNE", _, revision] => :prune(shot, try parse_number(revision), false)
+    ["PRUNE", _, revision, "DRY"] => :prune(shot, try parse_number(revision), true)
     else => none
   }
 }

@@ -23,6 +23,30 @@ pub fn run(folder: pieces.Folder, shot: Name, revision: Size) -> Report {
   })
 }
 
+// Returns what `run` would, and changes nothing.
+pub fn rehearse(folder: pieces.Folder, shot: Name, revision: Size) -> Report {
+  one_at_a_time(() => {
+    plan = read_plan(shot, revision)
+    var last: Digest? = none, bytes = 0
+    loop {
+      batch = database.state().dropped_pieces(shot, plan.unused, last, rows_per_batch)
+      if batch.is_empty() { break }
+      last = batch.last()
+      for digest in read_unshared(shot, batch) {
+        if not tasks.yield_now() { fail listener.EndReason.aborted }
+        bytes += folder.size_of(digest)
+      }
+    }
+
+    Report { retired: plan.retired, dropped: plan.unused.size, bytes }
+  })
+}
+
+fn read_unshared(shot: Name, digests: [Digest]) -> Set<Digest> {
+  saved = database.state()
+  cores.compute(() => saved.unclaimed(digests, shot)) else fail listener.EndReason.aborted
+}
+
 // No client can tell that this has happened.
 fn mark_ahead(shot: Name, revision: Size) {
   plan = read_plan(shot, revision)
@@ -58,7 +82,7 @@ fn sweep(folder: pieces.Folder, shot: Name) -> Int {
 
   var last: Digest? = none, bytes = 0, is_clean = true
   loop {
-    batch = database.state().dropped_pieces(shot, last, rows_per_batch)
+    batch = database.state().dropped_pieces(shot, Set(), last, rows_per_batch)
     if batch.is_empty() { break }
     last = batch.last()
     stuck = arrivals.with_files_to_itself(() => remove_unclaimed(folder, batch, edit bytes))
@@ -81,7 +105,7 @@ fn sweep(folder: pieces.Folder, shot: Name) -> Int {
 // couldn't.
 fn remove_unclaimed(folder: pieces.Folder, dropped: [Digest], edit bytes: Int) -> Set<Digest> {
   // Asking in a change puts this after any arrival that's been written but not yet confirmed.
-  unclaimed = change(draft => draft.unclaimed(dropped))
+  unclaimed = change(draft => draft.unclaimed(dropped, none))
   var stuck = Set<Digest>()
   for digest in unclaimed {
     if not tasks.yield_now() { fail listener.EndReason.aborted }

@@ -317,6 +317,7 @@ test "a file that can't be removed holds up no other, and goes once it can" {
     scenarios.remove_file("{file_of(a)}/in-the-way")
     scenarios.main_host().edit_disk(disk => _ = disk.folders.swap_remove(file_of(a)))
     scenarios.write_file(file_of(a), a)
+    expect send("ann", "PRUNE walk 3 DRY") == "OK 0 0 10"
     if each(false, true) { restart() } else { expect prune("walk", 3) == "OK 0 0 10" }
     expect files() == "C"
   })
@@ -456,5 +457,21 @@ test "a prune that can't be saved removes no file" {
     scenarios.set_disk_fault(each(:error, :error_after(1)))
     expect prune("walk", 3) == "ERR down"
     expect files() == "ABC"
+  })
+}
+
+// ## Dry runs
+
+test "a dry run gives the reply that a prune would, and changes nothing" {
+  with_walk(() => {
+    rows = scenarios.stored_rows()
+    expect send("ann", "PRUNE walk 2 DRY") == "ERR stale"
+    expect send("ann", "PRUNE none 0 DRY") == "ERR unknown"
+    expect send("ann", "PRUNE walk 3 DRY") == "OK 2 2 210"
+    expect send("comp-2", "PRUNE walk 3 DRY") == "ERR denied"
+    expect send("ann-2", "PRUNE walk 3 {each("dry", "DRY RUN")}") == "ERR syntax"
+    expect files() == "ABC" and history("walk") == "OK 3\n1 3\n2 4\n3 5"
+    expect scenarios.stored_rows() == rows
+    expect prune("walk", 3) == "OK 2 2 210"
   })
 }

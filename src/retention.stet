@@ -175,25 +175,35 @@ pub fn State.forget_retired(edit self, name: Name, revisions: [Size]) {
   }
 }
 
-// Returns the next of the shot's dropped pieces after `last`, of those that are yet to be swept.
-pub fn State.dropped_pieces(self, name: Name, last: Digest?, limit: Size) -> List<Digest> {
+// Returns the next of the shot's pieces after `last` that are yet to be swept, as if those in
+// `unused` had been dropped too.
+pub fn State.dropped_pieces(
+  self,
+  name: Name,
+  unused: Set<Digest>,
+  last: Digest?,
+  limit: Size,
+) -> List<Digest> {
   var found = List<Digest>()
   for row in @received.all().under(name).after(last.map(digest => (name, digest))) {
     if found.size == limit { break }
-    if @has_had_prune(name, row.value().dropped_by) { found.push(row.key().1) }
+    (digest, mark) = (row.key().1, row.value().dropped_by)
+    if @has_had_prune(name, mark) or unused.has(digest) { found.push(digest) }
   }
 
   found
 }
 
-// Returns those of these pieces that no shot has, even as a lost one. It reads the rows between the
-// least and the greatest, since an index by digest would triple the memory that the rows take.
-pub fn State.unclaimed(self, digests: [Digest]) -> Set<Digest> {
+// Returns those of these pieces that no shot but `except` has, even as a lost one. It reads the
+// rows between the least and the greatest, since an index by digest would triple the memory they
+// take.
+pub fn State.unclaimed(self, digests: [Digest], except: Name?) -> Set<Digest> {
   var unclaimed = Set.of(digests)
   least = digests.min() else return unclaimed
   greatest = digests.max() else return unclaimed
   for shot in @shots.all() {
     name = shot.key()
+    if name == except { continue }
     for row in @received.all().from((name, least)).through((name, greatest)) {
       (_, digest) = row.key()
       if unclaimed.has(digest) and @has_received(name, digest) { unclaimed.swap_remove(digest) }

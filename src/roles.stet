@@ -25,7 +25,7 @@ pub fn sign_in(socket: net.Conn, token: Str, tokens: config.Tokens) -> Role {
 pub fn allows(role: Role?, request: Request) -> Bool {
   match request {
     :auth(_) => true
-    :sheet(_, _) | :prune(_, _) => role == :animator
+    :sheet(_, _) | :prune(_, _, _) => role == :animator
     :offer(_, _) | :pull(_) => role == :stage
     :pin(_, _, _) => role == :compositor
     :history(_) | :show(_) | :status(_) | :wait(_, _, _) | :fetch(_, _) | :get(_, _) =>

@@ -115,10 +115,7 @@ fn serve_request(
     }
     :pin(shot, revision, is_pinned) => receive_pin(edit connection, shot, revision, is_pinned)
     :history(shot) => send_history(edit connection, shot)
-    :prune(shot, revision) => {
-      report = prune.run(folder, shot, revision)
-      connection.send("OK {report.retired} {report.dropped} {report.bytes}\n")
-    }
+    :prune(shot, revision, is_dry) => receive_prune(edit connection, folder, shot, revision, is_dry)
   }
 }
 
@@ -165,6 +162,23 @@ fn receive_pin(edit connection: listener.Connection, shot: Name, revision: Size,
   })
 
   connection.send("OK\n")
+}
+
+fn receive_prune(
+  edit connection: listener.Connection,
+  folder: pieces.Folder,
+  shot: Name,
+  revision: Size,
+  is_dry: Bool,
+) {
+  connection.flush()  // A large prune takes a while, and earlier replies needn't wait for it.
+  report = if is_dry {
+    prune.rehearse(folder, shot, revision)
+  } else {
+    prune.run(folder, shot, revision)
+  }
+
+  connection.send("OK {report.retired} {report.dropped} {report.bytes}\n")
 }
 
 fn show_sheet(edit connection: listener.Connection, shot: Name) {
