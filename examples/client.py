@@ -1,12 +1,17 @@
 #!/usr/bin/env python3
 """A small client for all three roles. Set SERVER to HOST:PORT, and TOKEN to your token.
 
-client.py sheet  SHOT REVISION FILE     submit a revision of the exposure sheet
-client.py show   SHOT                   print the sheet, and its revision on standard error
-client.py upload SHOT FOLDER            offer FOLDER/POSE/TAKE/PASS.*, and send what's requested
-client.py status SHOT                   list the pictures that the sheet is waiting for
-client.py fetch  SHOT FOLDER EXTENSION  wait until the current revision is published, and save it
-                                        as FOLDER/SHOT-rREVISION/PASS/0001.EXTENSION and so on
+client.py sheet   SHOT REVISION FILE     submit a revision of the exposure sheet
+client.py show    SHOT                   print the sheet, and its revision on standard error
+client.py upload  SHOT FOLDER            offer FOLDER/POSE/TAKE/PASS.*, and send what's requested
+client.py status  SHOT                   list the pictures that the sheet is waiting for
+client.py fetch   SHOT FOLDER EXTENSION [REVISION]
+                                         save that revision, or wait until the current one is published,
+                                         as FOLDER/SHOT-rREVISION/PASS/0001.EXTENSION and so on
+client.py history SHOT                   list the revisions that can be fetched, with their frame counts
+client.py pin     SHOT REVISION          keep that revision through prunes
+client.py unpin   SHOT REVISION          let the next prune retire it
+client.py prune   SHOT REVISION [dry]    clear out old work, given the current revision, or just say what would go
 """
 import hashlib
 import os
@@ -29,6 +34,10 @@ class Refused(Exception):
 
 
 class Damaged(Refused):
+    pass
+
+
+class Unknown(Refused):
     pass
 
 
@@ -58,7 +67,7 @@ class Connection:
         """Like `read`, for a line that may be a refusal. One in a listing may just be a pass called ERR."""
         words = self.read()
         if words[0] == "ERR":
-            raise (Damaged if words[1] == "damaged" else Refused)(" ".join(words))
+            raise {"damaged": Damaged, "unknown": Unknown}.get(words[1], Refused)(" ".join(words))
         return words
 
     def ask(self, request, body=b""):
@@ -193,6 +202,36 @@ def status(connection, shot):
         print(*connection.read())
 
 
+def read_history(connection, shot):
+    _, count = connection.ask(f"HISTORY {shot}")
+    return [connection.read() for _ in range(int(count))]
+
+
+def history(connection, shot):
+    for words in read_history(connection, shot):
+        print(*words)
+
+
+def pin(connection, shot, revision):
+    connection.ask(f"PIN {shot} {revision}")
+    print(f"pinned revision {revision}")
+
+
+def unpin(connection, shot, revision):
+    connection.ask(f"UNPIN {shot} {revision}")
+    print(f"unpinned revision {revision}")
+
+
+def prune(connection, shot, revision, mode=None):
+    if mode not in [None, "dry"]:
+        raise Refused(f"prune can end with 'dry', but not with {mode!r}")
+    _, retired, dropped, size = connection.ask(f"PRUNE {shot} {int(revision)}{' DRY' if mode else ''}")
+    if mode:
+        print(f"would retire {retired} revisions, drop {dropped} pieces and free {size} bytes")
+    else:
+        print(f"retired {retired} revisions, dropped {dropped} pieces and freed {size} bytes")
+
+
 def get_piece(connection, shot, digest):
     _, size = connection.ask(f"GET {shot} {digest}")
     piece = connection.input.read(int(size))
@@ -213,14 +252,26 @@ def save_picture(connection, shot, digests, file):
     return damage
 
 
-def fetch(connection, shot, folder, extension):
+def wait_until_published(connection, shot):
     revision = published = "0"
     while published == "0" or published != revision:
         _, revision, published = connection.ask(f"WAIT {shot} {revision} {published}")
+    return revision
+
+
+def retired_meanwhile(target):
+    return Refused(f"{target} wasn't saved, since that revision was retired meanwhile")
+
+
+def fetch(connection, shot, folder, extension, asked_for=None):
+    revision = wait_until_published(connection, shot) if asked_for is None else str(int(asked_for))
     target = Path(folder, f"{shot}-r{revision}")
     if target.exists():
         raise Refused(f"{target} is already there")
-    _, count, *passes = connection.ask(f"FETCH {shot} {revision}")
+    try:
+        _, count, *passes = connection.ask(f"FETCH {shot} {revision}")
+    except Unknown as refusal:
+        raise retired_meanwhile(target) if asked_for is None else refusal
     frames = [connection.read() for _ in range(int(count) * len(passes))]
 
     # The sequences get their real name only once they're complete.
@@ -235,11 +286,16 @@ def fetch(connection, shot, folder, extension):
                 first, damage = saved[tuple(digests)]
                 os.link(first, file)
             else:
-                damage = save_picture(connection, shot, digests, file)
+                try:
+                    damage = save_picture(connection, shot, digests, file)
+                except Unknown:
+                    raise retired_meanwhile(target)
                 saved[tuple(digests)] = file, damage
             if damage and (take, lighting) not in damaged:
                 damaged.add((take, lighting))
                 complain(f"{take} {lighting}: {damage}")
+        if damaged and not any(number == revision for number, *_ in read_history(connection, shot)):
+            raise retired_meanwhile(target)
         if damaged:
             raise Refused(f"{target} wasn't saved. Have the stage upload the shot, and fetch it again")
         draft.rename(target)
@@ -247,7 +303,19 @@ def fetch(connection, shot, folder, extension):
 
 
 def main():
-    commands = {("sheet", 3): sheet, ("show", 1): show, ("upload", 2): upload, ("status", 1): status, ("fetch", 3): fetch}
+    commands = {
+        ("sheet", 3): sheet,
+        ("show", 1): show,
+        ("upload", 2): upload,
+        ("status", 1): status,
+        ("fetch", 3): fetch,
+        ("fetch", 4): fetch,
+        ("history", 1): history,
+        ("pin", 2): pin,
+        ("unpin", 2): unpin,
+        ("prune", 2): prune,
+        ("prune", 3): prune,
+    }
     name, *arguments = sys.argv[1:] or [""]
     command = commands.get((name, len(arguments)))
     if not command or "SERVER" not in os.environ or "TOKEN" not in os.environ:

@@ -279,6 +279,57 @@ def shown_sheet_can_be_sent_back():
     check((done.returncode, done.stdout, done.stderr), (1, "", "client.py: ERR unknown\n"))
 
 
+def pins_and_prunes():
+    files = {"a/1/key.txt": "A" * 10, "b/1/key.txt": "B" * 200, "c/1/key.txt": "C" * 3000}
+    for at, cues in enumerate([["hold a/1 2", "hold b/1 1"], ["hold b/1 4"], ["hold c/1 5"]]):
+        revise("old", at + 1, ["key"], cues)
+        upload("old", files)
+    check(run("compositor", "pin", "old", "1"), "pinned revision 1")
+    check(run("animator", "prune", "old", "3", "dry"), "would retire 1 revisions, drop 0 pieces and free 0 bytes")
+    for mistyped in ["DRY", "--dry", "", "dry-run"]:
+        check(outcome("animator", "prune", "old", "3", mistyped).returncode, 1)
+    check(run("animator", "prune", "old", "3"), "retired 1 revisions, dropped 0 pieces and freed 0 bytes")
+    check(run("stage", "history", "old"), "1 3 pinned\n3 5")
+    check(run("compositor", "fetch", "old", "older", "txt", "1"), "older/old-r1: 3 frames of key, from 2 pictures")
+    check([file.read_text() for file in sorted(Path("older/old-r1/key").iterdir())], ["A" * 10, "A" * 10, "B" * 200])
+    done = outcome("compositor", "fetch", "old", "older", "txt", "2")
+    check((done.returncode, done.stderr, os.listdir("older")), (1, "client.py: ERR unknown\n", ["old-r1"]))
+    check(run("compositor", "unpin", "old", "1"), "unpinned revision 1")
+    check(run("animator", "prune", "old", "3"), "retired 1 revisions, dropped 2 pieces and freed 210 bytes")
+
+
+def revision_retired_partway_through_a_fetch():
+    """The prune comes just before one of the fetch's requests. Revision 2 keeps one picture or both."""
+    for at, (prune_before, keeps_both, is_damaged) in enumerate(product(range(3), [False, True], [False, True])):
+        shot, folder = f"cut{at}", f"comp{at}"
+        files = {"a/1/key.raw": f"{shot} a", "b/1/key.raw": f"{shot} b"}
+        submit(shot, "passes key\nhold a/1 1\nhold b/1 1\n")
+        upload(shot, files)
+        if is_damaged:
+            file_of(digest_of(f"{shot} a".encode())).unlink()
+        compositor, requests = connect("compositor"), []
+
+        def ask(request):
+            requests.append(request)
+            if len(requests) == prune_before + 2:  # The first is a WAIT.
+                revise(shot, 2, ["key"], ["hold a/1 2"] + ["hold b/1 1"] * keeps_both)
+                upload(shot, files)
+                check(connect("animator").ask(f"PRUNE {shot} 2")[:2], ["OK", "1"])
+            return client.Connection.ask(compositor, request)
+
+        compositor.ask = ask
+        is_whole = keeps_both and prune_before > 0 and not is_damaged
+        try:
+            with redirect_stdout(StringIO()), redirect_stderr(StringIO()):
+                client.fetch(compositor, shot, folder, "raw")
+        except client.Refused as refusal:
+            assert not is_whole and "retired" in str(refusal), (at, refusal)
+            check(list(Path(folder).glob("*")), [])
+        else:
+            assert is_whole, at
+            check([file.read_text() for file in sorted(Path(folder).glob("*/key/*"))], list(files.values()))
+
+
 with running_server():
     sheet_with_an_end_line()
     pass_called_err()
@@ -297,3 +348,5 @@ with running_server():
     file_that_goes_bad_after_its_offer()
     picture_offered_while_it_was_being_written()
     shown_sheet_can_be_sent_back()
+    pins_and_prunes()
+    revision_retired_partway_through_a_fetch()
