@@ -59,10 +59,9 @@ fn mark_ahead(shot: Name, revision: Size) {
   }
 }
 
-fn read_plan(shot: Name, revision: Size) -> Frozen<state.Plan> {
-  saved = database.state()
-  cores.compute(() => Frozen.of(saved.plan_prune(shot, revision)))
-    else fail listener.EndReason.aborted
+// A plan may be too large to copy, so this doesn't use `cores.compute`.
+fn read_plan(shot: Name, revision: Size) -> state.Plan {
+  database.state().plan_prune(shot, revision)
 }
 
 // Sweeps up after any prune that was cut short. What can't be swept now is out of sight meanwhile.

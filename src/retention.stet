@@ -31,6 +31,7 @@ pub fn State.publication_count(self, name: Name) -> Size { @publications.count_u
 // Lists the revisions that can be fetched, oldest first.
 pub fn State.history(self, name: Name) -> List<Listed> {
   var history = List<Listed>()
+  history.reserve(@publication_count(name))
   for row in @publications.all().under(name) {
     (_, revision) = row.key()
     if @is_retired(name, revision) { continue }

@@ -26,8 +26,8 @@ const signed_in_idle_timeout = 1h
 // What it takes to list a frame's lacks, in all of its passes.
 const status_memory_per_frame = 400
 
-// What it takes to list a publication, allowing for the list's growth.
-const history_memory_per_revision = 48
+// The size of a `state.Listed`.
+const history_memory_per_revision = 16
 
 pub const options: listener.Options = listener.Options {
   idle_timeout: 30s,  // until the client has signed in
@@ -311,10 +311,7 @@ fn send_history(edit connection: listener.Connection, name: Name) {
 }
 
 // The snapshot is released before a slow client is written to.
-fn read_history(name: Name) -> List<state.Listed> {
-  saved = database.state()
-  cores.compute(() => saved.history(name)) else fail listener.EndReason.aborted
-}
+fn read_history(name: Name) -> List<state.Listed> { database.state().history(name) }
 
 // Returns once the shot's revisions differ from these, or the client sends its next request.
 fn wait_for_news(

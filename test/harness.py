@@ -49,3 +49,15 @@ def pull(shot, pieces):
         piece = pieces.pop(line[4])
         line = stage.ask(f"PIECE {len(piece)}", piece)
     return line
+
+
+def fill_with_revisions(shot, current, cue):
+    """Revises the shot until the server has no room, and returns the last revision that it saved."""
+    animator = connect("animator")
+    try:
+        while True:
+            animator.ask(f"SHEET {shot} {current + 1}\npasses key\n{cue}\nEND")
+            current += 1
+    except Refused as refusal:
+        assert str(refusal) == "ERR down", refusal
+    return current
