@@ -61,6 +61,7 @@ pub fn save(folder: pieces.Folder, shot: Name, digest: Digest, bytes: [u8]) -> B
 // it has been dropped.
 pub fn recover(folder: pieces.Folder, shot: Name, digest: Digest) -> Bool {
   claim if succeeds and not result { pieces.Folder.load(digest: digest) returned none }
+  claim never uses State.keep_piece except [State.bring_back]
 
   in_turn(shot, digest, () => {
     (_, saved) = folder.load(digest) else return false
@@ -76,6 +77,9 @@ pub fn load(folder: pieces.Folder, shot: Name, digest: Digest) -> List<u8>? {
   // It keeps to the shot and the piece that were named.
   claim before State.keep_piece(_, name, kept) { name == shot and kept.digest == digest }
   claim before State.lose_pieces(_, lost) { lost == [(shot, digest)] }
+
+  // It can't undo a prune.
+  claim never uses State.keep_piece except [State.bring_back]
 
   // There's usually nothing to record, and then readers needn't take turns.
   if database.state().has_piece(shot, digest) and folder.load(digest) is some((bytes, _)) {
@@ -134,6 +138,8 @@ fn record(shot: Name, saved: pieces.Saved) {
 }
 
 fn record_return(shot: Name, saved: pieces.Saved) {
+  claim before State.bring_back(_, name, kept) { name == shot and kept.digest == saved.digest }
+
   memory.check_room_to_save()
   database.change(rules.no_caller(), (draft, _) => draft.bring_back(shot, saved))
 }

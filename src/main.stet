@@ -12,6 +12,7 @@ import server/store
 import ./arrivals
 import ./names { Digest, Name }
 import ./pieces
+import ./protocol
 import ./prune
 import ./roles
 import ./state { database }
@@ -23,18 +24,20 @@ data Options is cli.Cli {
 }
 
 // **Arrived means saved, and lost means found bad.** What's recorded of a piece is what has just
-// been found in its file, or written there.
+// been found in its file, or written there. A prune's marks change neither, as `mark` claims.
 claim before store.Table<(Name, Digest), state.Received>.put(_, key, row) inside arrivals.save,
     arrivals.recover,
     arrivals.load,
-    arrivals.find_missing {
-  if row.is_lost {
-    pieces.Folder.load(digest: key.1) returned none
-      or pieces.Folder.is_missing(digest: key.1) returned true
-  } else {
-    pieces.Folder.save(digest: key.1) returned some(_)
-      or pieces.Folder.load(digest: key.1) returned some(_)
-  }
+    arrivals.find_missing,
+    prune.run {
+  state.State.mark_for(digest: key.1) called
+    or if row.is_lost {
+      pieces.Folder.load(digest: key.1) returned none
+        or pieces.Folder.is_missing(digest: key.1) returned true
+    } else {
+      pieces.Folder.save(digest: key.1) returned some(_)
+        or pieces.Folder.load(digest: key.1) returned some(_)
+    }
 }
 
 // `insert` is the other way to add a row, and both of these claim to leave `received` alone.
@@ -43,17 +46,21 @@ claim never uses store.Table.insert except [state.State.offer, state.State.publi
 // And this is the other way to change one.
 claim never uses store.Table.update
 
-// **Room to read.** Nothing is ever deleted, so no write may take the memory that a `GET` needs.
-// Recording a loss adds no row, and is let off.
+// **Room to read.** Nothing goes until it's pruned, so no sheet, offer or piece may take the memory
+// that a `GET` needs. A loss, a pin and a prune have to be saved regardless, and are let off.
 claim before saved_state.Database.change(_, _, _) inside talk.receive_sheet,
     talk.receive_offer,
     arrivals.save,
     arrivals.recover,
     arrivals.load,
-    arrivals.find_missing {
+    arrivals.find_missing,
+    talk.serve_request,
+    prune.finish_all {
   (last config.has_memory_for_growth(spare) returned true and spare >= 2 * pieces.max_piece_size)
     or last pieces.Folder.load returned none
     or pieces.Folder.is_missing called
+    or last protocol.parse_request returned some(:pin(_, _, _) | :prune(_, _, _))
+    or state.State.pruned_shots called
 }
 
 // Nothing gets round the checks of `save` and `load`, and only `remove` removes a piece's file.
@@ -69,6 +76,10 @@ claim never uses files except [
   saved_state.Database.attend,
   saved_state.Store,
 ]
+
+// **Nothing is pruned unasked,** and a file is removed in just one place.
+claim never uses state.State.prune except [talk.receive_prune]
+claim never uses pieces.Folder.remove except [prune.remove_unclaimed]
 
 fn main() {
   system.private_file_modes()  // so that this machine's other users can't read what it saves

@@ -1,4 +1,4 @@
-// The saved state is all in memory, and only grows.
+// The saved state is all in memory, and only a prune makes it smaller.
 import error
 import server/config
 import ./pieces

@@ -67,16 +67,25 @@ pub fn Folder.is_missing(self, digest: Digest) -> Bool {
 
 // Returns 0 if the file is missing.
 pub fn Folder.size_of(self, digest: Digest) -> Int {
+  claim never uses files except [io.stat_no_follow]
+
   io.stat_no_follow(@path_of(digest))?.size else 0
 }
 
 // Returns the size of the file that was removed. A power cut may bring it back, until `sync`.
 pub fn Folder.remove(self, digest: Digest) -> Int {
+  claim before io.remove(path, _) { path == @path_of(digest) }
+  claim never uses files except [Folder.size_of, io.remove]
+
   size = @size_of(digest)
   io.remove(@path_of(digest), durable: false)
   size
 }
 
-pub fn Folder.sync(self) { io.sync(@path) }
+pub fn Folder.sync(self) {
+  claim never uses files except [io.sync]
+
+  io.sync(@path)
+}
 
 fn Folder.path_of(self, digest: Digest) -> Path { "{@path}/{codec.hex(digest)}" }

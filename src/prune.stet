@@ -5,6 +5,7 @@ import error
 import tasks
 import server/listener
 import server/rules
+import server/saved_state
 import server/slots
 import ./arrivals
 import ./names { Digest, Name }
@@ -16,6 +17,9 @@ const rows_per_batch = 1_000
 pub data Report { retired: Size, dropped: Size, bytes: Int }
 
 pub fn run(folder: pieces.Folder, shot: Name, revision: Size) -> Report {
+  claim before State.prune(_, name, number) { name == shot and number == revision }
+  claim before sweep(_, name) { name == shot and State.prune returned _ }
+
   one_at_a_time(() => {
     mark_ahead(shot, revision)
     (retired, dropped) = change(draft => draft.prune(shot, revision))
@@ -25,6 +29,9 @@ pub fn run(folder: pieces.Folder, shot: Name, revision: Size) -> Report {
 
 // Returns what `run` would, and changes nothing.
 pub fn rehearse(folder: pieces.Folder, shot: Name, revision: Size) -> Report {
+  claim never uses saved_state.Database.change
+  claim never uses files except [pieces.Folder.size_of]
+
   one_at_a_time(() => {
     plan = read_plan(shot, revision)
     var last: Digest? = none, bytes = 0
@@ -103,6 +110,13 @@ fn sweep(folder: pieces.Folder, shot: Name) -> Int {
 // Adds the size of each file that it removes to `bytes`. Returns the pieces whose files it
 // couldn't.
 fn remove_unclaimed(folder: pieces.Folder, dropped: [Digest], edit bytes: Int) -> Set<Digest> {
+  // **Only what no shot has.** A file is removed only if the saved state has just said so.
+  claim before State.unclaimed(_, asked, except) { asked == dropped and except is none }
+  claim before pieces.Folder.remove(_, removed) {
+    saved_state.Database.change returned _
+      and any State.unclaimed returned free { free.has(removed) }
+  }
+
   // Asking in a change puts this after any arrival that's been written but not yet confirmed.
   unclaimed = change(draft => draft.unclaimed(dropped, none))
   var stuck = Set<Digest>()

@@ -2,8 +2,96 @@
 // counting itself in its shot's row, and they're swept away afterwards.
 part of state
 
+// ## What every change has to keep
+
+// The sheet of a revision that has been published, and hasn't been retired.
+spec fn State.fetchable(self, name: Name, revision: Size) -> Frozen<Sheet>? {
+  shot = @shot(name)
+  is_spared = @pins.row((name, revision)) is some(pin)
+    and not (pin.cleared_for is some(number) and number <= shot.prunes)
+  if revision >= shot.retired_below or is_spared {
+    @publications.row((name, revision))
+  } else {
+    none
+  }
+}
+
+spec fn State.has_pin(self, name: Name, revision: Size) -> Bool {
+  @pins.row((name, revision)) == some(Pin { cleared_for: none })
+}
+
+// Whether the next prune will retire every publication that isn't the latest or pinned.
+spec fn State.counts_prunes(self, name: Name) -> Bool {
+  @shot(name).retired_below <= @shot(name).published and every revision: Size {
+    if @pins.row((name, revision)) is some(pin) and pin.cleared_for is some(number) {
+      number <= @shot(name).prunes + 1
+    }
+  }
+}
+
+// A publication stays as it was, unless a prune retires it, which the latest and the pinned ones
+// never are. One that's retired never comes back.
+spec fn State.keeps_publications_of(self, earlier: State) -> Bool {
+  every name: Name {
+    every revision: Size {
+      if earlier.fetchable(name, revision) is none {
+        @fetchable(name, revision) is none or revision > earlier.shot(name).published
+      } else {
+        @fetchable(name, revision) == earlier.fetchable(name, revision)
+          or (@fetchable(name, revision) is none
+            and @shot(name).prunes > earlier.shot(name).prunes
+            and revision != earlier.shot(name).published
+            and not earlier.has_pin(name, revision))
+      }
+    }
+  }
+}
+
+// Only a prune takes a piece from a shot, and never one that its current sheet uses. `is_valid`
+// says that the publications have all of theirs.
+spec fn State.keeps_pieces_of(self, earlier: State) -> Bool {
+  every name: Name {
+    every digest: Digest {
+      if earlier.counts_as_arrived(name, digest) and not @counts_as_arrived(name, digest) {
+        @shot(name).prunes > earlier.shot(name).prunes
+          and not (@sheets.row(name) is some(current) and @sheet_uses(name, current, digest))
+      }
+    }
+  }
+}
+
+spec fn State.sheet_uses(self, name: Name, sheet: Sheet, digest: Digest) -> Bool {
+  any take_id in sheet.frames { @take_uses(name, take_id, sheet.passes, digest) }
+}
+
+spec fn State.take_uses(self, name: Name, take_id: TakeId, passes: [Name], digest: Digest) -> Bool {
+  any pass in passes {
+    @pictures.row(Exposure { shot: name, take_id, pass }) is some(picture)
+      and picture.pieces.has(digest)
+  }
+}
+
+// Whether the current sheet uses the piece, or the latest publication does, or a pinned one.
+spec fn State.needs(self, name: Name, digest: Digest) -> Bool {
+  (@sheets.row(name) is some(current) and @sheet_uses(name, current, digest))
+    or any revision: Size { @kept_sheet_uses(name, revision, digest) }
+}
+
+spec fn State.kept_sheet_uses(self, name: Name, revision: Size, digest: Digest) -> Bool {
+  (revision >= @shot(name).published or @has_pin(name, revision))
+    and @publications.row((name, revision)) is some(sheet)
+    and @sheet_uses(name, sheet, digest)
+}
+
+// ## Pins
+
 // Marks a publication to be kept, or clears the mark.
 pub fn State.set_pin(edit self, name: Name, revision: Size, is_pinned: Bool) {
+  claim succeeds == ((old self).fetchable(name, revision) is not none)
+  claim if succeeds { @has_pin(name, revision) == is_pinned } else { identical(self, old self) }
+  claim identical(self, State { ..old self, pins: @pins })
+  claim identical(@pins, old @pins) or @pins.differs_only_at(old @pins, (name, revision))
+
   if @publication(name, revision) is none { fail Refusal.unknown }
   if is_pinned == @is_pinned(name, revision) { return }
   cleared_for: Size? = if is_pinned { none } else { @shot(name).prunes + 1 }
@@ -48,6 +136,13 @@ pub fn State.history(self, name: Name) -> List<Listed> {
 pub data Plan { retired: Size, unused: Set<Digest> }
 
 pub fn State.plan_prune(self, name: Name, revision: Size) -> Plan {
+  claim succeeds == (@sheets.row(name) is not none and revision == @shot(name).revision)
+  claim if succeeds {
+    every digest: Digest {
+      result.unused.has(digest) == (@counts_as_arrived(name, digest) and not @needs(name, digest))
+    }
+  }
+
   sheet = @sheet(name) else fail Refusal.unknown
   if revision != @shot(name).revision { fail Refusal.stale }
   Plan { retired: @count_to_retire(name), unused: @unused_pieces(name, sheet) }
@@ -56,6 +151,32 @@ pub fn State.plan_prune(self, name: Name, revision: Size) -> Plan {
 // Returns how many publications were retired, and how many pieces dropped. This doesn't trust the
 // marks that it finds, but it has few rows to write if they were made from a recent plan.
 pub fn State.prune(edit self, name: Name, revision: Size) -> (Size, Size) {
+  claim succeeds == ((old @sheets).row(name) is not none and revision == old @shot(name).revision)
+  claim if fails { identical(self, old self) }
+
+  // **Retired.** Just the latest and the pinned publications remain.
+  claim if succeeds and (old self).is_valid() {
+    every number: Size {
+      (@fetchable(name, number) is not none)
+        == ((old self).fetchable(name, number) is not none
+          and (number == old @shot(name).published or (old self).has_pin(name, number)))
+    }
+  }
+
+  // **Dropped.** Just the pieces that are needed remain, and each is lost only if it was before.
+  claim if succeeds {
+    every digest: Digest {
+      @counts_as_arrived(name, digest)
+          == ((old self).counts_as_arrived(name, digest) and (old self).needs(name, digest))
+        and @holds(name, digest)
+          == ((old self).holds(name, digest) and (old self).needs(name, digest))
+    }
+  }
+
+  claim identical(self, State { ..old self, shots: @shots, received: @received })
+  claim @has_same_sheets(old self) and @shot(name).published == old @shot(name).published
+  claim @differs_only_in_shot(old self, name)
+
   plan = @plan_prune(name, revision)
   @mark(name, plan.unused, @mismarked(name, plan.unused, none, system.no_limit))
   shot = @shot(name)
@@ -79,16 +200,29 @@ fn State.count_to_retire(self, name: Name) -> Size {
 }
 
 fn State.unused_pieces(self, name: Name, current: Sheet) -> Set<Digest> {
-  var unused = Set<Digest>()
-  unused.reserve(@received.count_under(name))
-  for row in @received.all().under(name) {
-    if not @has_had_prune(name, row.value().dropped_by) { unused.add(row.key().1) }
+  claim every digest: Digest {
+    result.has(digest)
+      == (@counts_as_arrived(name, digest)
+        and not @sheet_uses(name, current, digest)
+        and every revision: Size { not @kept_sheet_uses(name, revision, digest) })
   }
+
+  var unused = @arrived_pieces(name)
 
   // Revisions mostly show the same takes, so each is looked up once for as long as the passes stay.
   var seen = Set<TakeId>(), passes = copy current.passes
   @spare(name, current, edit unused, edit seen)
   for row in @publications.all().under(name) {
+    invariant @is_spared(name, seen, passes, unused)
+    invariant every digest: Digest {
+      unused.has(digest)
+        == (@counts_as_arrived(name, digest)
+          and not @sheet_uses(name, current, digest)
+          and every revision: Size {
+            _rest.rows_left().has((name, revision)) or not @kept_sheet_uses(name, revision, digest)
+          })
+    }
+
     if not @is_kept(name, row.key().1) { continue }
     sheet = row.value()
     if sheet.passes != passes {
@@ -102,19 +236,93 @@ fn State.unused_pieces(self, name: Name, current: Sheet) -> Set<Digest> {
   unused
 }
 
+fn State.arrived_pieces(self, name: Name) -> Set<Digest> {
+  claim every digest: Digest { result.has(digest) == @counts_as_arrived(name, digest) }
+
+  var arrived = Set<Digest>()
+  arrived.reserve(@received.count_under(name))
+  for row in @received.all().under(name) {
+    invariant every digest: Digest {
+      arrived.has(digest)
+        == (@counts_as_arrived(name, digest) and not _rest.rows_left().has((name, digest)))
+    }
+
+    if not @has_had_prune(name, row.value().dropped_by) { arrived.add(row.key().1) }
+  }
+
+  arrived
+}
+
+spec fn State.is_spared(
+  self,
+  name: Name,
+  takes: Set<TakeId>,
+  passes: [Name],
+  unused: Set<Digest>,
+) -> Bool {
+  every take_id in takes {
+    every digest in unused { not @take_uses(name, take_id, passes, digest) }
+  }
+}
+
 // Takes the pieces that the sheet uses out of `unused`. That's been done for the takes in `seen`.
 fn State.spare(self, name: Name, sheet: Sheet, edit unused: Set<Digest>, edit seen: Set<TakeId>) {
-  for take_id in sheet.frames {
-    if not seen.add(take_id) { continue }
-    for pass in sheet.passes {
-      picture = @pictures.get(Exposure { shot: name, take_id, pass }) else continue
-      for digest in picture.pieces { unused.swap_remove(digest) }
+  proved require @is_spared(name, seen, sheet.passes, unused)
+  claim @is_spared(name, seen, sheet.passes, unused)
+  claim every digest: Digest {
+    unused.has(digest) == ((old unused).has(digest) and not @sheet_uses(name, sheet, digest))
+  }
+
+  for done, take_id in sheet.frames {
+    invariant @is_spared(name, seen, sheet.passes, unused)
+    invariant every digest: Digest {
+      unused.has(digest)
+        == ((old unused).has(digest) and every shown in sheet.frames[..done] {
+          not @take_uses(name, shown, sheet.passes, digest)
+        })
+    }
+
+    if seen.add(take_id) { @spare_take(name, take_id, sheet.passes, edit unused) }
+  }
+}
+
+fn State.spare_take(self, name: Name, take_id: TakeId, passes: [Name], edit unused: Set<Digest>) {
+  claim every digest: Digest {
+    unused.has(digest)
+      == ((old unused).has(digest) and not @take_uses(name, take_id, passes, digest))
+  }
+
+  for done, pass in passes {
+    invariant every digest: Digest {
+      unused.has(digest)
+        == ((old unused).has(digest) and not @take_uses(name, take_id, passes[..done], digest))
+    }
+
+    picture = @pictures.get(Exposure { shot: name, take_id, pass }) else continue
+    spec before = unused
+    for at, piece in picture.pieces {
+      invariant every digest: Digest {
+        unused.has(digest) == (before.has(digest) and not picture.pieces[..at].has(digest))
+      }
+
+      unused.swap_remove(piece)
     }
   }
 }
 
 fn State.mark_for(self, name: Name, unused: Set<Digest>, digest: Digest) -> Size? {
   if unused.has(digest) { @shot(name).prunes + 1 } else { none }
+}
+
+spec fn State.is_well_marked(self, name: Name, unused: Set<Digest>, digest: Digest) -> Bool {
+  if @counts_as_arrived(name, digest) and @received.row((name, digest)) is some(row) {
+    match row.dropped_by {
+      some(number) => unused.has(digest) and number == @shot(name).prunes + 1
+      none => not unused.has(digest)
+    }
+  } else {
+    true
+  }
 }
 
 // Returns the next pieces after `last` that are unused but not marked, or marked but in use.
@@ -125,8 +333,20 @@ pub fn State.mismarked(
   last: Digest?,
   limit: Size,
 ) -> List<Digest> {
+  claim if last is none and result.size < limit {
+    every piece: Digest { result.has(piece) or @is_well_marked(name, unused, piece) }
+  }
+
   var found = List<Digest>()
   for row in @received.all().under(name).after(last.map(digest => (name, digest))) {
+    invariant if last is none {
+      every piece: Digest {
+        found.has(piece)
+          or @is_well_marked(name, unused, piece)
+          or _rest.rows_left().has((name, piece))
+      }
+    }
+
     if found.size == limit { break }
     (digest, mark) = (row.key().1, row.value().dropped_by)
     if not @has_had_prune(name, mark) and mark != @mark_for(name, unused, digest) {
@@ -139,9 +359,27 @@ pub fn State.mismarked(
 
 // Marks those of these pieces that are unused for the shot's next prune, and unmarks the others.
 pub fn State.mark(edit self, name: Name, unused: Set<Digest>, digests: [Digest]) {
-  for digest in digests {
+  claim every piece in digests { @is_well_marked(name, unused, piece) }
+  claim @has_only_marked(old self, name, unused)
+
+  for done, digest in digests {
+    invariant every piece in digests[..done] { @is_well_marked(name, unused, piece) }
+    invariant @has_only_marked(old self, name, unused)
+
     row = @arrival(name, digest) else continue
     @received.put((name, digest), Received { ..row, dropped_by: @mark_for(name, unused, digest) })
+  }
+}
+
+// Whether all that's different is the marks on some of the shot's pieces, which drop none as yet.
+spec fn State.has_only_marked(self, earlier: State, name: Name, unused: Set<Digest>) -> Bool {
+  identical(self, State { ..earlier, received: @received }) and every key: (Name, Digest) {
+    identical(@received.row(key), earlier.received.row(key))
+      or (key.0 == name
+        and earlier.counts_as_arrived(name, key.1)
+        and @counts_as_arrived(name, key.1)
+        and @holds(name, key.1) == earlier.holds(name, key.1)
+        and @is_well_marked(name, unused, key.1))
   }
 }
 
@@ -169,11 +407,28 @@ pub fn State.retired_revisions(self, name: Name, limit: Size) -> List<Size> {
 }
 
 pub fn State.forget_retired(edit self, name: Name, revisions: [Size]) {
+  claim @has_only_forgotten(old self, name)
+
   for revision in revisions {
+    invariant @has_only_forgotten(old self, name)
+
     if not @is_retired(name, revision) { continue }
     @publications.remove((name, revision))
     @pins.remove((name, revision))
   }
+}
+
+// Whether all that's different is that some of the shot's retired publications have no rows.
+spec fn State.has_only_forgotten(self, earlier: State, name: Name) -> Bool {
+  identical(self, State { ..earlier, publications: @publications, pins: @pins })
+    and every key: (Name, Size) {
+      (identical(@publications.row(key), earlier.publications.row(key))
+          and identical(@pins.row(key), earlier.pins.row(key)))
+        or (key.0 == name
+          and earlier.is_retired(name, key.1)
+          and @publications.row(key) is none
+          and @pins.row(key) is none)
+    }
 }
 
 // Returns the next of the shot's pieces after `last` that are yet to be swept, as if those in
@@ -199,19 +454,86 @@ pub fn State.dropped_pieces(
 // rows between the least and the greatest, since an index by digest would triple the memory they
 // take.
 pub fn State.unclaimed(self, digests: [Digest], except: Name?) -> Set<Digest> {
+  claim every piece in result {
+    digests.has(piece) and every other: Name {
+      other == except or @shots.row(other) is none or not @counts_as_arrived(other, piece)
+    }
+  }
+
+  claim every piece in digests { result.has(piece) or @is_claimed(piece, except) }
+
   var unclaimed = Set.of(digests)
   least = digests.min() else return unclaimed
   greatest = digests.max() else return unclaimed
   for shot in @shots.all() {
+    invariant every piece in unclaimed {
+      digests.has(piece) and every other: Name {
+        other == except
+          or @shots.row(other) is none
+          or not @counts_as_arrived(other, piece)
+          or _rest.rows_left().has(other)
+      }
+    }
+
+    invariant every piece in digests { unclaimed.has(piece) or @is_claimed(piece, except) }
+
     name = shot.key()
+    spec before = unclaimed
+    prove every piece in digests {
+      starts_by((name, least), (name, piece)) and ends_past((name, greatest), (name, piece))
+    } by {
+      walks_start_in_time(name, least, piece)
+      walks_end_in_time(name, piece, greatest)
+    }
+
     if name == except { continue }
     for row in @received.all().from((name, least)).through((name, greatest)) {
+      invariant every piece in unclaimed {
+        before.has(piece)
+          and (not @counts_as_arrived(name, piece) or _rest.rows_left().has((name, piece)))
+      }
+
+      invariant every piece in digests { unclaimed.has(piece) or @is_claimed(piece, except) }
+
       (_, digest) = row.key()
       if unclaimed.has(digest) and @has_received(name, digest) { unclaimed.swap_remove(digest) }
     }
   }
 
   unclaimed
+}
+
+spec fn State.is_claimed(self, digest: Digest, except: Name?) -> Bool {
+  any other: Name { other != except and @counts_as_arrived(other, digest) }
+}
+
+// Whether a walk `from` the first key reaches the second.
+spec fn starts_by(start: (Name, Digest), key: (Name, Digest)) -> Bool {
+  bound: store.Prefix<(Name, Digest)> = start
+  not bound.follows(key)
+}
+
+// Whether a walk `through` the first key reaches the second.
+spec fn ends_past(end: (Name, Digest), key: (Name, Digest)) -> Bool {
+  bound: store.Prefix<(Name, Digest)> = end
+  bound.follows(key) or bound.covers(key)
+}
+
+proof fn walks_start_in_time(name: Name, lower: Digest, upper: Digest) {
+  require lower <= upper
+  claim starts_by((name, lower), (name, upper))
+}
+
+proof fn walks_end_in_time(name: Name, lower: Digest, upper: Digest) {
+  require lower <= upper
+  claim ends_past((name, upper), (name, lower))
+
+  if lower != upper { walks_skip_lesser_digests(name, lower, upper) }
+}
+
+proof fn walks_skip_lesser_digests(name: Name, lower: Digest, upper: Digest) {
+  require lower < upper
+  claim not starts_by((name, upper), (name, lower))
 }
 
 pub fn State.forget_dropped(edit self, name: Name, digests: [Digest]) {

@@ -120,6 +120,8 @@ pub State is saved_state.Stored {
 
     if not tx.skips_proof {
       proved require if before.is_valid() { after.is_valid() }
+      proved require if before.is_valid() { after.keeps_publications_of(before) }
+      proved require if before.is_valid() { after.keeps_pieces_of(before) }
     }
   }
 }
@@ -173,13 +175,16 @@ fn is_revised(before: State, after: State, name: Name) -> Bool {
 // What's true of every state that the server saves. Nothing checks this as it runs.
 spec fn State.is_valid(self) -> Bool {
   every name: Name {
-    @is_up_to_date(name) and @has_complete_publications(name) and @knows_latest_publication(name)
+    @is_up_to_date(name)
+      and @has_complete_publications(name)
+      and @knows_latest_publication(name)
+      and @counts_prunes(name)
   }
 }
 
 spec fn State.has_complete_publications(self, name: Name) -> Bool {
   every revision: Size {
-    if @publications.row((name, revision)) is some(sheet) { @is_complete(name, sheet) }
+    if @fetchable(name, revision) is some(sheet) { @is_complete(name, sheet) }
   }
 }
 
@@ -188,7 +193,7 @@ spec fn State.is_complete(self, name: Name, sheet: Sheet) -> Bool {
   every take_id in sheet.frames {
     every pass in sheet.passes {
       @pictures.row(Exposure { shot: name, take_id, pass }) is some(picture)
-        and every digest in picture.pieces { @received.row((name, digest)) is not none }
+        and every digest in picture.pieces { @counts_as_arrived(name, digest) }
     }
   }
 }
@@ -197,7 +202,7 @@ spec fn State.is_complete(self, name: Name, sheet: Sheet) -> Bool {
 spec fn State.knows_latest_publication(self, name: Name) -> Bool {
   shot = @shot(name)
   shot.published <= shot.revision
-    and (shot.published == 0 or @publications.row((name, shot.published)) is not none)
+    and (shot.published == 0 or @fetchable(name, shot.published) is not none)
     and (shot.revision == 0) == (@sheets.row(name) is none)
     and every revision: Size {
       if @publications.row((name, revision)) is not none { 1 <= revision <= shot.published }
@@ -232,6 +237,7 @@ pub fn State.revise(edit self, name: Name, revision: Size, sheet: Frozen<Sheet>)
   claim identical(@pictures, old @pictures) and identical(@received, old @received)
   claim @shot(name).offered_pieces == old @shot(name).offered_pieces
   claim @differs_only_in_shot(old self, name)
+  claim @shot(name).prunes == old @shot(name).prunes
 
   shot = @shot(name)
   if revision == shot.revision and @sheet(name) is some(current) and current.text == sheet.text {
@@ -267,6 +273,7 @@ pub fn State.offer(edit self, exposure: Exposure, picture: Picture) {
   claim if succeeds and (old @pictures).row(exposure) is none { @is_up_to_date(exposure.shot) }
   claim identical(@received, old @received) and @has_same_sheets(old self)
   claim @differs_only_in_shot(old self, exposure.shot)
+  claim @shot(exposure.shot).prunes == old @shot(exposure.shot).prunes
 
   if @pictures.get(exposure) is some(offered) {
     if offered.pieces != picture.pieces { fail Refusal.conflict }
@@ -290,6 +297,7 @@ pub fn State.keep_piece(edit self, name: Name, saved: pieces.Saved) {
   claim @is_up_to_date(name)
   claim @shot(name).offered_pieces == old @shot(name).offered_pieces
   claim @differs_only_in_shot(old self, name)
+  claim @shot(name).prunes == old @shot(name).prunes
 
   @received.put((name, saved.digest), Received {})
   @publish_if_whole(name)
@@ -297,6 +305,12 @@ pub fn State.keep_piece(edit self, name: Name, saved: pieces.Saved) {
 
 // Records that a lost piece's file is sound again, unless the piece has been dropped meanwhile.
 pub fn State.bring_back(edit self, name: Name, saved: pieces.Saved) {
+  claim if (old self).counts_as_arrived(name, saved.digest) {
+    @holds(name, saved.digest)
+  } else {
+    identical(self, old self)
+  }
+
   if @has_received(name, saved.digest) { @keep_piece(name, saved) }
 }
 
@@ -331,6 +345,8 @@ pub fn State.has_piece(self, name: Name, digest: Digest) -> Bool {
 
 // Whether the piece has arrived for the shot, lost or not, and hasn't been dropped since.
 pub fn State.has_received(self, name: Name, digest: Digest) -> Bool {
+  claim result == @counts_as_arrived(name, digest)
+
   @arrival(name, digest) is not none
 }
 
@@ -344,9 +360,15 @@ pub fn State.pieces_after(self, last: (Name, Digest)?, limit: Size) -> List<(Nam
   @received.all().after(last).limit(limit).keys()
 }
 
-// Whether the piece has arrived for the shot, and isn't lost.
+// Whether the piece has arrived for the shot, and hasn't been dropped since. It may be lost.
+pub spec fn State.counts_as_arrived(self, name: Name, digest: Digest) -> Bool {
+  row = @received.row((name, digest)) else return false
+  not (row.dropped_by is some(number) and number <= @shot(name).prunes)
+}
+
+// The same, and it isn't lost.
 spec fn State.holds(self, name: Name, digest: Digest) -> Bool {
-  @received.row((name, digest)) == some(Received { is_lost: false })
+  @counts_as_arrived(name, digest) and @received.row((name, digest))?.is_lost == false
 }
 
 // Whether every shot has the sheet and the revision that it had in `earlier`.
@@ -369,7 +391,9 @@ spec fn State.differs_only_in_shot(self, earlier: State, name: Name) -> Bool {
       key.0 == name or identical(@received.row(key), earlier.received.row(key))
     })
     and (every key: (Name, Size) {
-      key.0 == name or identical(@publications.row(key), earlier.publications.row(key))
+      key.0 == name
+        or (identical(@publications.row(key), earlier.publications.row(key))
+          and identical(@pins.row(key), earlier.pins.row(key)))
     })
 }
 
@@ -398,12 +422,12 @@ pub fn State.next_want(self, name: Name, start: Size, passed_over: Set<Digest>) 
       and picture.pieces.get(want.index) == some(want.digest)
   }
 
-  // **Only once.** It hasn't arrived before, under any name or revision, unless it's now lost.
+  // **Only once.** It hasn't arrived before, under any name or revision, unless it's now lost or
+  // has been dropped.
   claim if result is some(want) {
-    not passed_over.has(want.digest) and match @received.row((name, want.digest)) {
-      some(row) => row.is_lost and want.is_lost
-      none => not want.is_lost
-    }
+    not passed_over.has(want.digest)
+      and not @holds(name, want.digest)
+      and want.is_lost == @counts_as_arrived(name, want.digest)
   }
 
   // **Nothing is missed.** There's an answer as long as the sheet needs anything that's on offer.
@@ -502,6 +526,8 @@ fn State.has_arrived(self, exposure: Exposure) -> Bool {
 }
 
 pub fn State.publication(self, name: Name, revision: Size) -> Frozen<Sheet>? {
+  claim identical(result, @fetchable(name, revision))
+
   if @is_retired(name, revision) { none } else { @publications.get((name, revision)) }
 }
 
@@ -525,7 +551,7 @@ pub fn State.frame(self, name: Name, sheet: Sheet, pass: Name, position: Size) -
 }
 
 // **A publication can always be fetched,** even if it's found in one state and its frames are read
-// from later ones, which the rules say still have it. This is only here to be proved.
+// from later ones, which the rules say still have its pictures. This is only here to be proved.
 pub fn publication_can_be_listed(state: State, name: Name, revision: Size) {
   proved require state.is_valid()
   claim never panics

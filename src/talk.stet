@@ -41,13 +41,17 @@ pub fn handle_connection(
   folder: pieces.Folder,
   tokens: config.Tokens,
 ) {
-  // **Roles.** Only an animator revises, only the stage uploads, and a stranger reads nothing.
+  // **Roles.** Only an animator revises or prunes, only the stage uploads, only a compositor pins,
+  // and a stranger reads nothing.
   claim before receive_sheet(_, _, _) { last roles.sign_in returned :animator }
   claim before receive_offer(_, _, _) { last roles.sign_in returned :stage }
   claim before pull.run(_, _, _) { last roles.sign_in returned :stage }
+  claim before receive_pin(_, _, _, _) { last roles.sign_in returned :compositor }
+  claim before receive_prune(_, _, _, _, _) { last roles.sign_in returned :animator }
   claim before saved_state.Database.state(_) { roles.sign_in returned _ }
   claim never uses State.revise except [receive_sheet]
   claim never uses State.offer except [receive_offer]
+  claim never uses State.set_pin except [receive_pin]
 
   var role: Role? = none
   loop {
@@ -156,6 +160,14 @@ fn receive_offer(edit connection: listener.Connection, exposure: Exposure, pictu
 
 // A pin is saved even when memory is full, since that's when a prune is likeliest to follow.
 fn receive_pin(edit connection: listener.Connection, shot: Name, revision: Size, is_pinned: Bool) {
+  claim before State.set_pin(_, name, number, mark) {
+    name == shot and number == revision and mark == is_pinned
+  }
+
+  claim before listener.Connection.send(_, _) {
+    saved_state.Database.change returned _ and State.set_pin returned _
+  }
+
   database.change(rules.no_caller(), (draft, tx) => {
     tx.allow_when_full()
     draft.set_pin(shot, revision, is_pinned)
@@ -171,6 +183,8 @@ fn receive_prune(
   revision: Size,
   is_dry: Bool,
 ) {
+  claim before prune.run(_, name, number) { not is_dry and name == shot and number == revision }
+
   connection.flush()  // A large prune takes a while, and earlier replies needn't wait for it.
   report = if is_dry {
     prune.rehearse(folder, shot, revision)
