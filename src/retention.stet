@@ -213,7 +213,6 @@ fn State.unused_pieces(self, name: Name, current: Sheet) -> Set<Digest> {
   var seen = Set<TakeId>(), passes = copy current.passes
   @spare(name, current, edit unused, edit seen)
   for row in @publications.all().under(name) {
-    invariant @is_spared(name, seen, passes, unused)
     invariant every digest: Digest {
       unused.has(digest)
         == (@counts_as_arrived(name, digest)
@@ -273,14 +272,8 @@ fn State.spare(self, name: Name, sheet: Sheet, edit unused: Set<Digest>, edit se
     unused.has(digest) == ((old unused).has(digest) and not @sheet_uses(name, sheet, digest))
   }
 
-  for done, take_id in sheet.frames {
+  for take_id in sheet.frames {
     invariant @is_spared(name, seen, sheet.passes, unused)
-    invariant every digest: Digest {
-      unused.has(digest)
-        == ((old unused).has(digest) and every shown in sheet.frames[..done] {
-          not @take_uses(name, shown, sheet.passes, digest)
-        })
-    }
 
     if seen.add(take_id) { @spare_take(name, take_id, sheet.passes, edit unused) }
   }
@@ -292,12 +285,7 @@ fn State.spare_take(self, name: Name, take_id: TakeId, passes: [Name], edit unus
       == ((old unused).has(digest) and not @take_uses(name, take_id, passes, digest))
   }
 
-  for done, pass in passes {
-    invariant every digest: Digest {
-      unused.has(digest)
-        == ((old unused).has(digest) and not @take_uses(name, take_id, passes[..done], digest))
-    }
-
+  for pass in passes {
     picture = @pictures.get(Exposure { shot: name, take_id, pass }) else continue
     spec before = unused
     for at, piece in picture.pieces {
@@ -410,8 +398,6 @@ pub fn State.forget_retired(edit self, name: Name, revisions: [Size]) {
   claim @has_only_forgotten(old self, name)
 
   for revision in revisions {
-    invariant @has_only_forgotten(old self, name)
-
     if not @is_retired(name, revision) { continue }
     @publications.remove((name, revision))
     @pins.remove((name, revision))
