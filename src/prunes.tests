@@ -460,6 +460,15 @@ test "a prune that can't be saved removes no file" {
   })
 }
 
+test "a small prune works on a full disk" {
+  with_walk(() => {
+    scenarios.main_host().edit_disk(disk => disk.free_bytes = 0)
+    expect revise("walk", 4, "hold c/1 999") == "ERR down"
+    expect send("comp", "PIN walk 2") == "OK"
+    expect send("ann-2", "PRUNE walk 3") == "OK 1 1 10"
+  })
+}
+
 // ## Dry runs
 
 test "a dry run gives the reply that a prune would, and changes nothing" {
