@@ -10,7 +10,7 @@ import server/slots
 import ./arrivals
 import ./names { Digest, Name }
 import ./pieces
-import ./state { State, database }
+import ./state { Span, State, database }
 
 const rows_per_batch = 1_000
 
@@ -34,19 +34,28 @@ pub fn rehearse(folder: pieces.Folder, shot: Name, revision: Size) -> Report {
 
   one_at_a_time(() => {
     plan = read_plan(shot, revision)
-    var last: Digest? = none, bytes = 0
-    loop {
-      batch = database.state().dropped_pieces(shot, plan.unused, last, rows_per_batch)
-      if batch.is_empty() { break }
-      last = batch.last()
-      for digest in read_unshared(shot, batch) {
-        if not tasks.yield_now() { fail listener.EndReason.aborted }
-        bytes += folder.size_of(digest)
-      }
+    var report = Report { retired: plan.retired, dropped: 0, bytes: 0 }
+    for span in plan.spans {
+      unused = read_unused(shot, span)
+      report.dropped += unused.size
+      report.bytes += bytes_to_remove(folder, shot, span, unused)
     }
 
-    Report { retired: plan.retired, dropped: plan.unused.size, bytes }
+    report
   })
+}
+
+fn bytes_to_remove(folder: pieces.Folder, shot: Name, span: Span, unused: Set<Digest>) -> Int {
+  var last: Digest? = none, bytes = 0
+  loop {
+    batch = database.state().dropped_pieces(shot, span, unused, last, rows_per_batch)
+    if batch.is_empty() { return bytes }
+    last = batch.last()
+    for digest in read_unshared(shot, batch) {
+      give_way()
+      bytes += folder.size_of(digest)
+    }
+  }
 }
 
 fn read_unshared(shot: Name, digests: [Digest]) -> Set<Digest> {
@@ -56,19 +65,26 @@ fn read_unshared(shot: Name, digests: [Digest]) -> Set<Digest> {
 
 // No client can tell that this has happened.
 fn mark_ahead(shot: Name, revision: Size) {
-  plan = read_plan(shot, revision)
-  var last: Digest? = none
-  loop {
-    batch = database.state().mismarked(shot, plan.unused, last, rows_per_batch)
-    if batch.is_empty() { return }
-    last = batch.last()
-    change(draft => draft.mark(shot, plan.unused, batch))
+  for span in read_plan(shot, revision).spans {
+    unused = read_unused(shot, span)
+    var last: Digest? = none
+    loop {
+      batch = database.state().mismarked(shot, span, unused, last, rows_per_batch)
+      if batch.is_empty() { break }
+      last = batch.last()
+      change(draft => draft.mark(shot, unused, batch))
+    }
   }
 }
 
-// A plan may be too large to copy, so this doesn't use `cores.compute`.
+// These hold no snapshot across a wait, which would keep a copy of every row that changed.
 fn read_plan(shot: Name, revision: Size) -> state.Plan {
   database.state().plan_prune(shot, revision)
+}
+
+fn read_unused(shot: Name, span: Span) -> Set<Digest> {
+  give_way()
+  database.state().unused_pieces(shot, span)
 }
 
 // Sweeps up after any prune that was cut short. What can't be swept now is out of sight meanwhile.
@@ -88,7 +104,7 @@ fn sweep(folder: pieces.Folder, shot: Name) -> Int {
 
   var last: Digest? = none, bytes = 0, is_clean = true
   loop {
-    batch = database.state().dropped_pieces(shot, Set(), last, rows_per_batch)
+    batch = database.state().dropped_pieces(shot, state.every_digest, Set(), last, rows_per_batch)
     if batch.is_empty() { break }
     last = batch.last()
     stuck = arrivals.with_files_to_itself(() => remove_unclaimed(folder, batch, edit bytes))
@@ -121,7 +137,7 @@ fn remove_unclaimed(folder: pieces.Folder, dropped: [Digest], edit bytes: Int) -
   unclaimed = change(draft => draft.unclaimed(dropped, none))
   var stuck = Set<Digest>()
   for digest in unclaimed {
-    if not tasks.yield_now() { fail listener.EndReason.aborted }
+    give_way()
     bytes += folder.remove(digest) catch e {
       Log.line("can't remove a piece's file: {e}")
       stuck.add(digest)
@@ -130,6 +146,10 @@ fn remove_unclaimed(folder: pieces.Folder, dropped: [Digest], edit bytes: Int) -
   }
 
   stuck
+}
+
+fn give_way() {
+  if not tasks.yield_now() { fail listener.EndReason.aborted }
 }
 
 fn one_at_a_time<R, E>(work: fn() -> R fails E) -> R fails E | listener.EndReason {

@@ -132,20 +132,49 @@ pub fn State.history(self, name: Name) -> List<Listed> {
 
 // ## Pruning
 
-// How many publications a prune would retire, and which pieces it would drop.
-pub data Plan { retired: Size, unused: Set<Digest> }
+// A set of this many digests takes less memory than a GET does.
+const pieces_per_span = 125_000
+
+// The digests whose first byte is at least `from`, and less than `to`.
+pub data Span { from: Int, to: Int }
+
+pub const every_digest: Span = Span { from: 0, to: 256 }
+
+fn Span.has(self, digest: Digest) -> Bool { @from <= digest[0] < @to }
+
+// How many publications a prune would retire, and the spans in which to go through the pieces.
+pub data Plan { retired: Size, spans: List<Span> }
 
 pub fn State.plan_prune(self, name: Name, revision: Size) -> Plan {
   claim succeeds == (@sheets.row(name) is not none and revision == @shot(name).revision)
-  claim if succeeds {
-    every digest: Digest {
-      result.unused.has(digest) == (@counts_as_arrived(name, digest) and not @needs(name, digest))
-    }
+  claim if succeeds { cover(result.spans, 256) }
+
+  if not @sheets.has(name) { fail Refusal.unknown }
+  if revision != @shot(name).revision { fail Refusal.stale }
+  Plan { retired: @count_to_retire(name), spans: spans_for(@received.count_under(name)) }
+}
+
+// Digests are spread evenly, so a span's share of the pieces goes by its width.
+fn spans_for(piece_count: Size) -> List<Span> {
+  claim cover(result, 256)
+
+  width = max(256 * pieces_per_span / max(piece_count, 1), 1)
+  var spans = List<Span>(), from = 0
+  while from < 256 {
+    invariant cover(spans, from)
+
+    spans.push(Span { from, to: from + width })
+    from += width
   }
 
-  sheet = @sheet(name) else fail Refusal.unknown
-  if revision != @shot(name).revision { fail Refusal.stale }
-  Plan { retired: @count_to_retire(name), unused: @unused_pieces(name, sheet) }
+  spans
+}
+
+// Whether each first byte below `end` is in one of the spans.
+spec fn cover(spans: [Span], end: Int) -> Bool {
+  every digest: Digest {
+    digest[0] >= end or any span in spans { span.has(digest) }
+  }
 }
 
 // Returns how many publications were retired, and how many pieces dropped. This doesn't trust the
@@ -178,10 +207,23 @@ pub fn State.prune(edit self, name: Name, revision: Size) -> (Size, Size) {
   claim @differs_only_in_shot(old self, name)
 
   plan = @plan_prune(name, revision)
-  @mark(name, plan.unused, @mismarked(name, plan.unused, none, system.no_limit))
+  var dropped: Size = 0
+  for done, span in plan.spans {
+    invariant @has_only_marked(old self, name)
+    invariant every digest: Digest {
+      if any earlier in plan.spans[..done] { earlier.has(digest) } {
+        @is_marked_if(not (old self).needs(name, digest), name, digest)
+      }
+    }
+
+    unused = @unused_pieces(name, span)
+    @mark(name, unused, @mismarked(name, span, unused, none, system.no_limit))
+    dropped += unused.size
+  }
+
   shot = @shot(name)
   @shots.put(name, Shot { ..shot, prunes: shot.prunes + 1, retired_below: shot.published })
-  (plan.retired, plan.unused.size)
+  (plan.retired, dropped)
 }
 
 // Whether a prune would leave this publication.
@@ -199,15 +241,15 @@ fn State.count_to_retire(self, name: Name) -> Size {
   count
 }
 
-fn State.unused_pieces(self, name: Name, current: Sheet) -> Set<Digest> {
+// Returns the pieces in this span that a prune would drop.
+pub fn State.unused_pieces(self, name: Name, span: Span) -> Set<Digest> {
   claim every digest: Digest {
     result.has(digest)
-      == (@counts_as_arrived(name, digest)
-        and not @sheet_uses(name, current, digest)
-        and every revision: Size { not @kept_sheet_uses(name, revision, digest) })
+      == (span.has(digest) and @counts_as_arrived(name, digest) and not @needs(name, digest))
   }
 
-  var unused = @arrived_pieces(name)
+  current = @sheet(name) else panic("a shot that's being pruned has a sheet")
+  var unused = @arrived_pieces(name, span)
 
   // Revisions mostly show the same takes, so each is looked up once for as long as the passes stay.
   var seen = Set<TakeId>(), passes = copy current.passes
@@ -215,7 +257,8 @@ fn State.unused_pieces(self, name: Name, current: Sheet) -> Set<Digest> {
   for row in @publications.all().under(name) {
     invariant every digest: Digest {
       unused.has(digest)
-        == (@counts_as_arrived(name, digest)
+        == (span.has(digest)
+          and @counts_as_arrived(name, digest)
           and not @sheet_uses(name, current, digest)
           and every revision: Size {
             _rest.rows_left().has((name, revision)) or not @kept_sheet_uses(name, revision, digest)
@@ -235,18 +278,22 @@ fn State.unused_pieces(self, name: Name, current: Sheet) -> Set<Digest> {
   unused
 }
 
-fn State.arrived_pieces(self, name: Name) -> Set<Digest> {
-  claim every digest: Digest { result.has(digest) == @counts_as_arrived(name, digest) }
+fn State.arrived_pieces(self, name: Name, span: Span) -> Set<Digest> {
+  claim every digest: Digest {
+    result.has(digest) == (span.has(digest) and @counts_as_arrived(name, digest))
+  }
 
   var arrived = Set<Digest>()
-  arrived.reserve(@received.count_under(name))
   for row in @received.all().under(name) {
     invariant every digest: Digest {
       arrived.has(digest)
-        == (@counts_as_arrived(name, digest) and not _rest.rows_left().has((name, digest)))
+        == (span.has(digest)
+          and @counts_as_arrived(name, digest)
+          and not _rest.rows_left().has((name, digest)))
     }
 
-    if not @has_had_prune(name, row.value().dropped_by) { arrived.add(row.key().1) }
+    (_, piece) = row.key()
+    if span.has(piece) and not @has_had_prune(name, row.value().dropped_by) { arrived.add(piece) }
   }
 
   arrived
@@ -302,27 +349,32 @@ fn State.mark_for(self, name: Name, unused: Set<Digest>, digest: Digest) -> Size
   if unused.has(digest) { @shot(name).prunes + 1 } else { none }
 }
 
-spec fn State.is_well_marked(self, name: Name, unused: Set<Digest>, digest: Digest) -> Bool {
+// Whether the piece is marked for the next prune if it's unused, and has no mark if it isn't.
+spec fn State.is_marked_if(self, is_unused: Bool, name: Name, digest: Digest) -> Bool {
   if @counts_as_arrived(name, digest) and @received.row((name, digest)) is some(row) {
     match row.dropped_by {
-      some(number) => unused.has(digest) and number == @shot(name).prunes + 1
-      none => not unused.has(digest)
+      some(number) => is_unused and number == @shot(name).prunes + 1
+      none => not is_unused
     }
   } else {
     true
   }
 }
 
-// Returns the next pieces after `last` that are unused but not marked, or marked but in use.
+// Returns the span's next pieces after `last` that are unused but not marked, or marked but in use.
 pub fn State.mismarked(
   self,
   name: Name,
+  span: Span,
   unused: Set<Digest>,
   last: Digest?,
   limit: Size,
 ) -> List<Digest> {
+  claim every piece in result { span.has(piece) }
   claim if last is none and result.size < limit {
-    every piece: Digest { result.has(piece) or @is_well_marked(name, unused, piece) }
+    every piece: Digest {
+      result.has(piece) or not span.has(piece) or @is_marked_if(unused.has(piece), name, piece)
+    }
   }
 
   var found = List<Digest>()
@@ -330,13 +382,16 @@ pub fn State.mismarked(
     invariant if last is none {
       every piece: Digest {
         found.has(piece)
-          or @is_well_marked(name, unused, piece)
+          or not span.has(piece)
+          or @is_marked_if(unused.has(piece), name, piece)
           or _rest.rows_left().has((name, piece))
       }
     }
 
     if found.size == limit { break }
-    (digest, mark) = (row.key().1, row.value().dropped_by)
+    (_, digest) = row.key()
+    if not span.has(digest) { continue }
+    mark = row.value().dropped_by
     if not @has_had_prune(name, mark) and mark != @mark_for(name, unused, digest) {
       found.push(digest)
     }
@@ -347,12 +402,16 @@ pub fn State.mismarked(
 
 // Marks those of these pieces that are unused for the shot's next prune, and unmarks the others.
 pub fn State.mark(edit self, name: Name, unused: Set<Digest>, digests: [Digest]) {
-  claim every piece in digests { @is_well_marked(name, unused, piece) }
-  claim @has_only_marked(old self, name, unused)
+  claim every piece in digests { @is_marked_if(unused.has(piece), name, piece) }
+  claim every piece: Digest {
+    digests.has(piece) or @received.row((name, piece)) == (old @received).row((name, piece))
+  }
+
+  claim @has_only_marked(old self, name)
 
   for done, digest in digests {
-    invariant every piece in digests[..done] { @is_well_marked(name, unused, piece) }
-    invariant @has_only_marked(old self, name, unused)
+    invariant every piece in digests[..done] { @is_marked_if(unused.has(piece), name, piece) }
+    invariant @has_only_marked(old self, name)
 
     row = @arrival(name, digest) else continue
     @received.put((name, digest), Received { ..row, dropped_by: @mark_for(name, unused, digest) })
@@ -360,14 +419,13 @@ pub fn State.mark(edit self, name: Name, unused: Set<Digest>, digests: [Digest])
 }
 
 // Whether all that's different is the marks on some of the shot's pieces, which drop none as yet.
-spec fn State.has_only_marked(self, earlier: State, name: Name, unused: Set<Digest>) -> Bool {
+spec fn State.has_only_marked(self, earlier: State, name: Name) -> Bool {
   identical(self, State { ..earlier, received: @received }) and every key: (Name, Digest) {
     identical(@received.row(key), earlier.received.row(key))
       or (key.0 == name
         and earlier.counts_as_arrived(name, key.1)
         and @counts_as_arrived(name, key.1)
-        and @holds(name, key.1) == earlier.holds(name, key.1)
-        and @is_well_marked(name, unused, key.1))
+        and @holds(name, key.1) == earlier.holds(name, key.1))
   }
 }
 
@@ -417,11 +475,12 @@ spec fn State.has_only_forgotten(self, earlier: State, name: Name) -> Bool {
     }
 }
 
-// Returns the next of the shot's pieces after `last` that are yet to be swept, as if those in
-// `unused` had been dropped too.
+// Returns the span's next pieces after `last` that are yet to be swept, as if those in `unused` had
+// been dropped too.
 pub fn State.dropped_pieces(
   self,
   name: Name,
+  span: Span,
   unused: Set<Digest>,
   last: Digest?,
   limit: Size,
@@ -429,8 +488,9 @@ pub fn State.dropped_pieces(
   var found = List<Digest>()
   for row in @received.all().under(name).after(last.map(digest => (name, digest))) {
     if found.size == limit { break }
-    (digest, mark) = (row.key().1, row.value().dropped_by)
-    if @has_had_prune(name, mark) or unused.has(digest) { found.push(digest) }
+    (_, digest) = row.key()
+    if not span.has(digest) { continue }
+    if @has_had_prune(name, row.value().dropped_by) or unused.has(digest) { found.push(digest) }
   }
 
   found

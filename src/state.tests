@@ -116,3 +116,26 @@ test "a prune goes by what's in use, whatever marks it finds" {
   expect state.prune("sc1", 1) == (0, 1)
   expect state.has_piece("sc1", digest) and not state.has_received("sc1", other)
 }
+
+test "however many pieces a shot has, each is in just one span, and none is crowded" {
+  count = each(0, 1, 125_000, 125_001, 333_333, 1_000_000)
+  spans = spans_for(count)
+  for byte in 0..256 { expect spans.count(span => span.has([u8(byte); 32])) == 1 }
+  expect spans.all(span => count * (min(span.to, 256) - span.from) / 256 <= 125_000)
+}
+
+test "a prune of more pieces than one span holds drops and counts them all" {
+  var state = State {}
+  state.offer(exposure, Picture { pieces: [digest] })
+  state.received.put(("sc1", digest), Received {})
+  state.revise("sc1", 1, sheet_of("hold a/1 1"))
+  for number in 0..130_000 {
+    var other: Digest = [0; 32]
+    for at, byte in u32(number).le_bytes() { other[at] = byte }
+    state.received.put(("sc1", other), Received {})
+  }
+
+  expect state.prune("sc1", 1) == (0, 130_000)
+  expect state.dropped_pieces("sc1", every_digest, Set(), none, 200_000).size == 130_000
+  expect state.has_piece("sc1", digest)
+}
