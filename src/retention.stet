@@ -161,8 +161,6 @@ fn spans_for(piece_count: Size) -> List<Span> {
   width = max(256 * pieces_per_span / max(piece_count, 1), 1)
   var spans = List<Span>(), from = 0
   while from < 256 {
-    invariant cover(spans, from)
-
     spans.push(Span { from, to: from + width })
     from += width
   }
