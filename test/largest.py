@@ -4,7 +4,7 @@ import os
 import time
 from concurrent.futures import ThreadPoolExecutor
 
-from harness import PASSES, PIECE_SIZE, Refused, connect, digest_of, get_piece, pull, revise, running_server
+from harness import PASSES, PIECE_SIZE, Refused, connect, digest_of, file_of, get_piece, pull, revise, running_server
 
 CROWD = [f"crowd{number}" for number in range(20)]
 
@@ -93,6 +93,23 @@ def many_pieces():
         list(pool.map(film, CROWD))
 
 
+def long_prune():
+    """There's more to retire and to drop than one batch, and the crowd shares 64 of the pieces."""
+    pieces = {digest_of(b"%d" % number): b"%d" % number for number in range(20 * 64)}
+    digests, size = list(pieces), sum(map(len, list(pieces.values())[128:]))
+    stage, animator = connect("stage"), connect("animator")
+    for pose in range(20):
+        assert stage.ask(f"OFFER cut p{pose}/1 key {' '.join(digests[pose * 64:][:64])}") == ["OK"]
+    assert revise("cut", 1, ["key"], [f"hold p{pose}/1 1" for pose in range(20)]) == ["OK", "20"]
+    assert pull("cut", pieces) == ["OK", "1", "1"]
+    for revision in range(2, 1_101):
+        assert animator.ask(f"SHEET cut {revision}\npasses key\nhold p1/1 1\nEND") == ["OK", "1"]
+    for request in ["PRUNE cut 1100 DRY", "PRUNE cut 1100"]:
+        assert animator.ask(request) == ["OK", "1099", f"{19 * 64}", f"{size}"]
+    assert [digest for digest in digests if file_of(digest).exists()] == digests[:128]
+    assert animator.ask("PRUNE full 1") == ["OK", "0", "0", "0"]
+
+
 def everything_lost():
     stage = connect("stage")
     for shot in ["big", *CROWD]:
@@ -119,6 +136,6 @@ def run(*checks, **settings):
             print(f"{check.__name__}: {time.monotonic() - began:.1f} s", flush=True)
 
 
-run(slowest_sheet, oversized_sheet, longest_status, fullest_shot, largest_picture, many_stages, many_pieces)
+run(slowest_sheet, oversized_sheet, longest_status, fullest_shot, largest_picture, many_stages, many_pieces, long_prune)
 os.rename("data/pieces", "moved")
 run(everything_lost, everything_restored, STET_MEMORY="256M")  # less than a pull has to read
