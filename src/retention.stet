@@ -581,6 +581,14 @@ proof fn walks_skip_lesser_digests(name: Name, lower: Digest, upper: Digest) {
 }
 
 pub fn State.forget_dropped(edit self, name: Name, digests: [Digest]) {
+  claim identical(self, State { ..old self, received: @received })
+  claim every key: (Name, Digest) {
+    identical(@received.row(key), (old @received).row(key))
+      or (key.0 == name
+        and not (old self).counts_as_arrived(name, key.1)
+        and @received.row(key) is none)
+  }
+
   for digest in digests {
     if not @has_received(name, digest) { @received.remove((name, digest)) }
   }
