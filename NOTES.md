@@ -1,7 +1,7 @@
 # Notes
 
 ## Open questions
-None.
+- **Should a take that has been published be withdrawable?** The ticket for `WITHDRAW` doesn't say, and it would change or break the publication, against rule 3. So while a revision that can be fetched shows the take, the request gets `ERR published`. That includes a half-written picture that was pulled and published before anyone noticed. To free its number, publish a revision without it, unpin any that shows it, and prune. The alternative is for each publication to keep its own pictures, so that one take's number could mean different pictures in different revisions.
 
 ## Rules that must always hold
 1. The lighting passes of one frame always come from the same take.
@@ -16,6 +16,8 @@ None.
 10. No revision becomes published while it uses a piece that's lost for its shot.
 11. A prune never takes a piece from a current sheet or a remaining publication, of any shot, whatever else is going on.
 12. Nothing is pruned unasked, and a whole shot is never deleted.
+13. A take is withdrawn with all of its passes or with none, even across a crash.
+14. A withdrawal leaves every other take's offers, and every other shot, as they were.
 
 ## Other rules
 - The sheet picks the take, by number. A new take changes nothing until a revision names it.
@@ -28,7 +30,7 @@ None.
 - A `FETCH` lists a held picture's digests at each of its frames. It's for the compositor's client to `GET` each only once, as the example does.
 - `GET` serves any piece that has arrived, even before its revision is published.
 - Sending the current revision again with the same text, or the same offer again, succeeds and changes nothing.
-- Once the saved state takes 70% of the memory limit, less 16 MiB, every sheet, offer or piece gets `ERR down`, even a repeat. What's published can still be fetched, and a loss, a pin or a prune is still saved.
+- Once the saved state takes 70% of the memory limit, less 16 MiB, every sheet, offer, withdrawal or piece gets `ERR down`, even a repeat. What's published can still be fetched, and a loss, a pin or a prune is still saved.
 - While the memory or the disk is full, `GET` sends a lost piece whose file is sound again, but the piece stays lost until it's looked at when there's room.
 - If the disk can't save a new loss, the `GET` that found it gets `ERR down` and not `ERR damaged`, since rule 10 couldn't be kept after that reply. For the same reason, a server that finds a new loss as it starts, and whose disk can't save that, exits.
 - A file that's there but can't be read, as with the wrong permissions, isn't a loss. A request that reads it gets `ERR down`, and the log names the file.
