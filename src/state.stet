@@ -525,40 +525,60 @@ fn State.has_arrived(self, exposure: Exposure) -> Bool {
   picture.pieces.all(digest => @has_piece(exposure.shot, digest))
 }
 
-pub fn State.publication(self, name: Name, revision: Size) -> Frozen<Sheet>? {
+fn State.publication(self, name: Name, revision: Size) -> Frozen<Sheet>? {
   claim identical(result, @fetchable(name, revision))
 
   if @is_retired(name, revision) { none } else { @publications.get((name, revision)) }
 }
 
+// All that a FETCH reads. It can still be sent whole after its revision has been retired and its
+// takes withdrawn. The table shares its rows with the saved one, so a slow client holds just those
+// that have changed since.
+pub type Sequences {
+  shot: Name,
+  pub readonly sheet: Frozen<Sheet>,
+  pictures: store.Table<Exposure, Frozen<Picture>>,
+}
+
+pub fn State.sequences(self, name: Name, revision: Size) -> Sequences? {
+  // **One moment.** It has the publication's sheet, and the pictures that were on offer with it.
+  claim match result {
+    some(found) => found.shot == name
+      and identical(some(found.sheet), @fetchable(name, revision))
+      and identical(found.pictures, @pictures)
+    none => @fetchable(name, revision) is none
+  }
+
+  Sequences { shot: name, sheet: try @publication(name, revision), pictures: copy @pictures }
+}
+
 pub data Frame { number: Size, take_id: TakeId, picture: Frozen<Picture> }
 
-// Returns one frame of one pass of a publication.
-pub fn State.frame(self, name: Name, sheet: Sheet, pass: Name, position: Size) -> Frame {
-  require position < sheet.frames.size
+// Returns one frame of one pass.
+pub fn Sequences.frame(self, pass: Name, position: Size) -> Frame {
+  require position < @sheet.frames.size
 
   // **Order.** It's the sheet's frame at that position, and frames are numbered from 1.
-  claim result.number == position + 1 and result.take_id == sheet.frames[position]
+  claim result.number == position + 1 and result.take_id == @sheet.frames[position]
 
   // **Same take.** Whatever the pass, the picture is from the take that the sheet gives the frame.
-  claim @pictures.row(Exposure { shot: name, take_id: sheet.frames[position], pass })
+  claim @pictures.row(Exposure { shot: @shot, take_id: @sheet.frames[position], pass })
     == some(result.picture)
 
-  take_id = sheet.frames[position]
-  picture = @pictures.get(Exposure { shot: name, take_id, pass })
+  take_id = @sheet.frames[position]
+  picture = @pictures.get(Exposure { shot: @shot, take_id, pass })
     else panic("a published shot has all of its pictures")
   Frame { number: position + 1, take_id, picture }
 }
 
-// **A publication can always be fetched,** even if it's found in one state and its frames are read
-// from later ones, which the rules say still have its pictures. This is only here to be proved.
+// **A publication can always be fetched.** This is only here to be proved.
 pub fn publication_can_be_listed(state: State, name: Name, revision: Size) {
   proved require state.is_valid()
   claim never panics
 
-  sheet = state.publication(name, revision) else return
-  for pass in sheet.passes {
-    for position in 0..sheet.frames.size { _ = state.frame(name, sheet, pass, position) }
+  sequences = state.sequences(name, revision) else return
+  for pass in sequences.sheet.passes {
+    for position in 0..sequences.sheet.frames.size { _ = sequences.frame(pass, position) }
   }
 }
 

@@ -19,7 +19,7 @@ import ./pull
 import ./refusal { Refusal }
 import ./roles { Role }
 import ./sheets { Sheet }
-import ./state { Exposure, Frame, Picture, State, database }
+import ./state { Exposure, Frame, Picture, Sequences, State, database }
 
 const signed_in_idle_timeout = 1h
 
@@ -213,47 +213,52 @@ fn send_revisions(edit connection: listener.Connection, name: Name) {
 
 fn send_sequences(edit connection: listener.Connection, shot: Name, revision: Size) {
   // **One revision.** Every pass is built from the publication that was asked for.
-  claim before State.publication(_, name, number) { name == shot and number == revision }
-  claim State.publication.calls.size <= 1
+  claim before State.sequences(_, name, number) { name == shot and number == revision }
+  claim State.sequences.calls.size <= 1
 
   // Each of its passes is sent once, in order.
-  claim before send_pass(_, name, used, sent_pass) {
-    name == shot
-      and last State.publication returned some(published)
-      and identical(used, published.value)
-      and published.passes.get(send_pass.calls.size) == some(sent_pass)
+  claim before send_pass(_, used, sent_pass) {
+    last State.sequences returned some(published)
+      and identical(used, published)
+      and published.sheet.passes.get(send_pass.calls.size) == some(sent_pass)
   }
 
   claim if succeeds {
-    last State.publication returned some(published)
-      and send_pass.calls.size == published.passes.size
+    last State.sequences returned some(published)
+      and send_pass.calls.size == published.sheet.passes.size
   }
 
-  sheet = database.state().publication(shot, revision) else fail Refusal.unknown
+  sequences = read_sequences(shot, revision) else fail Refusal.unknown
+  sheet = sequences.sheet
   connection.send("OK {sheet.frames.size} {sheet.passes.join(" ")}\n")
-  for pass in sheet.passes { send_pass(edit connection, shot, sheet, pass) }
+  for pass in sheet.passes { send_pass(edit connection, sequences, pass) }
 }
 
-fn send_pass(edit connection: listener.Connection, shot: Name, sheet: Sheet, pass: Name) {
-  claim before State.frame(_, name, used, built_pass, _) {
-    name == shot and identical(used, sheet) and built_pass == pass
+// The rest of the snapshot is released before a slow client is written to.
+fn read_sequences(shot: Name, revision: Size) -> Sequences? {
+  database.state().sequences(shot, revision)
+}
+
+fn send_pass(edit connection: listener.Connection, sequences: Sequences, pass: Name) {
+  claim before Sequences.frame(used, built_pass, _) {
+    identical(used, sequences) and built_pass == pass
   }
 
   // Each frame gets one line, in order.
   claim before listener.Connection.send(_, line) {
-    last State.frame returned next
+    last Sequences.frame returned next
       and next.number == listener.Connection.send.calls.size + 1
       and line == frame_line(pass, next).bytes
   }
 
-  claim if succeeds { listener.Connection.send.calls.size == sheet.frames.size }
+  claim if succeeds {
+    listener.Connection.send.calls.size == sequences.sheet.frames.size
+  }
 
-  // Pictures never change, so each is looked up as it's sent, and a slow client holds just one.
-  for position in 0..sheet.frames.size {
+  for position in 0..sequences.sheet.frames.size {
     invariant listener.Connection.send.calls.size == position
 
-    frame = database.state().frame(shot, sheet, pass, position)
-    connection.send(frame_line(pass, frame))
+    connection.send(frame_line(pass, sequences.frame(pass, position)))
   }
 }
 
