@@ -1,4 +1,4 @@
-// The saved state is all in memory, and only a prune makes it smaller.
+// The saved state is all in memory, and only a prune or a withdrawal makes it smaller.
 import error
 import server/config
 import ./pieces

@@ -7,6 +7,9 @@ pub type Name = Text where 1 <= it.size <= 64 and it.bytes.all(byte => is_name_b
 
 fn is_name_byte(byte: u8) -> Bool { byte.is_letter() or byte.is_digit() or byte is '_' | '-' }
 
+// No name sorts before this one.
+pub const least_name: Name = "-"
+
 pub fn parse_name(word: Str) -> Name? { Name.of(word) }
 
 pub fn parse_number(word: Str) -> Size? { Size.of(try word.parse_digits(10)) }

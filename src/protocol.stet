@@ -1,5 +1,5 @@
 // Parses the lines that clients send. README.md describes the protocol.
-import ./names { Digest, Name, parse_digest, parse_name, parse_number, parse_take }
+import ./names { Digest, Name, TakeId, parse_digest, parse_name, parse_number, parse_take }
 import ./pieces
 import ./state { Exposure, Picture }
 
@@ -11,6 +11,7 @@ pub type Request =
   | sheet(shot: Name, revision: Size)
   | show(shot: Name)
   | offer(exposure: Exposure, picture: Picture)
+  | withdraw(shot: Name, take_id: TakeId)
   | pull(shot: Name)
   | fetch(shot: Name, revision: Size)
   | get(shot: Name, digest: Digest)
@@ -32,6 +33,7 @@ pub fn parse_request(line: [u8]) -> Request? {
       exposure = Exposure { shot, take_id: try parse_take(take_id), pass: try parse_name(pass) }
       :offer(exposure, try parse_picture(words[4..]))
     }
+    ["WITHDRAW", _, take_id] => :withdraw(shot, try parse_take(take_id))
     ["PULL", _] => :pull(shot)
     ["FETCH", _, revision] => :fetch(shot, try parse_number(revision))
     ["GET", _, digest] => :get(shot, try parse_digest(digest))

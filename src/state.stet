@@ -1,5 +1,5 @@
 // The saved state, and the rules that every change to it has to follow.
-part retention
+part retention, withdrawals
 
 import system
 import server/saved_state
@@ -73,9 +73,10 @@ pub const database = saved_state.Database<State>.new()
 pub State is saved_state.Stored {
   fn rules(before: State, after: State, edit tx: saved_state.Tx) {
     // Otherwise one pass could be shot again under an old take's number.
-    pictures_are_fixed = after.pictures.all_old_rows(before.pictures, _ => false)
-    kept_pictures_are_fixed =
-      tx.keeps_rule("an offered picture is never changed or removed", pictures_are_fixed)
+    kept_pictures_are_fixed = tx.keeps_rule(
+      "an offered picture is never changed, and goes only with all of an unpublished take",
+      only_withdrawn_pictures_go(before, after),
+    )
     proved require kept_pictures_are_fixed
 
     kept_pieces_are_kept = tx.keeps_rule(

@@ -26,11 +26,37 @@ fn rule_broken_by(make_edit: fn(edit State) fails sheets.BadSheet | Refusal) -> 
 
 expect rule_broken_by(_ => {}) == ""
 
-test "a picture or a piece can't be taken back" {
+test "a published picture or a piece can't be taken back" {
   longer = Frozen.of(Picture { pieces: [digest, digest] })
   expect rule_broken_by(state => state.pictures.put(exposure, longer)).contains("offered picture")
   expect rule_broken_by(state => state.pictures.remove(exposure)).contains("offered picture")
   expect rule_broken_by(state => state.received.remove(("sc1", digest))).contains("never forgotten")
+}
+
+test "a picture goes only with its whole take, and not while a publication shows any of it" {
+  var before = State {}
+  for number in [1, 2] {
+    for pass in ["fill", "key", "rim"] {
+      before.offer(
+        Exposure { shot: "sc1", take_id: TakeId { pose: "a", number }, pass },
+        Picture { pieces: [digest] },
+      )
+    }
+  }
+
+  before.received.put(("sc1", digest), Received {})
+  before.revise("sc1", 1, sheet_of("hold a/1 1"))
+
+  var after = copy before, removed = 0
+  take_id = TakeId { pose: "a", number: each(1, 2) }
+  for pass in ["fill", "key", "rim"] {
+    if each(false, true) { continue }
+    after.pictures.remove(Exposure { shot: "sc1", take_id, pass })
+    removed += 1
+  }
+
+  expect only_withdrawn_pictures_go(before, after)
+    == (removed == 0 or (removed == 3 and take_id.number == 2))
 }
 
 test "a piece can be lost, but only if it has arrived" {

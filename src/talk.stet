@@ -11,7 +11,7 @@ import server/rules
 import server/saved_state
 import ./arrivals
 import ./memory
-import ./names { Digest, Name }
+import ./names { Digest, Name, TakeId }
 import ./pieces
 import ./protocol
 import ./prune
@@ -106,6 +106,7 @@ fn serve_request(
     :sheet(shot, revision) => receive_sheet(edit connection, shot, revision)
     :show(shot) => show_sheet(edit connection, shot)
     :offer(exposure, picture) => receive_offer(edit connection, exposure, picture)
+    :withdraw(shot, take_id) => receive_withdrawal(edit connection, shot, take_id)
     :pull(shot) => {
       pull.run(edit connection, folder, shot)
       send_revisions(edit connection, shot)
@@ -156,6 +157,12 @@ fn receive_offer(edit connection: listener.Connection, exposure: Exposure, pictu
   memory.check_room_to_save()
   database.change(rules.no_caller(), (draft, _) => draft.offer(exposure, picture))
   connection.send("OK\n")
+}
+
+fn receive_withdrawal(edit connection: listener.Connection, shot: Name, take_id: TakeId) {
+  memory.check_room_to_save()
+  passes = database.change(rules.no_caller(), (draft, _) => draft.withdraw(shot, take_id))
+  connection.send("OK {passes}\n")
 }
 
 // A pin is saved even when memory is full, since that's when a prune is likeliest to follow.
