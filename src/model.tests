@@ -55,6 +55,7 @@ data Shot {
   lost: Set<Text> = Set(),  // the pieces that had arrived, until their files were found to be bad
   listings: Map<Int, Text> = Map(),  // FETCH's reply, for each revision that can be fetched
   pieces_used: Map<Int, List<Text>> = Map(),  // by each of those revisions
+  takes_shown: Map<Int, List<Text>> = Map(),  // likewise
   pinned: Set<Int> = Set(),
   wanted: Text? = none,            // the piece that a pull is waiting for
   passed_over: Set<Text> = Set(),  // the pieces that the latest pull skipped or damaged
@@ -92,6 +93,7 @@ fn Shot.publish_if_whole(edit self) {
 
   @listings[@revision] = listing
   @pieces_used[@revision] = @pieces_on_sheet()
+  @takes_shown[@revision] = @sheet.frames
 }
 
 fn Shot.gain(edit self, piece: Text) {
@@ -136,6 +138,18 @@ fn Shot.offer_most_of_sheet(edit self, edit rng: Rng) {
   }
 }
 
+fn Shot.withdraw(edit self, take_id: Text) {
+  reply = send("camera", "WITHDRAW {@name} {take_id}")
+  if @takes_shown.values().any(takes => takes.has(take_id)) {
+    expect reply == "ERR published"
+    return
+  }
+
+  passes = all_passes.filter(pass => @pictures.has("{take_id} {pass}"))
+  expect reply == "OK {passes.size}"
+  for pass in passes { @pictures.swap_remove("{take_id} {pass}") }
+}
+
 fn Shot.pin_or_unpin(edit self, edit rng: Rng) {
   revision =
     rng.choice(@listings.keys() + [rng.between(0, @revision + 1)]) else panic("there's one")
@@ -161,6 +175,7 @@ fn Shot.prune(edit self, edit rng: Rng, edit files: Files, other: Shot) {
   for number in retired {
     @listings.swap_remove(number)
     @pieces_used.swap_remove(number)
+    @takes_shown.swap_remove(number)
   }
 
   used = @pieces_on_sheet() + @pieces_used.values().flat_map(pieces => pieces)
@@ -360,6 +375,7 @@ fn Shot.take_turn(edit self, edit rng: Rng, edit files: Files, other: Shot) {
 
   if rng.chance(0.4) { @pin_or_unpin(edit rng) }
   if rng.chance(0.3) { @prune(edit rng, edit files, other) }
+  if rng.chance(0.3) { @withdraw(one_of(edit rng, all_takes)) }
   @check_current_revision()
   if rng.chance(0.7) { @offer_most_of_sheet(edit rng) }
   @start_pull(files)

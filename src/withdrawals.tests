@@ -1,5 +1,6 @@
 // Scenes of withdrawing a take. Each begins with the shot `walk` having been offered a/1, with A as
 // its key pass and B as its rim. Each picture is one piece.
+import tasks
 import server/scenarios { start, write_bytes }
 import ./helpers { digests, say, send, send_piece, with_server }
 
@@ -185,5 +186,75 @@ test "a FETCH that has begun is sent whole, though its take is withdrawn and off
     }
 
     expect begun.size < listing.size and begun + receive("comp") == "{listing}\n"
+  })
+}
+
+// ## Races and failures
+
+// Runs `other` a little before or after a withdrawal of a/1 begins, with a disk that's slow enough
+// for them to overlap. Returns both replies.
+fn race_withdrawal(other: concurrent fn() -> Text) -> (Text, Text) {
+  scenarios.set_disk_fault(:slow(10ms))
+  lead = each(-45ms, -25ms, -5ms, 0ms, 5ms)
+  simulate(only: [], () => {
+    tasks.all(
+      () => {
+        _ = tasks.sleep(max(-lead, 0s))
+        say("camera", "WITHDRAW walk a/1")
+      },
+      () => {
+        _ = tasks.sleep(max(lead, 0s))
+        other()
+      },
+    )
+  })
+}
+
+test "if a withdrawal races the last piece, the take is either published or withdrawn" {
+  with_walk(() => {
+    pull_the_key_pass()
+    replies = race_withdrawal(() => send_piece("stage", b))
+    if replies == ("OK 2", "OK 1 0") {
+      expect send("comp", "FETCH walk 1") == "ERR unknown"
+    } else {
+      expect replies == ("ERR published", "OK 1 1")
+      expect send("comp", "FETCH walk 1").ends_with("rim 0002 a/1 {digests(b)}")
+    }
+
+    expect get(b) == "OK 200\n{b}"
+  })
+}
+
+test "if a withdrawal races an offer of another pass, that goes with the take or begins a new one" {
+  with_walk(() => {
+    helpers.sign_in("camera-2")
+    replies = race_withdrawal(() => say("camera-2", "OFFER walk a/1 matte {digests(c)}"))
+    expect (replies, withdraw("walk a/1")) is (("OK 3", "OK"), "OK 0") | (("OK 2", "OK"), "OK 1")
+  })
+}
+
+test "when stages withdraw a take at once, its passes are counted once" {
+  with_walk(() => {
+    replies = simulate(only: [], () => {
+      tasks.map_index(3, i => send("camera-{i}", "WITHDRAW walk a/1"))
+    })
+
+    expect replies.sorted() == ["OK 0", "OK 0", "OK 2"]
+  })
+}
+
+test "whatever fails, a take is withdrawn with all of its passes or with none" {
+  with_walk(() => {
+    expect revise(1, "hold a/1 2") == "OK 2"
+    reply = simulate(() => withdraw("walk a/1"))
+    scenarios.wait(10s)
+    restart()
+    status = send("comp", "STATUS walk")
+    if status == "OK 1 0 2\na/1 key unoffered\na/1 rim unoffered" {
+      expect withdraw("walk a/1") == "OK 0"
+    } else {
+      expect status == "OK 1 0 2\na/1 key 0/1\na/1 rim 0/1" and not reply.starts_with("OK")
+      expect withdraw("walk a/1") == "OK 2"
+    }
   })
 }
