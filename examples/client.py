@@ -4,6 +4,7 @@
 client.py sheet   SHOT REVISION FILE     submit a revision of the exposure sheet
 client.py show    SHOT                   print the sheet, and its revision on standard error
 client.py upload  SHOT FOLDER            offer FOLDER/POSE/TAKE/PASS.*, and send what's requested
+client.py withdraw SHOT POSE/TAKE        take back every pass of that take, so that it can be offered afresh
 client.py status  SHOT                   list the pictures that the sheet is waiting for
 client.py fetch   SHOT FOLDER EXTENSION [REVISION]
                                          save that revision, or wait until the current one is published,
@@ -111,7 +112,7 @@ def exposure_of(file):
 
 
 def find_pictures(folder, leave_out):
-    """Returns the file of each take and pass. An offer is for good, so this doesn't choose between two."""
+    """Returns the file of each take and pass. A wrong offer could be published, so this doesn't choose between two."""
     files = {}
     for file in sorted(Path(folder).glob("*/*/[!.]*")):
         try:
@@ -193,6 +194,11 @@ def upload(connection, shot, folder):
         sent += 1
     print(f"sent {sent} pieces: revision {line[1]}, published {line[2]}")
     return 1 if left_out else 0
+
+
+def withdraw(connection, shot, take):
+    _, passes = connection.ask(f"WITHDRAW {shot} {take}")
+    print(f"withdrew {passes} passes")
 
 
 def status(connection, shot):
@@ -307,6 +313,7 @@ def main():
         ("sheet", 3): sheet,
         ("show", 1): show,
         ("upload", 2): upload,
+        ("withdraw", 2): withdraw,
         ("status", 1): status,
         ("fetch", 3): fetch,
         ("fetch", 4): fetch,

@@ -188,6 +188,19 @@ def picture_offered_while_it_was_being_written():
     check(run("stage", "status", "jump"), "revision 2, published 1\na/1 rim unoffered")
 
 
+def half_written_picture_is_withdrawn():
+    check(upload("leap", {"a/1/key.txt": "hal"}), "sent 0 pieces: revision 0, published 0")
+    finished = {"a/1/key.txt": "half"}
+    for _ in range(2):
+        check(upload_with_problems("leap", folder_of(finished))[1], {"a/1/key.txt": "ERR conflict"})
+    check(run("stage", "withdraw", "leap", "a/1"), "withdrew 1 passes")
+    check(run("stage", "withdraw", "leap", "a/1"), "withdrew 0 passes")
+    submit("leap", "passes key\nhold a/1 2\n")
+    check(upload("leap", finished), "sent 1 pieces: revision 1, published 1")
+    check(run("stage", "withdraw", "leap", "a/1"), "failed: client.py: ERR published")
+    check(fetch("leap"), {"key/0001.raw": "half", "key/0002.raw": "half"})
+
+
 def sized(size):
     def make(file):
         with file.open("wb") as picture:
@@ -347,6 +360,7 @@ with running_server():
     full_shot_is_still_pulled()
     file_that_goes_bad_after_its_offer()
     picture_offered_while_it_was_being_written()
+    half_written_picture_is_withdrawn()
     shown_sheet_can_be_sent_back()
     pins_and_prunes()
     revision_retired_partway_through_a_fetch()
