@@ -53,6 +53,26 @@ def fullest_shot():
             assert compositor.read() == [lighting, f"{at + 1:04}", f"p{at % 976}/1", *digests]
 
 
+def withdrawal_from_a_full_shot():
+    def offer(take, count):
+        try:
+            return connect("stage").ask(f"OFFER heap {take} key {' '.join([digest_of(b'A' * 10)] * count)}")[0]
+        except Refused as refusal:
+            return str(refusal)
+
+    def offer_takes(first):
+        stage = connect("stage")
+        for number in range(first, 15_626, 16):
+            assert stage.ask(f"OFFER heap p/{number} key {' '.join([digest_of(b'')] * 64)}") == ["OK"]
+
+    with ThreadPoolExecutor(16) as pool:
+        list(pool.map(offer_takes, range(1, 17)))
+    assert offer("q/1", 1) == "ERR full"
+    assert connect("stage").ask("WITHDRAW heap p/7") == ["OK", "1"]
+    assert offer("q/1", 64) == "OK"
+    assert offer("q/2", 1) == "ERR full"
+
+
 def largest_picture():
     def piece_of(number):
         return bytes([number]) * PIECE_SIZE
@@ -136,6 +156,7 @@ def run(*checks, **settings):
             print(f"{check.__name__}: {time.monotonic() - began:.1f} s", flush=True)
 
 
-run(slowest_sheet, oversized_sheet, longest_status, fullest_shot, largest_picture, many_stages, many_pieces, long_prune)
+run(slowest_sheet, oversized_sheet, longest_status, fullest_shot, withdrawal_from_a_full_shot, largest_picture,
+    many_stages, many_pieces, long_prune)
 os.rename("data/pieces", "moved")
 run(everything_lost, everything_restored, STET_MEMORY="256M")  # less than a pull has to read

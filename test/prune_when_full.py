@@ -2,7 +2,7 @@
 """Fills the server's memory with publications, and prunes to make room, twice and with no restart."""
 import socket
 
-from harness import connect, digest_of, fill_with_revisions, pull, revise, running_server
+from harness import Refused, connect, digest_of, fill_with_revisions, pull, revise, running_server
 from client import read_history
 
 socket.setdefaulttimeout(60)
@@ -15,8 +15,18 @@ with running_server(STET_MEMORY="64M"):
     for revision, cues in enumerate([["hold a/1 2", "hold b/1 1"], ["hold b/1 4"], ["hold c/1 5"]], 1):
         revise("walk", revision, ["key"], cues)
         assert pull("walk", unsent) == ["OK", f"{revision}", f"{revision}"]
+    assert connect("stage").ask(f"OFFER walk d/1 key {digest_of(A)}") == ["OK"]
     assert revise("wordy", 1, ["key"], ["hold a/1 1"] + ["#" * 1023] * 1023) == ["OK", "1"]
     current = fill_with_revisions("walk", 3, "hold c/1 9999")
+
+    # A withdrawal has to wait for the prune, even if it would have nothing to do.
+    for take in ["d/1", "e/1"]:
+        try:
+            connect("stage").ask(f"WITHDRAW walk {take}")
+        except Refused as refusal:
+            assert str(refusal) == "ERR down", refusal
+        else:
+            raise AssertionError("it was accepted")
 
     # Neither a client that waits nor one that has stopped reading may hold on to what's pruned.
     waiting, stalled = connect("compositor"), connect("compositor")
@@ -31,6 +41,7 @@ with running_server(STET_MEMORY="64M"):
         assert animator.ask(request) == ["OK", f"{current - 2}", "1", "10"]
     assert read_history(compositor, "walk") == [["2", "4", "pinned"], [f"{current}", "9999"]]
     assert revise("walk", current + 1, ["key"], ["hold c/1 9999"]) == ["OK", "9999"]
+    assert connect("stage").ask("WITHDRAW walk d/1") == ["OK", "1"]
 
     # All of the room is back, but for the one long sheet that was kept.
     latest = fill_with_revisions("walk", current + 1, "hold c/1 9999")

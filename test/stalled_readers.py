@@ -1,6 +1,7 @@
 #!/usr/bin/env python3
 """Checks that the studio can go on working while clients leave large replies unread."""
 import socket
+from concurrent.futures import ThreadPoolExecutor
 
 from harness import PASSES, PIECE_SIZE, connect, digest_of, get_piece, pull, revise, running_server
 
@@ -16,11 +17,23 @@ def film(shot, take, pieces, cue):
     assert pull(shot, dict(zip(digests, pieces))) == ["OK", "1", "1"]
 
 
+def offer_spare_takes(numbers):
+    stage = connect("stage")
+    for number in numbers:
+        assert stage.ask(f"OFFER long {number:064}/2 key {digest_of(b'')}") == ["OK"]
+
+
 def stall(request):
     """Asks often enough to fill the connection's buffers, and reads only the first line."""
     compositor = connect("compositor")
     assert compositor.ask("\n".join([request] * 16))[0] == "OK"
     return compositor
+
+
+def hang_up(stalled):
+    for compositor in stalled:
+        compositor.input.close()
+        compositor.socket.close()
 
 
 def do_some_work(shot):
@@ -46,6 +59,15 @@ with running_server(STET_MEMORY="128M"):
         print(request, flush=True)
         stalled = [stall(request) for _ in range(clients)]
         do_some_work(f"during-{request.split()[0]}")
-        for compositor in stalled:
-            compositor.input.close()
-            compositor.socket.close()
+        hang_up(stalled)
+
+    # A FETCH keeps the offers as they were when it began. Each of these begins with different ones.
+    print("FETCH long 1, between withdrawals", flush=True)
+    with ThreadPoolExecutor(16) as pool:
+        list(pool.map(offer_spare_takes, [range(first, 10_000, 16) for first in range(16)]))
+    stage, stalled = connect("stage"), []
+    for number in range(0, 10_000, 100):
+        stalled.append(stall("FETCH long 1"))
+        assert stage.ask(f"WITHDRAW long {number:064}/2") == ["OK", "1"]
+    do_some_work("during-WITHDRAW")
+    hang_up(stalled)
