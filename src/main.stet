@@ -18,6 +18,9 @@ import ./roles
 import ./state { database }
 import ./talk
 
+// A withdrawal is one change, which names each pass in about 210 bytes. There may be a million.
+const max_change_bytes = 256 << 20
+
 data Options is cli.Cli {
   listen: net.Address,  // where clients connect
   data: cli.File,       // the folder that holds the sheets and pictures
@@ -86,7 +89,7 @@ fn main() {
   options = cli.read<Options>("frames")
   tokens = roles.read_tokens()
   data = options.data.path()
-  with saved_state.Store = database.open_in(data) {
+  with saved_state.Store = database.open_in(data, saved_state.Options { max_change_bytes }) {
     folder = pieces.open("{data}/pieces")
     database.upkeep().run(() => {
       prune.finish_all(folder)
