@@ -50,9 +50,11 @@ claim never uses store.Table.insert except [state.State.offer, state.State.publi
 claim never uses store.Table.update
 
 // **Room to read.** Nothing goes until it's pruned, so no sheet, offer or piece may take the memory
-// that a `GET` needs. A loss, a pin and a prune have to be saved regardless, and are let off.
+// that a `GET` needs, and a withdrawal is refused with them. A loss, a pin and a prune have to be
+// saved regardless, and are let off.
 claim before saved_state.Database.change(_, _, _) inside talk.receive_sheet,
     talk.receive_offer,
+    talk.receive_withdrawal,
     arrivals.save,
     arrivals.recover,
     arrivals.load,
@@ -80,8 +82,9 @@ claim never uses files except [
   saved_state.Store,
 ]
 
-// **Nothing is pruned unasked,** and a file is removed in just one place.
+// **Nothing is pruned or withdrawn unasked,** and a file is removed in just one place.
 claim never uses state.State.prune except [talk.receive_prune]
+claim never uses state.State.withdraw except [talk.receive_withdrawal]
 claim never uses pieces.Folder.remove except [prune.remove_unclaimed]
 
 fn main() {

@@ -59,6 +59,26 @@ test "a picture goes only with its whole take, and not while a publication shows
     == (removed == 0 or (removed == 3 and take_id.number == 2))
 }
 
+test "a withdrawal finds every pass of its take, whatever lies beside them" (passes: List<Name>) {
+  var state = State {}, others = List<Exposure>()
+  take_id = exposure.take_id
+  neighbor: Name = each("sc", "sc10")
+  for pass in passes {
+    others.push(Exposure { shot: neighbor, take_id, pass })
+    for number in [0, 2, 256] {
+      others.push(Exposure { shot: "sc1", take_id: TakeId { pose: "a", number }, pass })
+    }
+
+    state.offer(Exposure { shot: "sc1", take_id, pass }, Picture { pieces: [digest, digest] })
+  }
+
+  for other in others { state.offer(other, Picture { pieces: [digest] }) }
+  expect state.withdraw("sc1", take_id) == Set.of(passes).size
+  expect Set.of(state.pictures.all().keys()) == Set.of(others)
+  expect state.shot("sc1").offered_pieces
+    == state.pictures.all().keys().count(key => key.shot == "sc1")
+}
+
 test "a piece can be lost, but only if it has arrived" {
   lost = Received { is_lost: true }
   expect rule_broken_by(state => state.received.put(("sc1", digest), lost)) == ""

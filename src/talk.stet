@@ -41,16 +41,18 @@ pub fn handle_connection(
   folder: pieces.Folder,
   tokens: config.Tokens,
 ) {
-  // **Roles.** Only an animator revises or prunes, only the stage uploads, only a compositor pins,
-  // and a stranger reads nothing.
+  // **Roles.** Only an animator revises or prunes, only the stage uploads or withdraws, only a
+  // compositor pins, and a stranger reads nothing.
   claim before receive_sheet(_, _, _) { last roles.sign_in returned :animator }
   claim before receive_offer(_, _, _) { last roles.sign_in returned :stage }
+  claim before receive_withdrawal(_, _, _) { last roles.sign_in returned :stage }
   claim before pull.run(_, _, _) { last roles.sign_in returned :stage }
   claim before receive_pin(_, _, _, _) { last roles.sign_in returned :compositor }
   claim before receive_prune(_, _, _, _, _) { last roles.sign_in returned :animator }
   claim before saved_state.Database.state(_) { roles.sign_in returned _ }
   claim never uses State.revise except [receive_sheet]
   claim never uses State.offer except [receive_offer]
+  claim never uses State.withdraw except [receive_withdrawal]
   claim never uses State.set_pin except [receive_pin]
 
   var role: Role? = none
@@ -160,6 +162,11 @@ fn receive_offer(edit connection: listener.Connection, exposure: Exposure, pictu
 }
 
 fn receive_withdrawal(edit connection: listener.Connection, shot: Name, take_id: TakeId) {
+  claim before State.withdraw(_, name, named) { name == shot and named == take_id }
+  claim before listener.Connection.send(_, _) {
+    saved_state.Database.change returned _ and State.withdraw returned _
+  }
+
   memory.check_room_to_save()
   passes = database.change(rules.no_caller(), (draft, _) => draft.withdraw(shot, take_id))
   connection.send("OK {passes}\n")
