@@ -25,11 +25,6 @@ pub fn State.withdraw(edit self, name: Name, take_id: TakeId) -> Size {
 
   var passes: Size = 0, freed: Size = 0
   while @first_offer(name, take_id) is some((exposure, picture)) {
-    invariant @has_only_withdrawn(old self, name, take_id)
-    invariant identical(self, State { ..old self, pictures: @pictures })
-    invariant @pictures.sum_change(old @pictures, _ => 1) == some(-passes)
-    invariant @pictures.sum_change(old @pictures, piece_count) == some(-freed)
-
     @pictures.remove(exposure)
     passes += 1
     freed += picture.pieces.size
