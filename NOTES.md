@@ -41,6 +41,8 @@
 - Prunes take turns, even those of different shots and dry ones. Saving a piece waits while a prune removes a batch of files, and a prune of a million pieces holds up other writes for a few seconds.
 - If the server is restarted with so low a limit that its data takes about 80% of it, the store refuses a new pin with `ERR down`. A prune still works.
 - On a full disk, a small prune is saved in space that the store keeps in reserve. A large one may get `ERR down`.
+- A withdrawal is one save, which briefly takes up to about 1 KB of memory for each pass. If that doesn't fit, which takes many thousands of passes in one take, the connection is closed with no reply and nothing changes. A million passes hold up other writes for about 8 seconds.
+- A withdrawal doesn't stop an upload that's under way. A pass that's offered after it begins the take afresh.
 - If a take lacks one of the sheet's passes, its other passes are still pulled, and the shot waits.
 - A connection is closed after 30 seconds of silence before signing in, partway through a request or after a `WANT`, which frees the shot for another pull. One request or piece may take 5 minutes to arrive. Between requests the limit is an hour, and a `WAIT` has none.
 - A client that reads none of a reply for a minute is dropped, or sooner if memory is short. While it's short, a piece or a long `STATUS` waits for up to a minute, and then gets `ERR busy` and is closed.
