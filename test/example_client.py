@@ -244,6 +244,32 @@ def conflict_stops_just_its_take():
     check(run("stage", "status", "reshot"), "revision 2, published 1\na/1 rim unoffered")
 
 
+def reshoot_with_a_new_pass():
+    for other in ["rim", "fill"]:
+        shot = f"again-{other}"
+        submit(shot, f"passes key {other}\nhold a/1 2\n")
+        check(upload(shot, {"a/1/key.txt": "old"}), "sent 1 pieces: revision 1, published 0")
+        reshot = {"a/1/key.txt": "new", f"a/1/{other}.txt": "more"}
+        line, problems = upload_with_problems(shot, folder_of(reshot))
+        check((line, set(problems)), ("sent 0 pieces: revision 1, published 0", set(reshot)))
+        check(run("stage", "status", shot), f"revision 1, published 0\na/1 {other} unoffered")
+        check(run("stage", "withdraw", shot, "a/1"), "withdrew 1 passes")
+        check(upload(shot, reshot), "sent 2 pieces: revision 1, published 1")
+        frames = fetch(shot)
+        check([frames["key/0001.raw"], frames["key/0002.raw"]], ["new", "new"])
+
+
+def new_pass_whose_bytes_have_arrived():
+    """Offering it would publish the shot at once, with nothing to pull."""
+    submit("black", "passes key fill\nhold a/1 1\nhold b/1 1\n")
+    files = {"a/1/key.txt": "a", "b/1/key.txt": "b", "b/1/fill.txt": "black"}
+    check(upload("black", files), "sent 3 pieces: revision 1, published 0")
+    reshot = {"a/1/key.txt": "changed", "a/1/fill.txt": "black"}
+    line, problems = upload_with_problems("black", folder_of({**files, **reshot}))
+    check((line, set(problems)), ("sent 0 pieces: revision 1, published 0", set(reshot)))
+    check(upload("black", {**reshot, **files}), "sent 0 pieces: revision 1, published 1")
+
+
 def full_shot_is_still_pulled():
     def offer_pass(lighting):
         stage = connect("stage")
@@ -364,3 +390,5 @@ with running_server():
     shown_sheet_can_be_sent_back()
     pins_and_prunes()
     revision_retired_partway_through_a_fetch()
+    reshoot_with_a_new_pass()
+    new_pass_whose_bytes_have_arrived()
