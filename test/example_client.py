@@ -168,13 +168,18 @@ def each_piece_of_a_damaged_picture_is_tried():
     check(run("stage", "status", "long"), "revision 1, published 1\na/1 key 0/2")
 
 
+def problems_in(stderr, folder):
+    """Returns the reason for each file that was named."""
+    problems = [line.removeprefix(f"client.py: {Path(folder)}/").split(": ", 1) for line in stderr.splitlines()]
+    check(len(dict(problems)), len(problems))
+    return dict(problems)
+
+
 def upload_with_problems(shot, folder):
-    """Returns the usual line, and the reason for each file that was named."""
+    """Returns the usual line, and the problems."""
     done = outcome("stage", "upload", shot, folder)
     check(done.returncode, 1)
-    problems = [line.removeprefix(f"client.py: {Path(folder)}/").split(": ", 1) for line in done.stderr.splitlines()]
-    check(len(dict(problems)), len(problems))
-    return done.stdout.strip(), dict(problems)
+    return done.stdout.strip(), problems_in(done.stderr, folder)
 
 
 def picture_offered_while_it_was_being_written():
@@ -268,6 +273,38 @@ def new_pass_whose_bytes_have_arrived():
     line, problems = upload_with_problems("black", folder_of({**files, **reshot}))
     check((line, set(problems)), ("sent 0 pieces: revision 1, published 0", set(reshot)))
     check(upload("black", {**reshot, **files}), "sent 0 pieces: revision 1, published 1")
+
+
+def takes_are_never_mixed():
+    """Each of three passes of a take has each history, and its number is written in two ways."""
+    # What was offered earlier, and what its file holds now. An empty file is one that's being written.
+    histories = list(product([None, "old"], [None, "old", "new", ""]))
+    passes = ["fill", "key", "rim"]
+    earlier, now, named, lacking, to_send = {}, {}, set(), [], set()
+    takes = {f"a/{number}": history for number, history in enumerate(product(histories, repeat=3))}
+    for take, history in takes.items():
+        is_reshot = any(was and holds not in [None, was] for was, holds in history)
+        for lighting, zeros, (was, holds) in zip(passes, ["", "0", ""], history):
+            file = f"a/{zeros}{take[2:]}/{lighting}.raw"
+            if was:
+                earlier[file] = f"{was} {file}"
+            if holds is not None:
+                now[file] = holds and f"{holds} {file}"
+                if is_reshot or not holds:
+                    named.add(file)
+            on_offer = was or (not is_reshot and holds)
+            if not on_offer:
+                lacking.append(f"{take} {lighting} unoffered")
+            elif on_offer != holds:
+                lacking.append(f"{take} {lighting} 0/1")
+            else:
+                to_send.add(file)
+    check(upload("shoots", earlier), "sent 0 pieces: revision 0, published 0")
+    revise("shoots", 1, passes, [f"hold {take} 1" for take in takes])
+    line, problems = upload_with_problems("shoots", folder_of(now))
+    check(line, f"sent {len(to_send)} pieces: revision 1, published 0")
+    check(set(problems), named)
+    check(run("stage", "status", "shoots").splitlines()[1:], lacking)
 
 
 def full_shot_is_still_pulled():
@@ -392,3 +429,4 @@ with running_server():
     revision_retired_partway_through_a_fetch()
     reshoot_with_a_new_pass()
     new_pass_whose_bytes_have_arrived()
+    takes_are_never_mixed()
