@@ -138,6 +138,26 @@ test "one pass of a take can't be shot again under the same number, even after a
   })
 }
 
+test "OFFERED tells the stage what one take and pass is on offer as, and saves nothing" {
+  with_server(() => {
+    expect offer("stage", "a/1 key", "top bottom") == "OK"
+    rows = scenarios.stored_rows()
+    expect say("stage", "OFFERED sc1 a/01 key") == "OK {digests("top bottom")}"
+    for other in ["sc1 a/1 rim", "sc1 a/10 key", "sc1 b/1 key", "sc10 a/1 key"] {
+      expect say("stage", "OFFERED {other}") == "OK"
+    }
+
+    expect scenarios.stored_rows() == rows
+    for role in ["ann", "comp"] { expect send(role, "OFFERED sc1 a/1 key") == "ERR denied" }
+    expect ends_with_reply("stranger", "OFFERED sc1 a/1 key", "ERR denied")
+    expect ends_with_reply(
+      "stage",
+      "OFFERED sc1 {each("a/1", "a key", "a/1 key 00")}",
+      "ERR syntax",
+    )
+  })
+}
+
 test "a malformed request closes the connection, and the lines after it aren't run" {
   with_server(() => {
     bad = each(

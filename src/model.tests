@@ -126,8 +126,10 @@ fn Shot.revise(edit self, edit rng: Rng) {
 
 fn Shot.offer(edit self, edit rng: Rng, exposure: Str) {
   pieces = List.filled_by(rng.between(1, 4), _ => one_of(edit rng, all_pieces))
+  expect send("camera", "OFFERED {@name} {exposure}")
+    == "OK {digests(@pieces_of(exposure).join(" "))}".trim_end()
   is_accepted = @pictures.get_or_insert(exposure, pieces) == pieces
-  expect send("camera", "OFFER {@name} {exposure} {digests(pieces.join(" "))}")
+  expect say("camera", "OFFER {@name} {exposure} {digests(pieces.join(" "))}")
     == if is_accepted { "OK" } else { "ERR conflict" }
   @publish_if_whole()
 }

@@ -11,6 +11,7 @@ pub type Request =
   | sheet(shot: Name, revision: Size)
   | show(shot: Name)
   | offer(exposure: Exposure, picture: Picture)
+  | offered(exposure: Exposure)
   | withdraw(shot: Name, take_id: TakeId)
   | pull(shot: Name)
   | fetch(shot: Name, revision: Size)
@@ -29,10 +30,9 @@ pub fn parse_request(line: [u8]) -> Request? {
   match words {
     ["SHEET", _, revision] => :sheet(shot, try parse_number(revision))
     ["SHOW", _] => :show(shot)
-    ["OFFER", _, take_id, pass, ..] => {
-      exposure = Exposure { shot, take_id: try parse_take(take_id), pass: try parse_name(pass) }
-      :offer(exposure, try parse_picture(words[4..]))
-    }
+    ["OFFER", _, take_id, pass, ..] =>
+      :offer(try parse_exposure(shot, take_id, pass), try parse_picture(words[4..]))
+    ["OFFERED", _, take_id, pass] => :offered(try parse_exposure(shot, take_id, pass))
     ["WITHDRAW", _, take_id] => :withdraw(shot, try parse_take(take_id))
     ["PULL", _] => :pull(shot)
     ["FETCH", _, revision] => :fetch(shot, try parse_number(revision))
@@ -47,6 +47,10 @@ pub fn parse_request(line: [u8]) -> Request? {
     ["PRUNE", _, revision, "DRY"] => :prune(shot, try parse_number(revision), true)
     else => none
   }
+}
+
+fn parse_exposure(shot: Name, take_id: Str, pass: Str) -> Exposure? {
+  Exposure { shot, take_id: try parse_take(take_id), pass: try parse_name(pass) }
 }
 
 fn parse_picture(digests: [Str]) -> Picture? {

@@ -26,7 +26,7 @@ pub fn allows(role: Role?, request: Request) -> Bool {
   match request {
     :auth(_) => true
     :sheet(_, _) | :prune(_, _, _) => role == :animator
-    :offer(_, _) | :withdraw(_, _) | :pull(_) => role == :stage
+    :offer(_, _) | :offered(_) | :withdraw(_, _) | :pull(_) => role == :stage
     :pin(_, _, _) => role == :compositor
     :history(_) | :show(_) | :status(_) | :wait(_, _, _) | :fetch(_, _) | :get(_, _) =>
       role is not none

@@ -289,6 +289,13 @@ pub fn State.offer(edit self, exposure: Exposure, picture: Picture) {
   @publish_if_whole(exposure.shot)  // Its pieces may have arrived as part of other pictures.
 }
 
+// Returns the picture that's on offer for this take and pass.
+pub fn State.offered(self, exposure: Exposure) -> Frozen<Picture>? {
+  claim identical(result, @pictures.row(exposure))
+
+  @pictures.get(exposure)
+}
+
 // A piece is kept even if the sheet dropped it while it was on its way, since a later revision may
 // bring it back.
 pub fn State.keep_piece(edit self, name: Name, saved: pieces.Saved) {

@@ -45,6 +45,7 @@ pub fn handle_connection(
   // compositor pins, and a stranger reads nothing.
   claim before receive_sheet(_, _, _) { last roles.sign_in returned :animator }
   claim before receive_offer(_, _, _) { last roles.sign_in returned :stage }
+  claim before send_offered(_, _) { last roles.sign_in returned :stage }
   claim before receive_withdrawal(_, _, _) { last roles.sign_in returned :stage }
   claim before pull.run(_, _, _) { last roles.sign_in returned :stage }
   claim before receive_pin(_, _, _, _) { last roles.sign_in returned :compositor }
@@ -108,6 +109,7 @@ fn serve_request(
     :sheet(shot, revision) => receive_sheet(edit connection, shot, revision)
     :show(shot) => show_sheet(edit connection, shot)
     :offer(exposure, picture) => receive_offer(edit connection, exposure, picture)
+    :offered(exposure) => send_offered(edit connection, exposure)
     :withdraw(shot, take_id) => receive_withdrawal(edit connection, shot, take_id)
     :pull(shot) => {
       pull.run(edit connection, folder, shot)
@@ -159,6 +161,15 @@ fn receive_offer(edit connection: listener.Connection, exposure: Exposure, pictu
   memory.check_room_to_save()
   database.change(rules.no_caller(), (draft, _) => draft.offer(exposure, picture))
   connection.send("OK\n")
+}
+
+// An offer can publish a shot at once, so a stage asks this first, to find a conflict harmlessly.
+fn send_offered(edit connection: listener.Connection, exposure: Exposure) {
+  claim before State.offered(_, named) { named == exposure }
+  claim never uses saved_state.Database.change
+
+  picture = database.state().offered(exposure) else return connection.send("OK\n")
+  connection.send("OK {digests_of(picture)}\n")
 }
 
 fn receive_withdrawal(edit connection: listener.Connection, shot: Name, take_id: TakeId) {
@@ -277,8 +288,11 @@ fn send_pass(edit connection: listener.Connection, sequences: Sequences, pass: N
 }
 
 fn frame_line(pass: Name, frame: Frame) -> Text {
-  digests = frame.picture.pieces.map(digest => codec.hex(digest)).join(" ")
-  "{pass} {frame.number.zero_pad(4)} {frame.take_id} {digests}\n"
+  "{pass} {frame.number.zero_pad(4)} {frame.take_id} {digests_of(frame.picture)}\n"
+}
+
+fn digests_of(picture: Picture) -> Text {
+  picture.pieces.map(digest => codec.hex(digest)).join(" ")
 }
 
 fn send_piece(

@@ -79,6 +79,7 @@ def largest_picture():
 
     digests = [digest_of(piece_of(number)) for number in range(64)]
     assert connect("stage").ask(f"OFFER big a/1 key {' '.join(digests)}") == ["OK"]
+    assert connect("stage").ask("OFFERED big a/1 key") == ["OK", *digests]
     assert revise("big", 1, ["key"], ["hold a/1 9999"]) == ["OK", "9999"]
     assert pull("big", {digest: piece_of(at) for at, digest in enumerate(digests)}) == ["OK", "1", "1"]
     compositor = connect("compositor")
