@@ -18,6 +18,7 @@
 12. Nothing is pruned unasked, and a whole shot is never deleted.
 13. A take is withdrawn with all of its passes or with none, even across a crash.
 14. A withdrawal leaves every other take's offers, and every other shot, as they were.
+15. An upload never adds a pass to a take in which it finds a conflict.
 
 ## Other rules
 - The sheet picks the take, by number. A new take changes nothing until a revision names it.
@@ -47,5 +48,6 @@
 - A connection is closed after 30 seconds of silence before signing in, partway through a request or after a `WANT`, which frees the shot for another pull. One request or piece may take 5 minutes to arrive. Between requests the limit is an hour, and a `WAIT` has none.
 - A client that reads none of a reply for a minute is dropped, or sooner if memory is short. While it's short, a piece or a long `STATUS` waits for up to a minute, and then gets `ERR busy` and is closed.
 - On SIGTERM, a pull has 3 seconds to finish the piece that's on its way, and is then closed with no reply.
+- To `upload`, a file that's empty, too large or unreadable conflicts if its pass is on offer, since it may be from a new shoot. If its pass isn't on offer, it holds up no other file.
 - The example client's `upload` sends a wanted piece even from a file that met a conflict or a full shot, since the bytes are those that were offered. It skips and names a file that can't be read by the time it's wanted, and exits with 1.
 - A token is good for every shot. Several tokens may have the same role, and the server won't start with a role that it doesn't know.

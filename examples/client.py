@@ -112,18 +112,19 @@ def exposure_of(file):
 
 
 def find_pictures(folder, leave_out):
-    """Returns the file of each take and pass. A wrong offer could be published, so this doesn't choose between two."""
-    files = {}
+    """Returns each take's files, by pass. A wrong offer could be published, so this doesn't choose between two."""
+    takes = {}
     for file in sorted(Path(folder).glob("*/*/[!.]*")):
         try:
-            exposure = exposure_of(file)
+            take, lighting = exposure_of(file)
         except BadFile as problem:
             leave_out(file, problem)
             continue
-        if exposure in files:
-            raise Refused(f"{files[exposure]} and {file} are both {' '.join(exposure)}")
-        files[exposure] = file
-    return files
+        files = takes.setdefault(take, {})
+        if lighting in files:
+            raise Refused(f"{files[lighting]} and {file} are both {take} {lighting}")
+        files[lighting] = file
+    return takes
 
 
 def read_pieces(file, start=0):
@@ -140,26 +141,48 @@ def read_pieces(file, start=0):
         raise BadFile(failure.strerror)
 
 
-def offer_pictures(connection, shot, folder, leave_out):
-    """Returns where each piece is, by digest, since the server may ask for it under another picture's name."""
-    places, conflicted = {}, set()
-    for (take, lighting), file in find_pictures(folder, leave_out).items():
+def read_digests(file):
+    digests = [digest_of(piece) for piece in islice(read_pieces(file), MAX_PIECES + 1)]
+    if len(digests) > MAX_PIECES:
+        raise BadFile(f"it's over {MAX_PIECES * PIECE_SIZE >> 20} MiB")
+    return digests
+
+
+def offer_take(connection, shot, take, files, pictures, leave_out):
+    """Offers nothing if a pass conflicts, and returns those that do. `pictures` has each good file's digests."""
+    offered = {lighting: connection.ask(f"OFFERED {shot} {take} {lighting}")[1:] for lighting in files}
+
+    # A bad file conflicts with any offer, since it may be a new picture that's still being written.
+    conflicts = {lighting for lighting, digests in offered.items() if digests and digests != pictures.get(lighting)}
+    if conflicts:
+        return conflicts
+    for lighting, digests in pictures.items():
         try:
-            digests = [digest_of(piece) for piece in islice(read_pieces(file), MAX_PIECES + 1)]
-            if len(digests) > MAX_PIECES:
-                raise BadFile(f"it's over {MAX_PIECES * PIECE_SIZE >> 20} MiB")
-            places.update({digest: (file, at) for at, digest in enumerate(digests)})
-            if take in conflicted:
-                raise BadFile(f"{take} has a conflict, so it may have been shot again")
             connection.ask(f"OFFER {shot} {take} {lighting} {' '.join(digests)}")
-        except BadFile as problem:
-            leave_out(file, problem)
         except Refused as refusal:
             if str(refusal) == "ERR conflict":
-                conflicted.add(take)
-            elif str(refusal) != "ERR full":
-                raise Refused(f"{file}: {refusal}")  # The others close the connection.
-            leave_out(file, refusal)
+                return {lighting}  # Another upload has offered it meanwhile.
+            if str(refusal) != "ERR full":
+                raise Refused(f"{files[lighting]}: {refusal}")  # The others close the connection.
+            leave_out(files[lighting], refusal)
+    return set()
+
+
+def offer_pictures(connection, shot, folder, leave_out):
+    """Returns where each piece is, by digest, since the server may ask for it under another picture's name."""
+    places = {}
+    for take, files in find_pictures(folder, leave_out).items():
+        pictures = {}
+        for lighting, file in files.items():
+            try:
+                pictures[lighting] = read_digests(file)
+                places.update({digest: (file, at) for at, digest in enumerate(pictures[lighting])})
+            except BadFile as problem:
+                leave_out(file, problem)
+        if conflicts := offer_take(connection, shot, take, files, pictures, leave_out):
+            reshot = f"{take} has a conflict, so it may have been shot again"
+            for lighting, file in files.items():
+                leave_out(file, "ERR conflict" if lighting in conflicts else reshot)
     return places
 
 

@@ -307,6 +307,24 @@ def takes_are_never_mixed():
     check(run("stage", "status", "shoots").splitlines()[1:], lacking)
 
 
+def conflict_from_an_upload_that_overlaps():
+    """The other upload offers key just before this one's first offer. No pass is added once that's found."""
+    submit("overlap", "passes key rim\nhold a/1 1\n")
+    files = {"a/1/fill.raw": "fill", "a/1/key.raw": "key", "a/1/rim.raw": "rim"}
+    folder, stage = folder_of(files), connect("stage")
+
+    def ask(request, body=b""):
+        if request.startswith("OFFER "):
+            connect("stage").ask(f"OFFER overlap a/1 key {digest_of(b'another')}")
+        return client.Connection.ask(stage, request, body)
+
+    stage.ask = ask
+    with redirect_stdout(StringIO()), redirect_stderr(StringIO()) as problems:
+        check(client.upload(stage, "overlap", folder), 1)
+    check(set(problems_in(problems.getvalue(), folder)), set(files))
+    check(run("stage", "status", "overlap"), "revision 1, published 0\na/1 key 0/1\na/1 rim unoffered")
+
+
 def full_shot_is_still_pulled():
     def offer_pass(lighting):
         stage = connect("stage")
@@ -430,3 +448,4 @@ with running_server():
     reshoot_with_a_new_pass()
     new_pass_whose_bytes_have_arrived()
     takes_are_never_mixed()
+    conflict_from_an_upload_that_overlaps()
