@@ -238,6 +238,15 @@ def no_bad_file_stops_the_good_ones():
         check((line, set(problems)), (f"sent {sent} pieces: revision 1, published 1", set(bad)))
 
 
+def folder_named_nearly_like_a_take():
+    submit("twelve", "passes key rim\nhold a/12 1\n")
+    bad = {"a/1_2/rim.txt": "second try at 1", "a/+12/rim.txt": "plus"}
+    line, problems = upload_with_problems("twelve", folder_of({"a/12/key.txt": "key", **bad}))
+    check((line, set(problems)), ("sent 1 pieces: revision 1, published 0", set(bad)))
+    check(run("stage", "status", "twelve"), "revision 1, published 0\na/12 rim unoffered")
+    check(upload("twelve", {"a/012/key.txt": "key", "a/012/rim.txt": "rim"}), "sent 1 pieces: revision 1, published 1")
+
+
 def conflict_stops_just_its_take():
     """However its number is written. What was offered earlier, and is unchanged, can still be sent."""
     upload("reshot", {"a/1/key.raw": "first", "a/1/matte.raw": "kept"})
@@ -449,3 +458,4 @@ with running_server():
     new_pass_whose_bytes_have_arrived()
     takes_are_never_mixed()
     conflict_from_an_upload_that_overlaps()
+    folder_named_nearly_like_a_take()
