@@ -182,6 +182,20 @@ def upload_with_problems(shot, folder):
     return done.stdout.strip(), problems_in(done.stderr, folder)
 
 
+def watched(role, watch, command, *arguments):
+    """Runs a command in this process, and shows `watch` each request before it's sent."""
+    connection = connect(role)
+
+    def ask(request, body=b""):
+        watch(request.split())
+        return client.Connection.ask(connection, request, body)
+
+    connection.ask = ask
+    with redirect_stdout(StringIO()) as stdout, redirect_stderr(StringIO()) as stderr:
+        code = command(connection, *arguments)
+    return subprocess.CompletedProcess(arguments, code, stdout.getvalue(), stderr.getvalue())
+
+
 def picture_offered_while_it_was_being_written():
     check(upload("jump", {"a/1/key.txt": "hal"}), "sent 0 pieces: revision 0, published 0")
     bad = {"a/1/key.txt": "half", "a/1/rim.txt": "1", "b/1/key.txt": "", "b/2/key copy.txt": "2", "b/notes/key.txt": "3"}
@@ -245,6 +259,26 @@ def folder_named_nearly_like_a_take():
     check((line, set(problems)), ("sent 1 pieces: revision 1, published 0", set(bad)))
     check(run("stage", "status", "twelve"), "revision 1, published 0\na/12 rim unoffered")
     check(upload("twelve", {"a/012/key.txt": "key", "a/012/rim.txt": "rim"}), "sent 1 pieces: revision 1, published 1")
+
+
+def numbers_are_ascii_digits():
+    """Of all the short names made of these characters, just those count as a take's number."""
+    names = ["".join(name) for size in [1, 2, 3] for name in product("01_+- \ne\u0661\uff11\u00b2", repeat=size)]
+    numbers = {f"p{at}/{name}/key.raw": name.lstrip("0") or "0" for at, name in enumerate(names) if not name.strip("01")}
+    files = {f"p{at}/{name}/key.raw": "picture" for at, name in enumerate(names)}
+    requests = []
+    done = watched("stage", requests.append, client.upload, "numbers", folder_of(files))
+    offered = {request[2] for request in requests if request[0] == "OFFER"}
+    check((done.returncode, offered), (1, {f"{file.split('/')[0]}/{number}" for file, number in numbers.items()}))
+    check([file for file in files if f"/{file}: " not in done.stderr], list(numbers))
+
+
+def revisions_are_ascii_digits():
+    submit("one", "passes key\nhold a/1 1\n")
+    upload("one", {"a/1/key.raw": "picture"})
+    for number in ["0_1", "+1", " 1", "1\n", "\u0661", "\uff11", "01"]:
+        for command in [["animator", "prune", "one"], ["compositor", "fetch", "one", folder_of({}), "raw"]]:
+            check((command[1], number, outcome(*command, number).returncode), (command[1], number, int(number != "01")))
 
 
 def conflict_stops_just_its_take():
@@ -320,17 +354,14 @@ def conflict_from_an_upload_that_overlaps():
     """The other upload offers key just before this one's first offer. No pass is added once that's found."""
     submit("overlap", "passes key rim\nhold a/1 1\n")
     files = {"a/1/fill.raw": "fill", "a/1/key.raw": "key", "a/1/rim.raw": "rim"}
-    folder, stage = folder_of(files), connect("stage")
+    folder = folder_of(files)
 
-    def ask(request, body=b""):
-        if request.startswith("OFFER "):
+    def watch(request):
+        if request[0] == "OFFER":
             connect("stage").ask(f"OFFER overlap a/1 key {digest_of(b'another')}")
-        return client.Connection.ask(stage, request, body)
 
-    stage.ask = ask
-    with redirect_stdout(StringIO()), redirect_stderr(StringIO()) as problems:
-        check(client.upload(stage, "overlap", folder), 1)
-    check(set(problems_in(problems.getvalue(), folder)), set(files))
+    done = watched("stage", watch, client.upload, "overlap", folder)
+    check((done.returncode, set(problems_in(done.stderr, folder))), (1, set(files)))
     check(run("stage", "status", "overlap"), "revision 1, published 0\na/1 key 0/1\na/1 rim unoffered")
 
 
@@ -352,18 +383,14 @@ def file_that_goes_bad_after_its_offer():
     for shot, spoil in [("gone", Path.unlink), ("emptied", sized(0))]:
         submit(shot, "passes key\nhold a/1 1\nhold b/1 1\n")
         folder = folder_of({"a/1/key.raw": "a", "b/1/key.raw": "b"})
-        stage = connect("stage")
 
-        def ask(request, body=b""):
-            if request.startswith("PULL"):
+        def watch(request):
+            if request[0] == "PULL":
                 spoil(Path(folder, "a/1/key.raw"))
-            return client.Connection.ask(stage, request, body)
 
-        stage.ask = ask
-        with redirect_stdout(StringIO()) as line, redirect_stderr(StringIO()) as problems:
-            check(client.upload(stage, shot, folder), 1)
-        check(line.getvalue(), "sent 1 pieces: revision 1, published 0\n")
-        assert "a/1/key.raw" in problems.getvalue()
+        done = watched("stage", watch, client.upload, shot, folder)
+        check((done.returncode, done.stdout), (1, "sent 1 pieces: revision 1, published 0\n"))
+        assert "a/1/key.raw" in done.stderr
 
 
 def shown_sheet_can_be_sent_back():
@@ -459,3 +486,5 @@ with running_server():
     takes_are_never_mixed()
     conflict_from_an_upload_that_overlaps()
     folder_named_nearly_like_a_take()
+    numbers_are_ascii_digits()
+    revisions_are_ascii_digits()
