@@ -20,7 +20,6 @@ import re
 import socket
 import sys
 import tempfile
-from contextlib import suppress
 from itertools import islice
 from pathlib import Path
 from stat import S_ISREG
@@ -84,6 +83,17 @@ def digest_of(piece):
     return hashlib.sha256(piece).hexdigest()
 
 
+def is_number(word):
+    """`int` accepts more, such as 1_2 for 12."""
+    return word.isascii() and word.isdigit()
+
+
+def parse_revision(word):
+    if not is_number(word):
+        raise Refused(f"{word!r} isn't a revision's number")
+    return int(word)
+
+
 def sheet(connection, shot, revision, file):
     # A line that's just END would cut the sheet short. Indented, it's refused like any other bad cue.
     lines = Path(file).read_text().rstrip("\n").split("\n")
@@ -105,10 +115,9 @@ def exposure_of(file):
     for name in [pose, lighting]:
         if not re.fullmatch(r"[A-Za-z0-9_-]{1,64}", name):
             raise BadFile(f"{name!r} isn't 1 to 64 ASCII letters, digits, _ or -")
-    with suppress(ValueError):
-        if 0 <= int(number) <= MAX_TAKE:
-            return f"{pose}/{int(number)}", lighting
-    raise BadFile(f"{number!r} isn't a take's number")
+    if not is_number(number) or int(number) > MAX_TAKE:
+        raise BadFile(f"{number!r} isn't a take's number")
+    return f"{pose}/{int(number)}", lighting
 
 
 def find_pictures(folder, leave_out):
@@ -254,7 +263,7 @@ def unpin(connection, shot, revision):
 def prune(connection, shot, revision, mode=None):
     if mode not in [None, "dry"]:
         raise Refused(f"prune can end with 'dry', but not with {mode!r}")
-    _, retired, dropped, size = connection.ask(f"PRUNE {shot} {int(revision)}{' DRY' if mode else ''}")
+    _, retired, dropped, size = connection.ask(f"PRUNE {shot} {parse_revision(revision)}{' DRY' if mode else ''}")
     if mode:
         print(f"would retire {retired} revisions, drop {dropped} pieces and free {size} bytes")
     else:
@@ -293,7 +302,7 @@ def retired_meanwhile(target):
 
 
 def fetch(connection, shot, folder, extension, asked_for=None):
-    revision = wait_until_published(connection, shot) if asked_for is None else str(int(asked_for))
+    revision = wait_until_published(connection, shot) if asked_for is None else str(parse_revision(asked_for))
     target = Path(folder, f"{shot}-r{revision}")
     if target.exists():
         raise Refused(f"{target} is already there")
