@@ -409,6 +409,17 @@ def shown_sheet_can_be_sent_back():
     check((done.returncode, done.stdout, done.stderr), (1, "", "client.py: ERR unknown\n"))
 
 
+def editing_a_held_frame():
+    submit("held", "passes key rim\nhold a/1 2\n")
+    upload("held", {"a/1/key.txt": "A", "a/1/rim.txt": "A"})
+    requests = []
+    done = watched("compositor", requests.append, client.fetch, "held", "comp", "txt")
+    check(done.stdout, "comp/held-r1: 2 frames of key rim, from 1 pictures\n")
+    check([request[0] for request in requests].count("GET"), 1)
+    Path("comp/held-r1/key/0001.txt").write_text("painted over")
+    check([file.read_text() for file in sorted(Path("comp/held-r1").glob("*/*"))], ["painted over", "A", "A", "A"])
+
+
 def pins_and_prunes():
     files = {"a/1/key.txt": "A" * 10, "b/1/key.txt": "B" * 200, "c/1/key.txt": "C" * 3000}
     for at, cues in enumerate([["hold a/1 2", "hold b/1 1"], ["hold b/1 4"], ["hold c/1 5"]]):
@@ -488,3 +499,4 @@ with running_server():
     folder_named_nearly_like_a_take()
     numbers_are_ascii_digits()
     revisions_are_ascii_digits()
+    editing_a_held_frame()
