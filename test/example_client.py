@@ -420,6 +420,28 @@ def editing_a_held_frame():
     check([file.read_text() for file in sorted(Path("comp/held-r1").glob("*/*"))], ["painted over", "A", "A", "A"])
 
 
+def every_frame_is_its_own_file():
+    """However frames come to share a picture, and however many do, it's downloaded once."""
+    passes = ["key", "rim", "fill", "matte", "sky", "fog", "glow"]
+    long = "l" * PIECE_SIZE + "tail"
+    pictures = {f"{take}/{lighting}.raw": "black" for take in ["a/1", "b/1", "c/1"] for lighting in passes}
+    pictures.update({"b/1/key.raw": long, "b/1/rim.raw": "b", "c/1/key.raw": "c", "c/1/sky.raw": long})
+    for at, (cues, takes, piece_count) in enumerate([
+        (["hold a/1 1", "hold b/1 2", "hold c/1 1"], ["a/1", "b/1", "b/1", "c/1"], 5),
+        (["hold b/1 1", "hold a/1 1", "repeat 1 2 1", "replace a/1 c/1"], ["b/1", "c/1"] * 2, 5),
+        (["hold a/1 9999"], ["a/1"] * 9_999, 1),
+    ]):
+        revise("own", at + 1, passes, cues)
+        upload("own", pictures)
+        requests = []
+        watched("compositor", requests.append, client.fetch, "own", "comp", "raw")
+        check([request[0] for request in requests].count("GET"), piece_count)
+        for lighting, (position, take) in product(passes, enumerate(takes)):
+            file = Path(f"comp/own-r{at + 1}/{lighting}/{position + 1:04}.raw")
+            check((file, file.is_symlink(), file.stat().st_nlink), (file, False, 1))
+            assert file.read_text() == pictures[f"{take}/{lighting}.raw"], file
+
+
 def pins_and_prunes():
     files = {"a/1/key.txt": "A" * 10, "b/1/key.txt": "B" * 200, "c/1/key.txt": "C" * 3000}
     for at, cues in enumerate([["hold a/1 2", "hold b/1 1"], ["hold b/1 4"], ["hold c/1 5"]]):
@@ -500,3 +522,4 @@ with running_server():
     numbers_are_ascii_digits()
     revisions_are_ascii_digits()
     editing_a_held_frame()
+    every_frame_is_its_own_file()
