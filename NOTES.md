@@ -19,6 +19,7 @@
 13. A take is withdrawn with all of its passes or with none, even across a crash.
 14. A withdrawal leaves every other take's offers, and every other shot, as they were.
 15. An upload never offers a picture under another take's number, or adds a pass to a take in which it finds a conflict.
+16. Every frame that the example client fetches is a file of its own.
 
 ## Other rules
 - The sheet picks the take, by number. A new take changes nothing until a revision names it.

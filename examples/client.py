@@ -17,6 +17,7 @@ client.py prune   SHOT REVISION [dry]    clear out old work, given the current r
 import hashlib
 import os
 import re
+import shutil
 import socket
 import sys
 import tempfile
@@ -322,7 +323,8 @@ def fetch(connection, shot, folder, extension, asked_for=None):
             file.parent.mkdir(parents=True, exist_ok=True)
             if tuple(digests) in saved:
                 first, damage = saved[tuple(digests)]
-                os.link(first, file)
+                if not damaged:  # Otherwise nothing will be kept.
+                    shutil.copyfile(first, file)
             else:
                 try:
                     damage = save_picture(connection, shot, digests, file)
