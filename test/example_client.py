@@ -1,5 +1,6 @@
 #!/usr/bin/env python3
 """Gives the example client awkward sheets and folders."""
+import errno
 import os
 import subprocess
 import sys
@@ -15,6 +16,17 @@ import client  # from examples/, which harness has put on the path
 
 CLIENT = Path(__file__).resolve().parent.parent / "examples" / "client.py"
 PROTOCOL_WORDS = ["OK", "ERR", "END", "WANT", "DAMAGED", "PIECE", "SKIP"]
+
+# Permissions don't stop root, so listing these folders is refused here, for commands that run in this process.
+UNLISTABLE = set()
+
+
+def refuse_listing(event, arguments):
+    if event in ["os.listdir", "os.scandir"] and str(arguments[0]) in UNLISTABLE:
+        raise PermissionError(errno.EACCES, os.strerror(errno.EACCES), str(arguments[0]))
+
+
+sys.addaudithook(refuse_listing)
 
 
 def outcome(role, *arguments):
@@ -250,6 +262,35 @@ def no_bad_file_stops_the_good_ones():
     for sent in [6, 0]:
         line, problems = upload_with_problems("mixed", folder)
         check((line, set(problems)), (f"sent {sent} pieces: revision 1, published 1", set(bad)))
+
+
+def mistyped_folder():
+    submit("lost", "passes key\nhold a/1 1\n")
+    upload("lost", {"a/1/key.txt": "key"})
+    Path("plain").write_text("not a folder")
+    for name in ["typo", "plain"]:
+        done = outcome("stage", "upload", "lost", name)
+        check((done.returncode, done.stdout, name in done.stderr), (1, "", True))
+    check(upload("lost", {}), "sent 0 pieces: revision 1, published 1")
+
+
+def unlistable(folder):
+    folder.mkdir()
+    UNLISTABLE.add(str(folder))
+
+
+def link_to(target):
+    return lambda link: link.symlink_to(target)
+
+
+def folder_that_is_partly_unreadable():
+    submit("partly", "passes key\nhold a/1 1\n")
+    folder = folder_of({"a/1/key.txt": "key", "a/key.txt": "stray", "a/.DS_Store": "hidden", "notes.txt": "notes"})
+    for name, make in {"a/2": unlistable, "a/3": link_to("nowhere"), "c": link_to("nowhere")}.items():
+        make(Path(folder, name))
+    done = watched("stage", lambda _: None, client.upload, "partly", folder)
+    check(set(problems_in(done.stderr, folder)), {"a/key.txt", "a/2", "a/3", "c"})
+    check((done.returncode, done.stdout), (1, "sent 1 pieces: revision 1, published 1\n"))
 
 
 def folder_named_nearly_like_a_take():
@@ -523,3 +564,5 @@ with running_server():
     revisions_are_ascii_digits()
     editing_a_held_frame()
     every_frame_is_its_own_file()
+    mistyped_folder()
+    folder_that_is_partly_unreadable()
