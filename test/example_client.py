@@ -293,6 +293,50 @@ def folder_that_is_partly_unreadable():
     check((done.returncode, done.stdout), (1, "sent 1 pieces: revision 1, published 1\n"))
 
 
+FILES = {"file": sized(1), "link to a file": link_to(CLIENT), "pipe": os.mkfifo}
+BROKEN_LINKS = {
+    "link to nothing": link_to("nowhere"),
+    "link through a file": link_to(CLIENT / "nowhere"),
+    "link to itself": lambda link: link.symlink_to(link.name),
+}
+
+
+def nothing_is_asked_without_a_folder():
+    names = [""]  # as from a shell's variable that isn't set
+    for make in [lambda _: None, unlistable, *FILES.values(), *BROKEN_LINKS.values()]:
+        names.append(str(Path(folder_of({}), "stage")))
+        make(Path(names[-1]))
+    for name in names:
+        requests = []
+        try:
+            watched("stage", requests.append, client.upload, "nowhere", name)
+        except client.Refused as refusal:
+            check((str(refusal).startswith(f"{name}: "), requests), (True, []))
+        else:
+            raise AssertionError(f"{name!r} was uploaded")
+
+
+def nothing_unread_goes_unnamed():
+    """Each kind of entry is put, hidden or not, where a pose or a take would be. The good takes follow it."""
+    kinds = {**FILES, **BROKEN_LINKS, "unlistable": unlistable, "empty folder": Path.mkdir}
+    elsewhere = Path(folder_of({"1/key.raw": "linked"})).resolve()
+    for at, (kind, name) in enumerate(product(kinds, ["0", ".0", "a/0", "a/.0", ".a/0"])):
+        folder = folder_of({"a/1/key.raw": "plain", ".a/.keep": ""})
+        Path(folder, "a/2").symlink_to(elsewhere / "1")
+        Path(folder, "b").symlink_to(elsewhere)
+        kinds[kind](Path(folder, name))
+        is_named = (
+            kind == "unlistable"
+            or (kind in BROKEN_LINKS and name in ["0", "a/0", ".a/0"])
+            or (kind in FILES and name == "a/0")
+        )
+        revise(f"odd{at}", 1, ["key"], ["hold a/1 1", "hold a/2 1", "hold b/1 1"])
+        done = watched("stage", lambda _: None, client.upload, f"odd{at}", folder)
+        named = [file for file, reason in problems_in(done.stderr, folder).items() if reason]
+        check((kind, name, named, done.returncode), (kind, name, [name] * is_named, int(is_named)))
+        check(done.stdout, "sent 2 pieces: revision 1, published 1\n")
+
+
 def folder_named_nearly_like_a_take():
     submit("twelve", "passes key rim\nhold a/12 1\n")
     bad = {"a/1_2/rim.txt": "second try at 1", "a/+12/rim.txt": "plus"}
@@ -566,3 +610,5 @@ with running_server():
     every_frame_is_its_own_file()
     mistyped_folder()
     folder_that_is_partly_unreadable()
+    nothing_is_asked_without_a_folder()
+    nothing_unread_goes_unnamed()
