@@ -19,7 +19,8 @@
 13. A take is withdrawn with all of its passes or with none, even across a crash.
 14. A withdrawal leaves every other take's offers, and every other shot, as they were.
 15. An upload never offers a picture under another take's number, or adds a pass to a take in which it finds a conflict.
-16. Every frame that the example client fetches is a file of its own.
+16. An upload that couldn't read part of its folder says so, and exits with 1.
+17. Every frame that the example client fetches is a file of its own.
 
 ## Other rules
 - The sheet picks the take, by number. A new take changes nothing until a revision names it.
@@ -50,5 +51,6 @@
 - A client that reads none of a reply for a minute is dropped, or sooner if memory is short. While it's short, a piece or a long `STATUS` waits for up to a minute, and then gets `ERR busy` and is closed.
 - On SIGTERM, a pull has 3 seconds to finish the piece that's on its way, and is then closed with no reply.
 - To `upload`, a file that's empty, too large or unreadable conflicts if its pass is on offer, since it may be from a new shoot. If its pass isn't on offer, it holds up no other file.
+- A folder whose name begins with a dot can't be a pose's, so `upload` passes over the files directly in it. It still names those a level down, and any such folder that it can't list.
 - The example client's `upload` sends a wanted piece even from a file that met a conflict or a full shot, since the bytes are those that were offered. It skips and names a file that can't be read by the time it's wanted, and exits with 1.
 - A token is good for every shot. Several tokens may have the same role, and the server won't start with a role that it doesn't know.

@@ -23,7 +23,7 @@ import sys
 import tempfile
 from itertools import islice
 from pathlib import Path
-from stat import S_ISREG
+from stat import S_ISDIR, S_ISREG
 
 PIECE_SIZE = 8 << 20
 MAX_PIECES = 64
@@ -121,10 +121,41 @@ def exposure_of(file):
     return f"{pose}/{int(number)}", lighting
 
 
+def is_hidden(path):
+    return path.name.startswith(".")
+
+
+def list_folder(path, leave_out):
+    """Returns what's in a pose's or take's folder, or None if it's a file."""
+    try:
+        return sorted(path.iterdir()) if S_ISDIR(path.stat().st_mode) else None
+    except OSError as failure:
+        is_folder = os.path.isdir(path)
+        if is_folder or not is_hidden(path):
+            problem = "it's a broken link" if os.path.islink(path) and not is_folder else "it can't be listed"
+            leave_out(path, f"{problem} ({failure.strerror})")
+        return []
+
+
+def find_files(folder, leave_out):
+    """Yields the files in the takes' folders. `glob` would hide the folders that it can't read."""
+    try:
+        poses = sorted(os.listdir(folder))
+    except OSError as failure:
+        raise Refused(f"{folder}: {failure.strerror}")
+    for pose in [Path(folder, name) for name in poses]:
+        for take in list_folder(pose, leave_out) or []:
+            files = list_folder(take, leave_out)
+            if files is not None:
+                yield from (file for file in files if not is_hidden(file))
+            elif not is_hidden(pose) and not is_hidden(take):
+                leave_out(take, "it isn't in a take's folder")
+
+
 def find_pictures(folder, leave_out):
     """Returns each take's files, by pass. A wrong offer could be published, so this doesn't choose between two."""
     takes = {}
-    for file in sorted(Path(folder).glob("*/*/[!.]*")):
+    for file in find_files(folder, leave_out):
         try:
             take, lighting = exposure_of(file)
         except BadFile as problem:
