@@ -546,6 +546,39 @@ def pins_and_prunes():
     check(run("animator", "prune", "old", "3"), "retired 1 revisions, dropped 2 pieces and freed 210 bytes")
 
 
+UPLOAD = "Have the stage upload the shot, and fetch it again"
+BACKUP = (
+    "The current sheet doesn't show it, so restore it from a backup, "
+    "or send a sheet that shows it again and then upload"
+)
+
+
+def advice_on(shot, revision):
+    """Returns the advice for each picture that keeps that revision from being fetched."""
+    folder = folder_of({})
+    done = outcome("compositor", "fetch", shot, folder, "txt", revision)
+    *lines, last = [line.removeprefix("client.py: ") for line in done.stderr.splitlines()]
+    check((done.returncode, done.stdout, os.listdir(folder)), (1, "", []))
+    check(last, f"{Path(folder)}/{shot}-r{revision} wasn't saved")
+    return dict(line.split(": ERR damaged. ") for line in lines)
+
+
+def lost_picture_that_the_sheet_has_dropped():
+    files = {"a/1/key.txt": "pinned a", "b/1/key.txt": "pinned b"}
+    submit("kept", "passes key\nhold a/1 1\nhold b/1 1\n")
+    upload("kept", files)
+    run("compositor", "pin", "kept", "1")
+    revise("kept", 2, ["key"], ["hold b/1 1"])
+    file_of(digest_of(b"pinned a")).unlink()
+    check(advice_on("kept", "1"), {"a/1 key": BACKUP})
+    check(upload("kept", files), "sent 0 pieces: revision 2, published 2")
+    revise("kept", 3, ["key"], ["hold a/1 1"])
+    check(advice_on("kept", "1"), {"a/1 key": UPLOAD})
+    check(upload("kept", files), "sent 1 pieces: revision 3, published 3")
+    check(run("compositor", "fetch", "kept", "comp", "txt", "1"), "comp/kept-r1: 2 frames of key, from 2 pictures")
+    check([file.read_text() for file in sorted(Path("comp/kept-r1/key").iterdir())], list(files.values()))
+
+
 def revision_retired_partway_through_a_fetch():
     """The prune comes just before one of the fetch's requests. Revision 2 keeps one picture or both."""
     for at, (prune_before, keeps_both, is_damaged) in enumerate(product(range(3), [False, True], [False, True])):
@@ -612,3 +645,4 @@ with running_server():
     folder_that_is_partly_unreadable()
     nothing_is_asked_without_a_folder()
     nothing_unread_goes_unnamed()
+    lost_picture_that_the_sheet_has_dropped()
