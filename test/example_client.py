@@ -10,6 +10,7 @@ from contextlib import redirect_stderr, redirect_stdout
 from io import StringIO
 from itertools import combinations, product
 from pathlib import Path
+from random import Random
 
 from harness import PIECE_SIZE, SERVER, connect, digest_of, file_of, revise, running_server
 import client  # from examples/, which harness has put on the path
@@ -579,6 +580,47 @@ def lost_picture_that_the_sheet_has_dropped():
     check([file.read_text() for file in sorted(Path("comp/kept-r1/key").iterdir())], list(files.values()))
 
 
+def random_sheet(random, takes, passes):
+    """Returns a sheet with each kind of cue, written in odd ways."""
+    def spelled(take):
+        return take.replace("/", random.choice(["/", "/00"]))
+
+    lines, frames = [f"passes {' '.join(random.sample(passes, random.randint(1, len(passes))))}"], set()
+    for _ in range(random.randint(1, 6)):
+        take = random.choice(takes)
+        cue = random.choice(["hold", "replace", "repeat", "comment"]) if frames else "hold"
+        if cue == "hold":
+            lines.append(f"hold {spelled(take)} 2")
+            frames.add(take)
+        elif cue == "replace":
+            old = random.choice(sorted(frames))
+            lines.append(f"replace {spelled(old)} {spelled(take)}")
+            frames = frames - {old} | {take}
+        else:
+            lines.append("repeat 1 2 1" if cue == "repeat" else f"# cut\r\u2028hold {take} 1")
+    ends = ["\n", "\r\n", "\n\n", "# passes key\n"]
+    return "".join(line.replace(" ", random.choice([" ", " \t"])) + random.choice(ends) for line in ["", *lines])
+
+
+def advice_to_upload_is_given_just_when_it_works():
+    """Every picture of revision 1 is lost, under one current sheet after another."""
+    takes, passes = ["a/1", "a/10", "hold/0", "passes/1"], ["key", "hold"]
+    pictures = {f"{take} {lighting}": f"advice {take} {lighting}" for take, lighting in product(takes, passes)}
+    files = {f"{name.replace(' ', '/')}.txt": content for name, content in pictures.items()}
+    revise("advice", 1, passes, [f"hold {take} 1" for take in takes])
+    upload("advice", files)
+    random = Random(1)
+    for revision in range(2, 42):
+        for content in pictures.values():
+            file_of(digest_of(content.encode())).unlink(missing_ok=True)
+        text = random_sheet(random, takes, passes)
+        connect("animator").ask(f"SHEET advice {revision}\n{text}END")
+        advice = advice_on("advice", "1")
+        upload("advice", files)
+        is_mended = {name: file_of(digest_of(content.encode())).exists() for name, content in pictures.items()}
+        check((text, advice), (text, {name: UPLOAD if is_mended[name] else BACKUP for name in pictures}))
+
+
 def revision_retired_partway_through_a_fetch():
     """The prune comes just before one of the fetch's requests. Revision 2 keeps one picture or both."""
     for at, (prune_before, keeps_both, is_damaged) in enumerate(product(range(3), [False, True], [False, True])):
@@ -646,3 +688,4 @@ with running_server():
     nothing_is_asked_without_a_folder()
     nothing_unread_goes_unnamed()
     lost_picture_that_the_sheet_has_dropped()
+    advice_to_upload_is_given_just_when_it_works()
