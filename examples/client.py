@@ -21,7 +21,7 @@ import shutil
 import socket
 import sys
 import tempfile
-from itertools import islice
+from itertools import islice, product
 from pathlib import Path
 from stat import S_ISDIR, S_ISREG
 
@@ -103,10 +103,15 @@ def sheet(connection, shot, revision, file):
     print(f"revision {revision} has {frames} frames")
 
 
+def read_sheet(connection, shot):
+    _, revision = connection.ask(f"SHOW {shot}")
+    return revision, list(iter(connection.read_line, b"END\n"))
+
+
 def show(connection, shot):
     # Nothing is printed until it has all arrived, since part of a sheet could pass for a whole one.
-    _, revision = connection.ask(f"SHOW {shot}")
-    sys.stdout.buffer.write(b"".join(iter(connection.read_line, b"END\n")))
+    revision, lines = read_sheet(connection, shot)
+    sys.stdout.buffer.write(b"".join(lines))
     print(f"revision {revision}", file=sys.stderr)
 
 
@@ -333,6 +338,38 @@ def retired_meanwhile(target):
     return Refused(f"{target} wasn't saved, since that revision was retired meanwhile")
 
 
+def read_shown(connection, shot):
+    """Returns each take and pass that the current sheet shows. The server has checked its cues."""
+    def take_of(word):
+        pose, number = word.split("/")
+        return f"{pose}/{number.lstrip('0') or 0}"
+
+    _, lines = read_sheet(connection, shot)
+    (_, *passes), *cues = filter(None, (line.decode().partition("#")[0].split() for line in lines))
+    takes = set()
+    for cue, *words in cues:
+        if cue == "hold":
+            takes.add(take_of(words[0]))
+        elif cue == "replace":
+            takes.remove(take_of(words[0]))
+            takes.add(take_of(words[1]))
+    return set(product(takes, passes))
+
+
+def advise(connection, shot, damaged):
+    """The stage is asked only for what the current sheet shows, so an upload mends nothing else."""
+    shown = read_shown(connection, shot)
+    for (take, lighting), damage in damaged.items():
+        if (take, lighting) in shown:
+            advice = "Have the stage upload the shot, and fetch it again"
+        else:
+            advice = (
+                "The current sheet doesn't show it, so restore it from a backup, "
+                "or send a sheet that shows it again and then upload"
+            )
+        complain(f"{take} {lighting}: {damage}. {advice}")
+
+
 def fetch(connection, shot, folder, extension, asked_for=None):
     revision = wait_until_published(connection, shot) if asked_for is None else str(parse_revision(asked_for))
     target = Path(folder, f"{shot}-r{revision}")
@@ -348,7 +385,7 @@ def fetch(connection, shot, folder, extension, asked_for=None):
     os.makedirs(folder, exist_ok=True)
     with tempfile.TemporaryDirectory(dir=folder, prefix=".") as scratch:
         draft = Path(scratch, shot)
-        saved, damaged = {}, set()
+        saved, damaged = {}, {}
         for lighting, number, take, *digests in frames:
             file = draft / lighting / f"{number}.{extension}"
             file.parent.mkdir(parents=True, exist_ok=True)
@@ -362,13 +399,13 @@ def fetch(connection, shot, folder, extension, asked_for=None):
                 except Unknown:
                     raise retired_meanwhile(target)
                 saved[tuple(digests)] = file, damage
-            if damage and (take, lighting) not in damaged:
-                damaged.add((take, lighting))
-                complain(f"{take} {lighting}: {damage}")
+            if damage:
+                damaged[take, lighting] = damage
         if damaged and not any(number == revision for number, *_ in read_history(connection, shot)):
             raise retired_meanwhile(target)
         if damaged:
-            raise Refused(f"{target} wasn't saved. Have the stage upload the shot, and fetch it again")
+            advise(connection, shot, damaged)
+            raise Refused(f"{target} wasn't saved")
         draft.rename(target)
     print(f"{target}: {count} frames of {' '.join(passes)}, from {len(saved)} pictures")
 

@@ -582,15 +582,15 @@ def lost_picture_that_the_sheet_has_dropped():
 
 def random_sheet(random, takes, passes):
     """Returns a sheet with each kind of cue, written in odd ways."""
-    def spelled(take):
-        return take.replace("/", random.choice(["/", "/00"]))
+    def spelled(take, most_zeros=2):
+        return take.replace("/", "/" + "0" * random.choice([0, most_zeros]))
 
     lines, frames = [f"passes {' '.join(random.sample(passes, random.randint(1, len(passes))))}"], set()
     for _ in range(random.randint(1, 6)):
         take = random.choice(takes)
         cue = random.choice(["hold", "replace", "repeat", "comment"]) if frames else "hold"
         if cue == "hold":
-            lines.append(f"hold {spelled(take)} 2")
+            lines.append(f"hold {spelled(take, 8_000)} 2")
             frames.add(take)
         elif cue == "replace":
             old = random.choice(sorted(frames))
