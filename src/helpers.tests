@@ -42,6 +42,14 @@ pub fn digests(picture: Str) -> Text {
   picture.words().map(piece => codec.hex(sha256.sha256(piece))).join(" ")
 }
 
+// Removes pieces/ and all that's in it, behind the server's back.
+pub fn remove_pieces_folder() {
+  scenarios.main_host().edit_disk(disk => {
+    disk.files.retain((path, _) => not path.starts_with("data/pieces/"))
+    _ = disk.folders.swap_remove("data/pieces")
+  })
+}
+
 pub fn send_piece(connection: Str, piece: Str) -> Text {
   write_bytes(connection, "PIECE {piece.size}\n{piece}", 10s).bytes().utf8_lossy().trim_end()
 }

@@ -2,7 +2,7 @@
 // Its pictures are one piece each, which is the text "A" or "B".
 import tasks
 import server/scenarios { send_sigterm, start, write_bytes, write_file }
-import ./helpers { digests, say, send, send_piece, with_server }
+import ./helpers { digests, remove_pieces_folder, say, send, send_piece, with_server }
 
 with scenarios
 
@@ -92,6 +92,19 @@ test "starting finds missing files, and once they're put back a pull needn't ask
     for piece in ["A", "B"] { restore(piece) }
     expect send("stage", "PULL walk") == "OK 2 2"
     expect receive("comp") == "OK 2 2\n"
+  })
+}
+
+test "if the whole folder is removed, a pull mends the shot with no restart" {
+  with_walk(() => {
+    remove_pieces_folder()
+    for piece in ["A", "B"] { expect get("walk", piece) == "ERR damaged" }
+    expect send("stage", "PULL walk") == want("A")
+    expect send_piece("stage", "A") == want("B")
+    expect send_piece("stage", "B") == "OK 1 1"
+    scenarios.power_loss()
+    start_again()
+    for piece in ["A", "B"] { expect get("walk", piece) == "OK 1\n{piece}" }
   })
 }
 

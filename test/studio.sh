@@ -1,6 +1,6 @@
 #!/bin/bash
-# Takes a shot from the stage to a compositor with the example client, across a kill and a new
-# revision, and compares the files. The test runner sets PROGRAM and PORT.
+# Takes a shot from the stage to a compositor with the example client, across a kill, a new
+# revision and the loss of pieces/, and compares the files. The test runner sets PROGRAM and PORT.
 set -e
 trap 'kill "$server" 2> /dev/null || true' EXIT
 client="$(dirname "$0")/../examples/client.py"
@@ -21,6 +21,12 @@ start_server() {
   exit 1
 }
 
+kill_and_restart() {
+  kill -9 "$server"
+  wait "$server" 2> /dev/null || true
+  start_server
+}
+
 # A key picture has a full piece and a short one.
 for take in a/1 b/1 b/2 unused/1; do
   mkdir -p "stage/$take"
@@ -33,9 +39,7 @@ printf 'passes key rim\nhold a/1 2\nhold b/1 1\nrepeat 2 3 1\n' > sheet
 check "$(as animator sheet sc1 1 sheet)" "revision 1 has 5 frames"
 check "$(as stage upload sc1 stage)" "sent 6 pieces: revision 1, published 1"
 
-kill -9 "$server"
-wait "$server" 2> /dev/null || true
-start_server
+kill_and_restart
 echo 'replace b/1 b/2' >> sheet
 check "$(as animator sheet sc1 2 sheet)" "revision 2 has 5 frames"
 as compositor fetch sc1 comp raw > fetched &
@@ -52,6 +56,21 @@ for pass in key rim; do
     cmp "stage/$take/$pass.raw" "comp/sc1-r2/$pass/000$number.raw"
   done
 done
+
+# An upload mends a shot whose pieces/ has been removed, and that lasts.
+printf 'passes key\nhold a/1 2\nhold b/1 1\n' > sheet
+for pose in a b; do mkdir -p "small/$pose/1" && echo "$pose" > "small/$pose/1/key.txt"; done
+check "$(as animator sheet walk 1 sheet)" "revision 1 has 3 frames"
+check "$(as stage upload walk small)" "sent 2 pieces: revision 1, published 1"
+rm -r data/pieces
+as compositor fetch walk mended txt 2> problems && exit 1
+check "$? $(echo $(grep -o '[ab]/1 key' problems))" "1 a/1 key b/1 key"
+as stage upload walk small > uploaded
+check "$(cat uploaded)" "sent 2 pieces: revision 1, published 1"
+as compositor fetch walk mended txt
+kill_and_restart
+as compositor fetch walk restarted txt
+for folder in mended restarted; do check "$(echo $(cat $folder/walk-r1/key/*))" "a a b"; done
 
 kill "$server"
 wait "$server"
