@@ -200,6 +200,38 @@ test "whatever fails, a piece that GET has called damaged holds up the next revi
   })
 }
 
+test "when shots are mended at once after the folder is removed, each piece is saved" {
+  with_walk(() => {
+    film("run")
+    remove_pieces_folder()
+    lost = [("walk", "A"), ("run", "B")]
+    for (shot, piece) in lost {
+      expect get(shot, piece) == "ERR damaged"
+      expect send("stage-{shot}", "PULL {shot}") == want(piece)
+    }
+
+    replies = simulate(only: [], () => {
+      tasks.map(lost, ((shot, piece)) => send_piece("stage-{shot}", piece))
+    })
+
+    expect replies == ["OK 1 1", "OK 1 1"]
+    for (shot, piece) in lost { expect get(shot, piece) == "OK 1\n{piece}" }
+  })
+}
+
+test "whatever fails while the folder is made again, a confirmed piece lasts" {
+  with_walk(() => {
+    remove_pieces_folder()
+    for piece in ["A", "B"] { expect get("walk", piece) == "ERR damaged" }
+    expect send("stage", "PULL walk") == want("A")
+    reply = simulate(() => send_piece("stage", "A"))
+    scenarios.power_loss()
+    start_again()
+    line = send("stage", "PULL walk")
+    expect line == want("B") or (line == want("A") and reply != want("B"))
+  })
+}
+
 test "with a full disk, a restored piece is sent, and a loss that can't be saved is ERR down" {
   with_walk(() => {
     remove("A")

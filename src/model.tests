@@ -3,7 +3,7 @@
 // of steps is seldom long enough to finish a shot.
 import random { Rng }
 import server/scenarios { close, kill, power_loss, start, write_bytes }
-import ./helpers { digests, say, send, send_piece, with_server }
+import ./helpers { digests, remove_pieces_folder, say, send, send_piece, with_server }
 
 with scenarios
 
@@ -289,6 +289,11 @@ fn tamper(edit rng: Rng, edit files: Files, piece: Text) {
 
 // A compositor often comes across what has happened to a file, but not always.
 fn Shot.have_mishaps(edit self, edit rng: Rng, edit files: Files) {
+  if rng.chance(0.08) {
+    remove_pieces_folder()
+    files = Map()
+  }
+
   for pieces in [@pieces_on_sheet(), @arrived.keys(), @lost.keys()] {
     if pieces.is_empty() or rng.chance(0.6) { continue }
     piece = one_of(edit rng, pieces)
