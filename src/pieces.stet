@@ -1,5 +1,6 @@
 // The pieces' bytes, each in a file that's named by its digest.
 import codec
+import file_details
 import io
 import sha256
 import ./names { Digest }
@@ -26,11 +27,28 @@ pub fn Folder.save(self, digest: Digest, bytes: [u8]) -> Saved? {
 
   claim if succeeds { (result is not none) == (sha256.sha256(bytes) == digest) }
   claim if succeeds and result is some(saved) { saved.digest == digest and io.save returned _ }
-  claim never uses files except [io.save]
+  claim never uses files except [io.save, Folder.make_again]
 
   if sha256.sha256(bytes) != digest { return none }
-  io.save(@path_of(digest), bytes)
+  io.save(@path_of(digest), bytes) catch e {
+    if e.reason is not :missing { fail e }
+    @make_again()
+    io.save(@path_of(digest), bytes)
+  }
+
   Saved { digest }
+}
+
+// Makes the folder after it has been removed, but not the data folder above it. Without that, the
+// store is gone too, and a piece mustn't be confirmed.
+fn Folder.make_again(self) {
+  claim never uses files except [file_details.make_folder, io.sync_parent]
+
+  file_details.make_folder(@path, 0o700, durable: false) catch e {
+    if e.reason is not :exists { fail e }  // Another pull may have just made it.
+  }
+
+  io.sync_parent(@path)
 }
 
 // Returns none if the file has been damaged or lost since it was saved.
