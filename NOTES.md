@@ -1,7 +1,7 @@
 # Notes
 
 ## Open questions
-- **Should a take that has been published be withdrawable?** The ticket for `WITHDRAW` doesn't say, and it would change or break the publication, against rule 3. So while a revision that can be fetched shows the take, the request gets `ERR published`. That includes a half-written picture that was pulled and published before anyone noticed. To free its number, publish a revision without it, unpin any that shows it, and prune. The alternative is for each publication to keep its own pictures, so that one take's number could mean different pictures in different revisions.
+- **Does a file that `upload` can't offer conflict with its pass's earlier offer?** The ticket doesn't say. If key.txt was offered and is now empty, too large or unreadable, it may be from a new shoot, and a new fill would be published with the old key. So it counts as a conflict, and the take gains no pass until the file is mended or moved away. The alternative is to name that file and offer the rest. A bad file whose pass isn't on offer holds up no other.
 
 ## Rules that must always hold
 1. The lighting passes of one frame always come from the same take.
@@ -16,7 +16,7 @@
 10. No revision becomes published while it uses a piece that's lost for its shot.
 11. A prune never takes a piece from a current sheet or a remaining publication, of any shot, whatever else is going on.
 12. Nothing is pruned unasked, and a whole shot is never deleted.
-13. A take is withdrawn with all of its passes or with none, even across a crash.
+13. A take is withdrawn with all of its passes or with none, even across a crash. One that a fetchable revision shows is never withdrawn.
 14. A withdrawal leaves every other take's offers, and every other shot, as they were.
 15. An upload never offers a picture under another take's number, or adds a pass to a take in which it finds a conflict.
 16. An upload that couldn't read part of its folder says so, and exits with 1.
@@ -37,6 +37,7 @@
 - While the memory or the disk is full, `GET` sends a lost piece whose file is sound again, but the piece stays lost until it's looked at when there's room.
 - If the disk can't save a new loss, the `GET` that found it gets `ERR down` and not `ERR damaged`, since rule 10 couldn't be kept after that reply. For the same reason, a server that finds a new loss as it starts, and whose disk can't save that, exits.
 - A file that's there but can't be read, as with the wrong permissions, isn't a loss. A request that reads it gets `ERR down`, and the log names the file.
+- If the whole data folder is removed while the server runs, it isn't made again, and a piece gets `ERR down`.
 - If a dropped piece's file can't be removed, the prune still happens and removes the others, but gets `ERR down`, and the log names the file. It's tried again at each start, and by the shot's next prune, which counts its bytes.
 - A prune counts the size that a file has when it's removed, so a changed file counts as it is now, and a missing one as 0.
 - A lost piece that's on its way again is counted as dropped if nothing uses it, and is kept when it arrives.
@@ -50,7 +51,6 @@
 - A connection is closed after 30 seconds of silence before signing in, partway through a request or after a `WANT`, which frees the shot for another pull. One request or piece may take 5 minutes to arrive. Between requests the limit is an hour, and a `WAIT` has none.
 - A client that reads none of a reply for a minute is dropped, or sooner if memory is short. While it's short, a piece or a long `STATUS` waits for up to a minute, and then gets `ERR busy` and is closed.
 - On SIGTERM, a pull has 3 seconds to finish the piece that's on its way, and is then closed with no reply.
-- To `upload`, a file that's empty, too large or unreadable conflicts if its pass is on offer, since it may be from a new shoot. If its pass isn't on offer, it holds up no other file.
 - A folder whose name begins with a dot can't be a pose's, so `upload` passes over the files directly in it. It still names those a level down, and any such folder that it can't list.
 - The example client's `upload` sends a wanted piece even from a file that met a conflict or a full shot, since the bytes are those that were offered. It skips and names a file that can't be read by the time it's wanted, and exits with 1.
 - A token is good for every shot. Several tokens may have the same role, and the server won't start with a role that it doesn't know.
