@@ -32,7 +32,7 @@ There are none.
 - The example client's `upload` sends a wanted piece even from a file that met a conflict or a full shot, since the bytes are those that were offered. It skips and names a file that can't be read by the time it's wanted, and exits with 1.
 
 ### Prunes
-- Prunes take turns, even those of different shots and dry ones. Saving a piece waits while a prune removes a batch of files, and a prune of a million pieces holds up other writes for a few seconds.
+- Prunes take turns, even those of different shots and dry ones. Saving a piece waits while a prune removes a batch of files.
 - A prune counts the size that a file has when it's removed, so a changed file counts as it is now, and a missing one as 0.
 - If a dropped piece's file can't be removed, the prune still happens and removes the others, but gets `ERR down`, and the log names the file. It's tried again at each start, and by the shot's next prune, which counts its bytes.
 - A lost piece that's on its way again is counted as dropped if nothing uses it, and is kept when it arrives.
@@ -45,7 +45,6 @@ There are none.
 - While the memory or the disk is full, `GET` sends a lost piece whose file is sound again, but the piece stays lost until it's looked at when there's room.
 - If the disk can't save a new loss, the `GET` that found it gets `ERR down` and not `ERR damaged`, since rule 3 couldn't be kept after that reply. For the same reason, a server that finds a new loss as it starts, and whose disk can't save that, exits.
 - On a full disk, a small prune is saved in space that the store keeps in reserve. A large one may get `ERR down`.
-- A file that's there but can't be read, as with the wrong permissions, isn't a loss. A request that reads it gets `ERR down`, and the log names the file.
 - If the whole data folder is removed while the server runs, it isn't made again, and a piece gets `ERR down`.
 
 ### Connections
