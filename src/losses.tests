@@ -1,62 +1,24 @@
-// Scenes in which a piece's file is lost. Each begins with the shot `walk` published as revision 1.
-// Its pictures are one piece each, which is the text "A" or "B".
+// Scenes in which a piece's file is lost. Each begins with the usual shot, `walk`, published.
 import tasks
-import server/scenarios { send_sigterm, start, write_bytes, write_file }
-import ./helpers { digests, remove_pieces_folder, say, send, send_piece, with_server }
+import server/scenarios { power_loss, send_sigterm, write_bytes, write_file }
+import ./helpers {
+  digests, fetch, file_of, get, publish_usual_shot, receive, remove_pieces_folder, restart, revise,
+  say, send, send_piece, sign_in, status, usual_sheet, want, with_usual_shot,
+}
 
 with scenarios
-
-const both_poses = "passes key\nhold a/1 2\nhold b/1 1"
-
-fn revise(shot: Str, revision: Int, sheet: Str = both_poses) -> Text {
-  send("ann", "SHEET {shot} {revision}\n{sheet}\nEND")
-}
-
-fn want(piece: Str) -> Text { "WANT {piece.lower_ascii()}/1 key 1 {digests(piece)}" }
-
-fn film(shot: Str) {
-  expect revise(shot, 1) == "OK 3"
-  expect send("stage", "OFFER {shot} a/1 key {digests("A")}") == "OK"
-  expect send("stage", "OFFER {shot} b/1 key {digests("B")}") == "OK"
-  expect send("stage", "PULL {shot}") == want("A")
-  expect send_piece("stage", "A") == want("B")
-  expect send_piece("stage", "B") == "OK 1 1"
-}
-
-fn with_walk(scenario: fn()) {
-  with_server(() => {
-    film("walk")
-    scenario()
-  })
-}
-
-fn file_of(piece: Str) -> Text { "data/pieces/{digests(piece)}" }
 
 fn remove(piece: Str) { scenarios.remove_file(file_of(piece)) }
 
 fn restore(piece: Str) { write_file(file_of(piece), piece) }
 
-fn get(shot: Str, piece: Str) -> Text { send("comp", "GET {shot} {digests(piece)}") }
-
-fn status(shot: Str) -> Text { send("comp", "STATUS {shot}") }
-
-fn receive(connection: Str) -> Text { write_bytes(connection, "", 1s).bytes().utf8_lossy() }
-
-fn start_again() {
-  start([])
-  for connection in ["ann", "stage", "comp"] {
-    _ = receive(connection)  // `close` needs one that has been opened.
-    scenarios.close(connection)
-  }
-}
-
 test "a piece that GET finds missing is listed, and the stage is asked for it once" {
-  with_walk(() => {
-    listing = send("comp", "FETCH walk 1")
+  with_usual_shot(() => {
+    listing = fetch("walk", 1)
     remove("A")
     expect get("walk", "A") == "ERR damaged"
     expect status("walk") == "OK 1 1 1\na/1 key 0/1"
-    expect send("comp", "FETCH walk 1") == listing
+    expect fetch("walk", 1) == listing
     expect send("stage", "PULL walk") == want("A")
     expect send_piece("stage", "A") == "OK 1 1"
     expect get("walk", "A") == "OK 1\nA"
@@ -66,14 +28,13 @@ test "a piece that GET finds missing is listed, and the stage is asked for it on
 }
 
 test "a changed piece stays lost across a restart, and a new revision waits for it" {
-  with_walk(() => {
+  with_usual_shot(() => {
     write_file(file_of("A"), "a")
     expect get("walk", "A") == "ERR damaged"
-    if each(true, false) { send_sigterm() } else { scenarios.power_loss() }
-    start_again()
-    expect revise("walk", 2) == "OK 3"
+    if each(true, false) { restart(send_sigterm) } else { restart(power_loss) }
+    expect revise("walk", 2, usual_sheet) == "OK 3"
     expect status("walk") == "OK 2 1 1\na/1 key 0/1"
-    expect send("comp", "FETCH walk 2") == "ERR unknown"
+    expect fetch("walk", 2) == "ERR unknown"
     expect send("stage", "PULL walk") == want("A")
     expect say("stage", "SKIP") == "OK 2 1"
     expect send("stage", "PULL walk") == want("A")
@@ -82,12 +43,14 @@ test "a changed piece stays lost across a restart, and a new revision waits for 
 }
 
 test "starting finds missing files, and once they're put back a pull needn't ask for them" {
-  with_walk(() => {
-    send_sigterm()
-    for piece in ["A", "B"] { remove(piece) }
-    start_again()
+  with_usual_shot(() => {
+    restart(() => {
+      send_sigterm()
+      for piece in ["A", "B"] { remove(piece) }
+    })
+
     expect status("walk") == "OK 1 1 2\na/1 key 0/1\nb/1 key 0/1"
-    expect revise("walk", 2) == "OK 3"
+    expect revise("walk", 2, usual_sheet) == "OK 3"
     expect send("comp", "WAIT walk 2 1") == ""
     for piece in ["A", "B"] { restore(piece) }
     expect send("stage", "PULL walk") == "OK 2 2"
@@ -96,35 +59,34 @@ test "starting finds missing files, and once they're put back a pull needn't ask
 }
 
 test "if the whole folder is removed, a pull mends the shot with no restart" {
-  with_walk(() => {
+  with_usual_shot(() => {
     remove_pieces_folder()
     for piece in ["A", "B"] { expect get("walk", piece) == "ERR damaged" }
     expect send("stage", "PULL walk") == want("A")
     expect send_piece("stage", "A") == want("B")
     expect send_piece("stage", "B") == "OK 1 1"
-    scenarios.power_loss()
-    start_again()
+    restart(power_loss)
     for piece in ["A", "B"] { expect get("walk", piece) == "OK 1\n{piece}" }
   })
 }
 
 test "a lost piece is asked for only while the sheet uses it" {
-  with_walk(() => {
+  with_usual_shot(() => {
     remove("A")
     expect get("walk", "A") == "ERR damaged"
-    expect revise("walk", 2, "passes key\nhold b/1 1") == "OK 1"
+    expect revise("walk", 2, "passes key, hold b/1 1") == "OK 1"
     expect status("walk") == "OK 2 2 0"
     expect send("stage", "PULL walk") == "OK 2 2"
     expect get("walk", "A") == "ERR damaged"
-    expect revise("walk", 3) == "OK 3"
+    expect revise("walk", 3, usual_sheet) == "OK 3"
     expect send("stage", "PULL walk") == want("A")
     expect send_piece("stage", "A") == "OK 3 3"
   })
 }
 
 test "a shared piece is lost, and comes back, for one shot at a time" {
-  with_walk(() => {
-    film("run")
+  with_usual_shot(() => {
+    publish_usual_shot("run")
     remove("A")
     expect get("walk", "A") == "ERR damaged"
     expect status("run") == "OK 1 1 0"
@@ -138,12 +100,12 @@ test "a shared piece is lost, and comes back, for one shot at a time" {
 }
 
 test "a loss doesn't wake a WAIT, but a GET that brings the last piece back does" {
-  with_walk(() => {
+  with_usual_shot(() => {
     expect send("ann-2", "WAIT walk 1 1") == ""
     remove("A")
     expect get("walk", "A") == "ERR damaged"
     expect receive("ann-2") == ""
-    expect revise("walk", 2) == "OK 3"
+    expect revise("walk", 2, usual_sheet) == "OK 3"
     expect receive("ann-2") == "OK 2 1\n"
     expect send("ann-2", "WAIT walk 2 1") == ""
     restore("A")
@@ -155,11 +117,11 @@ test "a loss doesn't wake a WAIT, but a GET that brings the last piece back does
 // ## Races and failures
 
 test "when compositors ask for a piece while it's being mended, it stays mended" {
-  with_walk(() => {
+  with_usual_shot(() => {
     write_file(file_of("A"), "a")
     expect get("walk", "A") == "ERR damaged"
     expect send("stage", "PULL walk") == want("A")
-    for i in 0..3 { helpers.sign_in("comp-{i}") }
+    for i in 0..3 { sign_in("comp-{i}") }
     (line, replies) = simulate(
       only: [],
       () => tasks.all(
@@ -175,7 +137,7 @@ test "when compositors ask for a piece while it's being mended, it stays mended"
 }
 
 test "a file that's found missing while its arrival is being saved is still lost afterwards" {
-  with_walk(() => {
+  with_usual_shot(() => {
     remove("A")
     expect get("walk", "A") == "ERR damaged"
     expect send("stage", "PULL walk") == want("A")
@@ -190,19 +152,19 @@ test "a file that's found missing while its arrival is being saved is still lost
 }
 
 test "whatever fails, a piece that GET has called damaged holds up the next revision" {
-  with_walk(() => {
+  with_usual_shot(() => {
     write_file(file_of("A"), "a")
     reply = simulate(() => get("walk", "A"))
     expect not reply.starts_with("OK")
-    expect send("ann-2", "SHEET walk 2\n{both_poses}\nEND") == "OK 3"
+    expect revise("walk", 2, usual_sheet, "ann-2") == "OK 3"
     seen = send("comp-2", "STATUS walk")
     expect seen == "OK 2 1 1\na/1 key 0/1" or (seen == "OK 2 2 0" and reply != "ERR damaged")
   })
 }
 
 test "when shots are mended at once after the folder is removed, each piece is saved" {
-  with_walk(() => {
-    film("run")
+  with_usual_shot(() => {
+    publish_usual_shot("run")
     remove_pieces_folder()
     lost = [("walk", "A"), ("run", "B")]
     for (shot, piece) in lost {
@@ -220,20 +182,19 @@ test "when shots are mended at once after the folder is removed, each piece is s
 }
 
 test "whatever fails while the folder is made again, a confirmed piece lasts" {
-  with_walk(() => {
+  with_usual_shot(() => {
     remove_pieces_folder()
     for piece in ["A", "B"] { expect get("walk", piece) == "ERR damaged" }
     expect send("stage", "PULL walk") == want("A")
     reply = simulate(() => send_piece("stage", "A"))
-    scenarios.power_loss()
-    start_again()
+    restart(power_loss)
     line = send("stage", "PULL walk")
     expect line == want("B") or (line == want("A") and reply != want("B"))
   })
 }
 
 test "with a full disk, a restored piece is sent, and a loss that can't be saved is ERR down" {
-  with_walk(() => {
+  with_usual_shot(() => {
     remove("A")
     expect get("walk", "A") == "ERR damaged"
     restore("A")

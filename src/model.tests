@@ -2,8 +2,10 @@
 // The model shares no code with the server. Its steps are drawn from a seed, since a generated list
 // of steps is seldom long enough to finish a shot.
 import random { Rng }
-import server/scenarios { close, kill, power_loss, start, write_bytes }
-import ./helpers { digests, remove_pieces_folder, say, send, send_piece, with_server }
+import server/scenarios { kill, power_loss }
+import ./helpers {
+  digests, file_of, hang_up, remove_pieces_folder, restart, say, send, send_piece, with_server,
+}
 
 with scenarios
 
@@ -192,7 +194,7 @@ fn Shot.prune(edit self, edit rng: Rng, edit files: Files, other: Shot) {
 
   expect reply == "OK {retired.size} {dropped.size} {bytes}"
   for piece in all_pieces {
-    expect scenarios.read_file("data/pieces/{digests(piece)}") == files.get(piece)
+    expect scenarios.read_file(file_of(piece)) == files.get(piece)
   }
 }
 
@@ -277,7 +279,7 @@ fn Shot.get(edit self, files: Files, pieces: [Text]) {
 
 // Removes, changes or restores a piece's file, behind the server's back.
 fn tamper(edit rng: Rng, edit files: Files, piece: Text) {
-  path = "data/pieces/{digests(piece)}"
+  path = file_of(piece)
   if rng.chance(0.4) {
     if files.swap_remove(piece) is not none { scenarios.remove_file(path) }
   } else {
@@ -344,15 +346,8 @@ fn Shot.check_history(edit self, files: Files) {
 
 // ## The day
 
-fn disconnect(connection: Str) {
-  _ = write_bytes(connection, "", 1ms)  // `close` needs one that has been opened.
-  close(connection)
-}
-
-fn restart(edit shots: [Shot], edit rng: Rng, files: Files) {
-  if rng.chance(0.5) { kill() } else { power_loss() }
-  start([])
-  for connection in ["ann", "camera", "comp"] { disconnect(connection) }
+fn crash(edit shots: [Shot], edit rng: Rng, files: Files) {
+  if rng.chance(0.5) { restart(kill) } else { restart(power_loss) }
   for edit shot in shots {
     shot.hang_up()
     for piece in all_pieces {
@@ -362,7 +357,7 @@ fn restart(edit shots: [Shot], edit rng: Rng, files: Files) {
 }
 
 fn Shot.hang_up(edit self) {
-  disconnect(@stage())
+  hang_up(@stage())
   @wanted = none
 }
 
@@ -399,7 +394,7 @@ test "through a day's work on two shots, the server agrees with a model" (seed: 
     for round in 1..=12 {
       shots[0].take_turn(edit rng, edit files, shots[1])
       shots[1].take_turn(edit rng, edit files, shots[0])
-      if rng.chance(0.15) { restart(edit shots, edit rng, files) }
+      if rng.chance(0.15) { crash(edit shots, edit rng, files) }
       if round % 6 == 0 {
         for edit shot in shots { shot.check_history(files) }
       }
