@@ -2,8 +2,9 @@
 import tasks
 import server/scenarios { power_loss, send_sigterm, write_bytes, write_file }
 import ./helpers {
-  digests, fetch, file_of, get, publish_usual_shot, receive, remove_pieces_folder, restart, revise,
-  say, send, send_piece, sign_in, status, usual_sheet, want, with_usual_shot,
+  digests, ends_with_reply, fetch, file_of, get, prune, publish_usual_shot, pull_pieces, receive,
+  remove_pieces_folder, restart, revise, say, send, send_piece, sign_in, status, usual_sheet, want,
+  with_usual_shot,
 }
 
 with scenarios
@@ -111,6 +112,34 @@ test "a loss doesn't wake a WAIT, but a GET that brings the last piece back does
     restore("A")
     expect get("walk", "A") == "OK 1\nA"
     expect receive("ann-2") == "OK 2 2\n"
+  })
+}
+
+test "a file that's there but can't be read isn't a loss" {
+  with_usual_shot(() => {
+    remove("A")
+    scenarios.main_host().edit_disk(disk => disk.folders[file_of("A")] = true)
+    since = scenarios.checkpoint()
+    sign_in("comp-2")
+    expect ends_with_reply("comp-2", "GET walk {digests("A")}", "ERR down")
+    expect since.was_logged(file_of("A"))
+    expect status("walk") == "OK 1 1 0"
+    expect send("stage", "PULL walk") == "OK 1 1"
+    scenarios.main_host().edit_disk(disk => _ = disk.folders.swap_remove(file_of("A")))
+    restore("A")
+    expect get("walk", "A") == "OK 1\nA"
+  })
+}
+
+test "with the whole folder removed, a prune drops what it would have, and frees nothing" {
+  with_usual_shot(() => {
+    expect revise("walk", 2, "passes key, hold b/1 1") == "OK 1"
+    remove_pieces_folder()
+    expect send("ann", "PRUNE walk 2 DRY") == "OK 1 1 0"
+    expect prune("walk", 2) == "OK 1 1 0"
+    expect get("walk", "A") == "ERR unknown"
+    expect get("walk", "B") == "ERR damaged"
+    expect pull_pieces("walk", ["B"]) == "OK 2 2"
   })
 }
 

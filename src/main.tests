@@ -70,6 +70,14 @@ test "revisions go up by one, and a retry is harmless" {
   })
 }
 
+test "a sheet's line ends don't make it a different sheet, but a take's zeros do" {
+  with_server(() => {
+    expect send("ann", "SHEET walk 1\r\npasses key\r\nhold a/01 2\r\nEND\r") == "OK 2"
+    expect revise("walk", 1, "passes key, hold a/01 2") == "OK 2"
+    expect revise("walk", 1, "passes key, hold a/1 2") == "ERR stale"
+  })
+}
+
 test "when animators revise a sheet at once, one succeeds and the others are told" {
   with_server(() => {
     replies = simulate(only: [], () => {
@@ -142,6 +150,17 @@ test "OFFERED tells the stage what one take and pass is on offer as, and saves n
       "OFFERED sc1 {each("a/1", "a key", "a/1 key 00")}",
       "ERR syntax",
     )
+  })
+}
+
+test "a take's zeros and a digest's case don't make it a different offer" {
+  with_server(() => {
+    digest = digests("A")
+    expect revise("walk", 1, "passes key, hold a/01 2") == "OK 2"
+    expect send("stage", "OFFER walk a/1 key {digest.upper_ascii()}") == "OK"
+    expect send("stage", "OFFER walk a/001 key {digest}") == "OK"
+    expect send("stage", "OFFERED walk a/1 key") == "OK {digest}"
+    expect send("stage", "PULL walk") == "WANT a/1 key 1 {digest}"
   })
 }
 
@@ -486,6 +505,16 @@ test "a client has to sign in, and only the right role may write" {
     expect ends_with_reply("guesser", "AUTH stage-secret-tokem\n{picture}", "ERR denied")
     expect say("honest", "AUTH compositor-secret-token\nSTATUS sc1") == "OK compositor\nOK 0 0 0"
     expect offer("sc1", "a/1 key", "y") == "OK"
+  })
+}
+
+test "a silent client is closed after 30 seconds, unless it has signed in" {
+  with_server(() => {
+    sign_in("comp")
+    expect not write_bytes("stranger", "", 29s).is_closed()
+    reply = write_bytes("stranger", "", 2s)
+    expect reply.bytes().is_empty() and reply.is_closed()
+    expect say("comp", "STATUS walk") == "OK 0 0 0"
   })
 }
 
