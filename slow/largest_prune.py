@@ -11,14 +11,10 @@ from contextlib import contextmanager
 from pathlib import Path
 
 sys.path.insert(0, str(Path(__file__).resolve().parent.parent / "test"))
-from harness import PASSES, connect, digest_of, fill_with_revisions, get_piece, pull, revise, running_server
+from harness import (
+    PASSES, connect, digest_of, fill_with_revisions, film, get_piece, numbered_pieces, pull, revise, running_server,
+)
 from client import read_history
-
-
-def film(shot):
-    assert connect("stage").ask(f"OFFER {shot} a/1 key {digest_of(b'0')}") == ["OK"]
-    assert revise(shot, 1, ["key"], ["hold a/1 1"]) == ["OK", "1"]
-    assert pull(shot, {digest_of(b"0"): b"0"}) == ["OK", "1", "1"]
 
 
 @contextmanager
@@ -52,7 +48,7 @@ def expect_prune(request, *counts):
 def most_pieces():
     """The shot has nearly its quota of pieces, all different, and they take most of the memory."""
     poses = 976
-    pieces = [b"%d" % number for number in range(poses * len(PASSES) * 64)]
+    pieces = numbered_pieces(poses * len(PASSES) * 64)
     digests = [digest_of(piece) for piece in pieces]
     stage = connect("stage")
     for at in range(0, len(pieces), 64):
@@ -61,7 +57,7 @@ def most_pieces():
     assert revise("big", 1, PASSES, [f"hold p{at % poses}/1 1" for at in range(9_999)]) == ["OK", "9999"]
     assert pull("big", dict(zip(digests, pieces))) == ["OK", "1", "1"]
     assert revise("big", 2, PASSES[:1], ["hold p1/1 1"]) == ["OK", "1"]
-    film("filler")
+    film("filler", [b"0"])
     filler = fill_with_revisions("filler", 1, "hold a/1 999")
 
     assert connect("compositor").ask("PIN big 1") == ["OK"]
@@ -76,7 +72,7 @@ def most_pieces():
 
 def most_publications():
     """The shortest sheets fill the memory, and then every one is pinned."""
-    film("many")
+    film("many", [b"0"])
     current = fill_with_revisions("many", 1, "hold a/1 1")
     compositor = connect("compositor")
     for verb, retired in [("PIN", 0), ("UNPIN", current - 1)]:
@@ -91,5 +87,5 @@ def most_publications():
 
 for check in [most_publications, most_pieces]:
     with running_server(check.__name__, STET_MEMORY="160M"):
-        film("other")
+        film("other", [b"0"])
         check()

@@ -4,7 +4,7 @@ import socket
 from concurrent.futures import ThreadPoolExecutor
 from itertools import count
 
-from harness import PASSES, PIECE_SIZE, Refused, connect, digest_of, file_of, get_piece, pull, revise, running_server
+from harness import PASSES, PIECE_SIZE, connect, digest_of, file_of, film, get_piece, pull, refused, revise, running_server
 
 socket.setdefaulttimeout(60)
 PIECE = b"x" * PIECE_SIZE
@@ -30,11 +30,10 @@ def fill(role, request_for, clients):
     numbers = count()
 
     def send_all(connection):
-        try:
+        with refused("ERR down"):
             for number in numbers:
                 connection.ask(request_for(number))
-        except Refused as refusal:
-            assert str(refusal) == "ERR down" and number >= 10, (refusal, number)
+        assert number >= 10, number
 
     with ThreadPoolExecutor(clients) as pool:
         list(pool.map(send_all, [connect(role) for _ in range(clients)]))
@@ -48,12 +47,8 @@ def read_published_shot():
 
 
 def expect_damaged(digest):
-    try:
+    with refused("ERR damaged"):
         get_piece(connect("compositor"), "hurt", digest)
-    except Refused as refusal:
-        assert str(refusal) == "ERR damaged", refusal
-    else:
-        raise AssertionError("it was sent")
 
 
 # Each list and text is tried at just over a power of two, where spare capacity would cost the most.
@@ -71,12 +66,8 @@ fillers = [
 for at, ((role, request_for), clients) in enumerate(fillers):
     data = f"data{at}"
     with running_server(data, STET_MEMORY="64M"):
-        assert connect("stage").ask(f"OFFER hurt a/1 key {CHANGED} {REMOVED}") == ["OK"]
-        assert revise("hurt", 1, ["key"], ["hold a/1 1"]) == ["OK", "1"]
-        assert pull("hurt", {CHANGED: b"changed", REMOVED: b"removed"}) == ["OK", "1", "1"]
-        assert connect("stage").ask(f"OFFER kept a/1 key {DIGEST}") == ["OK"]
-        assert revise("kept", 1, ["key"], ["hold a/1 1"]) == ["OK", "1"]
-        assert pull("kept", {DIGEST: PIECE}) == ["OK", "1", "1"]
+        film("hurt", [b"changed", b"removed"])
+        film("kept", [PIECE])
         fill(role, request_for, clients)
         read_published_shot()
         file_of(CHANGED, data).write_bytes(b"Changed")

@@ -36,6 +36,29 @@ def connect(role):
     return Connection(SERVER, f"{role}-secret-token")
 
 
+@contextmanager
+def refused(reply):
+    """Fails unless the block is ended by this refusal."""
+    try:
+        yield
+    except Refused as refusal:
+        assert str(refusal) == reply, refusal
+    else:
+        raise AssertionError(f"expected {reply}, but nothing was refused")
+
+
+def by_digest(pieces):
+    return {digest_of(piece): piece for piece in pieces}
+
+
+def numbered_pieces(count):
+    return [b"%d" % number for number in range(count)]
+
+
+def offer(shot, exposure, digests):
+    return connect("stage").ask(f"OFFER {shot} {exposure} {' '.join(digests)}")
+
+
 def revise(shot, revision, passes, cues):
     lines = [f"SHEET {shot} {revision}", f"passes {' '.join(passes)}", *cues, "END"]
     return connect("animator").ask("\n".join(lines))
@@ -51,13 +74,18 @@ def pull(shot, pieces):
     return line
 
 
+def film(shot, pieces, take="a/1", frames=1):
+    """Publishes a new shot that holds one picture, which has these pieces."""
+    assert offer(shot, f"{take} key", map(digest_of, pieces)) == ["OK"]
+    assert revise(shot, 1, ["key"], [f"hold {take} {frames}"]) == ["OK", f"{frames}"]
+    assert pull(shot, by_digest(pieces)) == ["OK", "1", "1"]
+
+
 def fill_with_revisions(shot, current, cue):
     """Revises the shot until the server has no room, and returns the last revision that it saved."""
     animator = connect("animator")
-    try:
+    with refused("ERR down"):
         while True:
             animator.ask(f"SHEET {shot} {current + 1}\npasses key\n{cue}\nEND")
             current += 1
-    except Refused as refusal:
-        assert str(refusal) == "ERR down", refusal
     return current

@@ -4,7 +4,10 @@ import os
 import time
 from concurrent.futures import ThreadPoolExecutor
 
-from harness import PASSES, PIECE_SIZE, Refused, connect, digest_of, file_of, get_piece, pull, revise, running_server
+from harness import (
+    PASSES, PIECE_SIZE, by_digest, connect, digest_of, file_of, film, get_piece, numbered_pieces, offer, pull,
+    refused, revise, running_server,
+)
 
 CROWD = [f"crowd{number}" for number in range(20)]
 
@@ -15,12 +18,8 @@ def slowest_sheet():
 
 
 def oversized_sheet():
-    try:
+    with refused("ERR syntax"):
         revise("huge", 1, ["key"], ["hold a/1 1"] + ["#" * 1023] * 1024)
-    except Refused as refusal:
-        assert str(refusal) == "ERR syntax", refusal
-    else:
-        raise AssertionError("it was accepted")
 
 
 def longest_status():
@@ -34,7 +33,7 @@ def longest_status():
 
 def fullest_shot():
     """Nearly a million pieces are offered, and the sheet shows each take ten times or more."""
-    pieces = {digest_of(b"%d" % number): b"%d" % number for number in range(64)}
+    pieces = by_digest(numbered_pieces(64))
     digests = list(pieces)
 
     def offer_pass(lighting):
@@ -54,12 +53,6 @@ def fullest_shot():
 
 
 def withdrawal_from_a_full_shot():
-    def offer(take, count):
-        try:
-            return connect("stage").ask(f"OFFER heap {take} key {' '.join([digest_of(b'A' * 10)] * count)}")[0]
-        except Refused as refusal:
-            return str(refusal)
-
     def offer_takes(first):
         stage = connect("stage")
         for number in range(first, 15_626, 16):
@@ -67,10 +60,13 @@ def withdrawal_from_a_full_shot():
 
     with ThreadPoolExecutor(16) as pool:
         list(pool.map(offer_takes, range(1, 17)))
-    assert offer("q/1", 1) == "ERR full"
+    digest = digest_of(b"A" * 10)
+    with refused("ERR full"):
+        offer("heap", "q/1 key", [digest])
     assert connect("stage").ask("WITHDRAW heap p/7") == ["OK", "1"]
-    assert offer("q/1", 64) == "OK"
-    assert offer("q/2", 1) == "ERR full"
+    assert offer("heap", "q/1 key", [digest] * 64) == ["OK"]
+    with refused("ERR full"):
+        offer("heap", "q/2 key", [digest])
 
 
 def largest_picture():
@@ -78,7 +74,7 @@ def largest_picture():
         return bytes([number]) * PIECE_SIZE
 
     digests = [digest_of(piece_of(number)) for number in range(64)]
-    assert connect("stage").ask(f"OFFER big a/1 key {' '.join(digests)}") == ["OK"]
+    assert offer("big", "a/1 key", digests) == ["OK"]
     assert connect("stage").ask("OFFERED big a/1 key") == ["OK", *digests]
     assert revise("big", 1, ["key"], ["hold a/1 9999"]) == ["OK", "9999"]
     assert pull("big", {digest: piece_of(at) for at, digest in enumerate(digests)}) == ["OK", "1", "1"]
@@ -92,31 +88,23 @@ def many_stages():
     piece = os.urandom(PIECE_SIZE)
     digest = digest_of(piece)
 
-    def film(shot):
-        assert connect("stage").ask(f"OFFER {shot} a/1 key {digest}") == ["OK"]
-        assert revise(shot, 1, ["key"], ["hold a/1 1"]) == ["OK", "1"]
-        assert pull(shot, {digest: piece}) == ["OK", "1", "1"]
+    def film_and_get(shot):
+        film(shot, [piece])
         get_piece(connect("compositor"), shot, digest)
 
     with ThreadPoolExecutor(32) as pool:
-        list(pool.map(film, [f"set{number}" for number in range(32)]))
+        list(pool.map(film_and_get, [f"set{number}" for number in range(32)]))
 
 
 def many_pieces():
     """There are more than the server looks for in one batch as it starts."""
-    def film(shot):
-        pieces = {digest_of(b"%d" % number): b"%d" % number for number in range(64)}
-        assert connect("stage").ask(f"OFFER {shot} a/1 key {' '.join(pieces)}") == ["OK"]
-        assert revise(shot, 1, ["key"], ["hold a/1 1"]) == ["OK", "1"]
-        assert pull(shot, pieces) == ["OK", "1", "1"]
-
     with ThreadPoolExecutor(len(CROWD)) as pool:
-        list(pool.map(film, CROWD))
+        list(pool.map(lambda shot: film(shot, numbered_pieces(64)), CROWD))
 
 
 def long_prune():
     """There's more to retire and to drop than one batch, and the crowd shares 64 of the pieces."""
-    pieces = {digest_of(b"%d" % number): b"%d" % number for number in range(20 * 64)}
+    pieces = by_digest(numbered_pieces(20 * 64))
     digests, size = list(pieces), sum(map(len, list(pieces.values())[128:]))
     stage, animator = connect("stage"), connect("animator")
     for pose in range(20):

@@ -2,7 +2,7 @@
 """Fills the server's memory with publications, and prunes to make room, twice and with no restart."""
 import socket
 
-from harness import Refused, connect, digest_of, fill_with_revisions, pull, revise, running_server
+from harness import by_digest, connect, digest_of, fill_with_revisions, offer, pull, refused, revise, running_server
 from client import read_history
 
 socket.setdefaulttimeout(60)
@@ -10,23 +10,19 @@ A, B, C = b"A" * 10, b"B" * 200, b"C" * 3_000
 
 with running_server(STET_MEMORY="64M"):
     for pose, piece in zip("abc", [A, B, C]):
-        assert connect("stage").ask(f"OFFER walk {pose}/1 key {digest_of(piece)}") == ["OK"]
-    unsent = {digest_of(piece): piece for piece in [A, B, C]}
+        assert offer("walk", f"{pose}/1 key", [digest_of(piece)]) == ["OK"]
+    unsent = by_digest([A, B, C])
     for revision, cues in enumerate([["hold a/1 2", "hold b/1 1"], ["hold b/1 4"], ["hold c/1 5"]], 1):
         revise("walk", revision, ["key"], cues)
         assert pull("walk", unsent) == ["OK", f"{revision}", f"{revision}"]
-    assert connect("stage").ask(f"OFFER walk d/1 key {digest_of(A)}") == ["OK"]
+    assert offer("walk", "d/1 key", [digest_of(A)]) == ["OK"]
     assert revise("wordy", 1, ["key"], ["hold a/1 1"] + ["#" * 1023] * 1023) == ["OK", "1"]
     current = fill_with_revisions("walk", 3, "hold c/1 9999")
 
     # A withdrawal has to wait for the prune, even if it would have nothing to do.
     for take in ["d/1", "e/1"]:
-        try:
+        with refused("ERR down"):
             connect("stage").ask(f"WITHDRAW walk {take}")
-        except Refused as refusal:
-            assert str(refusal) == "ERR down", refusal
-        else:
-            raise AssertionError("it was accepted")
 
     # Neither a client that waits nor one that has stopped reading may hold on to what's pruned.
     waiting, stalled = connect("compositor"), connect("compositor")

@@ -3,18 +3,11 @@
 import socket
 from concurrent.futures import ThreadPoolExecutor
 
-from harness import PASSES, PIECE_SIZE, connect, digest_of, get_piece, pull, revise, running_server
+from harness import PASSES, PIECE_SIZE, connect, digest_of, film, get_piece, numbered_pieces, revise, running_server
 
 socket.setdefaulttimeout(45)  # The server drops a client that has read nothing for a minute.
 PIECE = b"x" * PIECE_SIZE
 CUES = [f"hold {pose:064}/1 1" for pose in range(9_999)]
-
-
-def film(shot, take, pieces, cue):
-    digests = [digest_of(piece) for piece in pieces]
-    assert connect("stage").ask(f"OFFER {shot} {take} key {' '.join(digests)}") == ["OK"]
-    assert revise(shot, 1, ["key"], [cue])[0] == "OK"
-    assert pull(shot, dict(zip(digests, pieces))) == ["OK", "1", "1"]
 
 
 def offer_spare_takes(numbers):
@@ -37,7 +30,7 @@ def hang_up(stalled):
 
 
 def do_some_work(shot):
-    film(shot, "a/1", [PIECE], "hold a/1 1")
+    film(shot, [PIECE])
     assert get_piece(connect("compositor"), shot, digest_of(PIECE)) == PIECE
     assert revise(shot, 2, PASSES, CUES) == ["OK", "9999"]
 
@@ -45,8 +38,8 @@ def do_some_work(shot):
 with running_server(STET_MEMORY="128M"):
     assert revise("wide", 1, PASSES, CUES) == ["OK", "9999"]
     assert revise("wordy", 1, ["key"], ["hold a/1 1"] + ["#" * 1023] * 1023) == ["OK", "1"]
-    film("long", f"{0:064}/1", [b"%d" % number for number in range(64)], f"hold {0:064}/1 9999")
-    film("big", "a/1", [PIECE], "hold a/1 1")
+    film("long", numbered_pieces(64), take=f"{0:064}/1", frames=9_999)
+    film("big", [PIECE])
 
     # Each request that has a large reply, at its largest. A GET holds its piece and a STATUS its
     # list, so fewer of those fit.
