@@ -2,20 +2,18 @@
 """Gives the example client awkward sheets and folders."""
 import errno
 import os
-import subprocess
 import sys
-import tempfile
 from concurrent.futures import ThreadPoolExecutor
-from contextlib import redirect_stderr, redirect_stdout
-from io import StringIO
 from itertools import combinations, product
 from pathlib import Path
 from random import Random
 
-from harness import PIECE_SIZE, SERVER, connect, digest_of, file_of, revise, running_server
-import client  # from examples/, which harness has put on the path
+from client_harness import (
+    CLIENT, check, fetch, folder_of, outcome, problems_in, run, run_tests, sized, submit, upload, upload_with_problems,
+    watched,
+)
+from harness import PIECE_SIZE, connect, digest_of, file_of, revise
 
-CLIENT = Path(__file__).resolve().parent.parent / "examples" / "client.py"
 PROTOCOL_WORDS = ["OK", "ERR", "END", "WANT", "DAMAGED", "PIECE", "SKIP"]
 
 # Permissions don't stop root, so listing these folders is refused here, for commands that run in this process.
@@ -30,59 +28,18 @@ def refuse_listing(event, arguments):
 sys.addaudithook(refuse_listing)
 
 
-def outcome(role, *arguments):
-    settings = {**os.environ, "SERVER": SERVER, "TOKEN": f"{role}-secret-token"}
-    return subprocess.run([sys.executable, CLIENT, *arguments], env=settings, capture_output=True, text=True, timeout=60)
-
-
-def run(role, *arguments):
-    """Returns what the client printed, after `failed: ` if it failed."""
-    done = outcome(role, *arguments)
-    return f"failed: {done.stderr.strip()}" if done.returncode else done.stdout.strip()
-
-
-def submit(shot, text):
-    Path("sheet").write_bytes(text.encode())
-    return run("animator", "sheet", shot, "1", "sheet")
-
-
-def folder_of(files):
-    """Makes a new folder that holds just these files."""
-    folder = tempfile.mkdtemp(dir=".")
-    for name, content in files.items():
-        Path(folder, name).parent.mkdir(parents=True, exist_ok=True)
-        Path(folder, name).write_text(content)
-    return folder
-
-
-def upload(shot, files):
-    folder = folder_of(files)
-    return run("stage", "upload", shot, folder).replace(f"{Path(folder)}/", "")
-
-
-def fetch(shot):
-    reply = run("compositor", "fetch", shot, "comp", "raw")
-    assert not reply.startswith("failed"), reply
-    folder = Path("comp", f"{shot}-r1")
-    return {str(file.relative_to(folder)): file.read_text() for file in folder.glob("*/*")}
-
-
-def check(found, expected):
-    assert found == expected, f"expected {expected!r}, but got {found!r}"
-
-
-def sheet_with_an_end_line():
+def test_sheet_with_an_end_line():
     check(submit("ended", "passes key\nhold a/1 2\nEND\nhold b/1 3\n"), "failed: client.py: ERR sheet 3 cue")
     check(connect("animator").ask("STATUS ended"), ["OK", "0", "0", "0"])
 
 
-def pass_called_err():
+def test_pass_called_err():
     check(submit("err", "passes ERR\nhold a/1 2\n"), "revision 1 has 2 frames")
     check(upload("err", {"a/1/ERR.raw": "error pass"}), "sent 1 pieces: revision 1, published 1")
     check(fetch("err"), {"ERR/0001.raw": "error pass", "ERR/0002.raw": "error pass"})
 
 
-def protocol_words_as_names():
+def test_protocol_words_as_names():
     for word in PROTOCOL_WORDS:
         check(submit(word, f"passes {word}\nhold {word}/1 1\n"), "revision 1 has 1 frames")
         check(run("stage", "status", word), f"revision 1, published 0\n{word}/1 {word} unoffered")
@@ -90,7 +47,7 @@ def protocol_words_as_names():
         check(fetch(word), {f"{word}/0001.raw": f"{word}\n"})
 
 
-def protocol_words_as_lines():
+def test_protocol_words_as_lines():
     """No line that isn't a cue gets past the server, wherever it is and however it ends."""
     for word, ending, at in product(PROTOCOL_WORDS, ["\n", "\r\n"], [1, 2, 3]):
         lines = ["passes key", "hold a/1 2"]
@@ -100,7 +57,7 @@ def protocol_words_as_lines():
     check(connect("animator").ask("STATUS stray"), ["OK", "0", "0", "0"])
 
 
-def preview_beside_a_picture():
+def test_preview_beside_a_picture():
     submit("preview", "passes key\nhold a/1 1\n")
     refusal = "failed: client.py: a/1/key.jpg and a/1/key.raw are both a/1 key"
     check(upload("preview", {"a/1/key.jpg": "small", "a/1/key.raw": "full"}), refusal)
@@ -108,7 +65,7 @@ def preview_beside_a_picture():
     check(fetch("preview"), {"key/0001.raw": "full"})
 
 
-def two_files_for_one_picture():
+def test_two_files_for_one_picture():
     """However two names come to mean one picture, nothing is offered until that's settled."""
     names = ["b/1/key", "b/1/key.jpg", "b/1/key.raw", "b/1/key.xmp", "b/01/key.raw"]
     submit("twice", "passes key\nhold a/1 1\nhold b/1 1\n")
@@ -118,13 +75,13 @@ def two_files_for_one_picture():
     check(run("stage", "status", "twice"), "revision 1, published 0\na/1 key unoffered\nb/1 key unoffered")
 
 
-def same_bytes_under_another_name():
+def test_same_bytes_under_another_name():
     upload("matte", {"a/1/matte.raw": "black"})
     submit("matte", "passes matte\nhold a/1 1\nhold b/1 1\n")
     check(upload("matte", {"b/1/matte.raw": "black"}), "sent 1 pieces: revision 1, published 1")
 
 
-def every_piece_that_the_folder_has_is_sent():
+def test_every_piece_that_the_folder_has_is_sent():
     """The sheet's picture has a full piece and a short one. The folder has them in other pictures."""
     full, short = "x" * PIECE_SIZE, "y"
     for at, (others, sent) in enumerate([
@@ -139,7 +96,7 @@ def every_piece_that_the_folder_has_is_sent():
         check(upload(f"parts{at}", files), f"sent {sent} pieces: revision 1, published {int(sent == 2)}")
 
 
-def two_damaged_pictures():
+def test_two_damaged_pictures():
     files = {"a/1/key.raw": "pose a", "b/1/key.raw": "pose b"}
     submit("walk", "passes key\nhold a/1 2\nhold b/1 1\n")
     upload("walk", files)
@@ -152,7 +109,7 @@ def two_damaged_pictures():
     check(fetch("walk"), {"key/0001.raw": "pose a", "key/0002.raw": "pose a", "key/0003.raw": "pose b"})
 
 
-def one_fetch_finds_all_the_damage():
+def test_one_fetch_finds_all_the_damage():
     """Whichever pieces are bad, each picture that has one is named once, and one upload mends them."""
     full = "f" * PIECE_SIZE
     pictures = {"a/1 key": [full, "tail"], "a/1 rim": ["blank"], "b/1 key": ["tail"], "b/1 rim": ["blank"]}
@@ -171,7 +128,7 @@ def one_fetch_finds_all_the_damage():
     check(len(fetch("hurt")), 12)
 
 
-def each_piece_of_a_damaged_picture_is_tried():
+def test_each_piece_of_a_damaged_picture_is_tried():
     files = {"a/1/key.raw": "g" * PIECE_SIZE + "end"}
     submit("long", "passes key\nhold a/1 1\n")
     upload("long", files)
@@ -181,35 +138,7 @@ def each_piece_of_a_damaged_picture_is_tried():
     check(run("stage", "status", "long"), "revision 1, published 1\na/1 key 0/2")
 
 
-def problems_in(stderr, folder):
-    """Returns the reason for each file that was named."""
-    problems = [line.removeprefix(f"client.py: {Path(folder)}/").split(": ", 1) for line in stderr.splitlines()]
-    check(len(dict(problems)), len(problems))
-    return dict(problems)
-
-
-def upload_with_problems(shot, folder):
-    """Returns the usual line, and the problems."""
-    done = outcome("stage", "upload", shot, folder)
-    check(done.returncode, 1)
-    return done.stdout.strip(), problems_in(done.stderr, folder)
-
-
-def watched(role, watch, command, *arguments):
-    """Runs a command in this process, and shows `watch` each request before it's sent."""
-    connection = connect(role)
-
-    def ask(request, body=b""):
-        watch(request.split())
-        return client.Connection.ask(connection, request, body)
-
-    connection.ask = ask
-    with redirect_stdout(StringIO()) as stdout, redirect_stderr(StringIO()) as stderr:
-        code = command(connection, *arguments)
-    return subprocess.CompletedProcess(arguments, code, stdout.getvalue(), stderr.getvalue())
-
-
-def picture_offered_while_it_was_being_written():
+def test_picture_offered_while_it_was_being_written():
     check(upload("jump", {"a/1/key.txt": "hal"}), "sent 0 pieces: revision 0, published 0")
     bad = {"a/1/key.txt": "half", "a/1/rim.txt": "1", "b/1/key.txt": "", "b/2/key copy.txt": "2", "b/notes/key.txt": "3"}
     submit("jump", "passes key\nhold a/2 2\n")
@@ -220,7 +149,7 @@ def picture_offered_while_it_was_being_written():
     check(run("stage", "status", "jump"), "revision 2, published 1\na/1 rim unoffered")
 
 
-def half_written_picture_is_withdrawn():
+def test_half_written_picture_is_withdrawn():
     check(upload("leap", {"a/1/key.txt": "hal"}), "sent 0 pieces: revision 0, published 0")
     finished = {"a/1/key.txt": "half"}
     for _ in range(2):
@@ -233,14 +162,7 @@ def half_written_picture_is_withdrawn():
     check(fetch("leap"), {"key/0001.raw": "half", "key/0002.raw": "half"})
 
 
-def sized(size):
-    def make(file):
-        with file.open("wb") as picture:
-            picture.truncate(size)
-    return make
-
-
-def no_bad_file_stops_the_good_ones():
+def test_no_bad_file_stops_the_good_ones():
     """Each way in which a name or a file can be bad comes between good ones, some at the limits."""
     bad_names = ["two words", "wälk", "a.b", "x" * 65, "tab\tbed", " lead", "trail ", f"key {digest_of(b'')}"]
     bad = {
@@ -265,7 +187,7 @@ def no_bad_file_stops_the_good_ones():
         check((line, set(problems)), (f"sent {sent} pieces: revision 1, published 1", set(bad)))
 
 
-def mistyped_folder():
+def test_mistyped_folder():
     submit("lost", "passes key\nhold a/1 1\n")
     upload("lost", {"a/1/key.txt": "key"})
     Path("plain").write_text("not a folder")
@@ -284,12 +206,12 @@ def link_to(target):
     return lambda link: link.symlink_to(target)
 
 
-def folder_that_is_partly_unreadable():
+def test_folder_that_is_partly_unreadable():
     submit("partly", "passes key\nhold a/1 1\n")
     folder = folder_of({"a/1/key.txt": "key", "a/key.txt": "stray", "a/.DS_Store": "hidden", "notes.txt": "notes"})
     for name, make in {"a/2": unlistable, "a/3": link_to("nowhere"), "c": link_to("nowhere")}.items():
         make(Path(folder, name))
-    done = watched("stage", lambda _: None, client.upload, "partly", folder)
+    done = watched("stage", "upload", "partly", folder)
     check(set(problems_in(done.stderr, folder)), {"a/key.txt", "a/2", "a/3", "c"})
     check((done.returncode, done.stdout), (1, "sent 1 pieces: revision 1, published 1\n"))
 
@@ -302,22 +224,19 @@ BROKEN_LINKS = {
 }
 
 
-def nothing_is_asked_without_a_folder():
+def test_nothing_is_asked_without_a_folder():
     names = [""]  # as from a shell's variable that isn't set
     for make in [lambda _: None, unlistable, *FILES.values(), *BROKEN_LINKS.values()]:
         names.append(str(Path(folder_of({}), "stage")))
         make(Path(names[-1]))
     for name in names:
         requests = []
-        try:
-            watched("stage", requests.append, client.upload, "nowhere", name)
-        except client.Refused as refusal:
-            check((str(refusal).startswith(f"{name}: "), requests), (True, []))
-        else:
-            raise AssertionError(f"{name!r} was uploaded")
+        done = watched("stage", "upload", "nowhere", name, watch=requests.append)
+        check((done.returncode, done.stdout, requests), (1, "", []))
+        assert done.stderr.startswith(f"client.py: {name}: "), done
 
 
-def nothing_unread_goes_unnamed():
+def test_nothing_unread_goes_unnamed():
     """Each kind of entry is put, hidden or not, where a pose or a take would be. The good takes follow it."""
     kinds = {**FILES, **BROKEN_LINKS, "unlistable": unlistable, "empty folder": Path.mkdir}
     elsewhere = Path(folder_of({"1/key.raw": "linked"})).resolve()
@@ -332,13 +251,13 @@ def nothing_unread_goes_unnamed():
             or (kind in FILES and name == "a/0")
         )
         revise(f"odd{at}", 1, ["key"], ["hold a/1 1", "hold a/2 1", "hold b/1 1"])
-        done = watched("stage", lambda _: None, client.upload, f"odd{at}", folder)
+        done = watched("stage", "upload", f"odd{at}", folder)
         named = [file for file, reason in problems_in(done.stderr, folder).items() if reason]
         check((kind, name, named, done.returncode), (kind, name, [name] * is_named, int(is_named)))
         check(done.stdout, "sent 2 pieces: revision 1, published 1\n")
 
 
-def folder_named_nearly_like_a_take():
+def test_folder_named_nearly_like_a_take():
     submit("twelve", "passes key rim\nhold a/12 1\n")
     bad = {"a/1_2/rim.txt": "second try at 1", "a/+12/rim.txt": "plus"}
     line, problems = upload_with_problems("twelve", folder_of({"a/12/key.txt": "key", **bad}))
@@ -347,19 +266,20 @@ def folder_named_nearly_like_a_take():
     check(upload("twelve", {"a/012/key.txt": "key", "a/012/rim.txt": "rim"}), "sent 1 pieces: revision 1, published 1")
 
 
-def numbers_are_ascii_digits():
+def test_numbers_are_ascii_digits():
     """Of all the short names made of these characters, just those count as a take's number."""
     names = ["".join(name) for size in [1, 2, 3] for name in product("01_+- \ne\u0661\uff11\u00b2", repeat=size)]
     numbers = {f"p{at}/{name}/key.raw": name.lstrip("0") or "0" for at, name in enumerate(names) if not name.strip("01")}
     files = {f"p{at}/{name}/key.raw": "picture" for at, name in enumerate(names)}
     requests = []
-    done = watched("stage", requests.append, client.upload, "numbers", folder_of(files))
+    done = watched("stage", "upload", "numbers", folder_of(files), watch=requests.append)
+    check(done.stdout, "sent 0 pieces: revision 0, published 0\n")
     offered = {request[2] for request in requests if request[0] == "OFFER"}
     check((done.returncode, offered), (1, {f"{file.split('/')[0]}/{number}" for file, number in numbers.items()}))
     check([file for file in files if f"/{file}: " not in done.stderr], list(numbers))
 
 
-def revisions_are_ascii_digits():
+def test_revisions_are_ascii_digits():
     submit("one", "passes key\nhold a/1 1\n")
     upload("one", {"a/1/key.raw": "picture"})
     for number in ["0_1", "+1", " 1", "1\n", "\u0661", "\uff11", "01"]:
@@ -367,7 +287,7 @@ def revisions_are_ascii_digits():
             check((command[1], number, outcome(*command, number).returncode), (command[1], number, int(number != "01")))
 
 
-def conflict_stops_just_its_take():
+def test_conflict_stops_just_its_take():
     """However its number is written. What was offered earlier, and is unchanged, can still be sent."""
     upload("reshot", {"a/1/key.raw": "first", "a/1/matte.raw": "kept"})
     submit("reshot", "passes matte\nhold a/1 1\nhold a/10 1\nhold b/1 1\n")
@@ -378,7 +298,7 @@ def conflict_stops_just_its_take():
     check(run("stage", "status", "reshot"), "revision 2, published 1\na/1 rim unoffered")
 
 
-def reshoot_with_a_new_pass():
+def test_reshoot_with_a_new_pass():
     for other in ["rim", "fill"]:
         shot = f"again-{other}"
         submit(shot, f"passes key {other}\nhold a/1 2\n")
@@ -393,7 +313,7 @@ def reshoot_with_a_new_pass():
         check([frames["key/0001.raw"], frames["key/0002.raw"]], ["new", "new"])
 
 
-def new_pass_whose_bytes_have_arrived():
+def test_new_pass_whose_bytes_have_arrived():
     """Offering it would publish the shot at once, with nothing to pull."""
     submit("black", "passes key fill\nhold a/1 1\nhold b/1 1\n")
     files = {"a/1/key.txt": "a", "b/1/key.txt": "b", "b/1/fill.txt": "black"}
@@ -404,7 +324,7 @@ def new_pass_whose_bytes_have_arrived():
     check(upload("black", {**reshot, **files}), "sent 0 pieces: revision 1, published 1")
 
 
-def takes_are_never_mixed():
+def test_takes_are_never_mixed():
     """Each of three passes of a take has each history, and its number is written in two ways."""
     # What was offered earlier, and what its file holds now. An empty file is one that's being written.
     histories = list(product([None, "old"], [None, "old", "new", ""]))
@@ -436,7 +356,7 @@ def takes_are_never_mixed():
     check(run("stage", "status", "shoots").splitlines()[1:], lacking)
 
 
-def conflict_from_an_upload_that_overlaps():
+def test_conflict_from_an_upload_that_overlaps():
     """The other upload offers key just before this one's first offer. No pass is added once that's found."""
     submit("overlap", "passes key rim\nhold a/1 1\n")
     files = {"a/1/fill.raw": "fill", "a/1/key.raw": "key", "a/1/rim.raw": "rim"}
@@ -446,12 +366,12 @@ def conflict_from_an_upload_that_overlaps():
         if request[0] == "OFFER":
             connect("stage").ask(f"OFFER overlap a/1 key {digest_of(b'another')}")
 
-    done = watched("stage", watch, client.upload, "overlap", folder)
+    done = watched("stage", "upload", "overlap", folder, watch=watch)
     check((done.returncode, set(problems_in(done.stderr, folder))), (1, set(files)))
     check(run("stage", "status", "overlap"), "revision 1, published 0\na/1 key 0/1\na/1 rim unoffered")
 
 
-def full_shot_is_still_pulled():
+def test_full_shot_is_still_pulled():
     def offer_pass(lighting):
         stage = connect("stage")
         for pose in range(625):
@@ -465,7 +385,7 @@ def full_shot_is_still_pulled():
     check(found, ("sent 1 pieces: revision 1, published 1", {"b/1/key.raw": "ERR full"}))
 
 
-def file_that_goes_bad_after_its_offer():
+def test_file_that_goes_bad_after_its_offer():
     for shot, spoil in [("gone", Path.unlink), ("emptied", sized(0))]:
         submit(shot, "passes key\nhold a/1 1\nhold b/1 1\n")
         folder = folder_of({"a/1/key.raw": "a", "b/1/key.raw": "b"})
@@ -474,12 +394,12 @@ def file_that_goes_bad_after_its_offer():
             if request[0] == "PULL":
                 spoil(Path(folder, "a/1/key.raw"))
 
-        done = watched("stage", watch, client.upload, shot, folder)
+        done = watched("stage", "upload", shot, folder, watch=watch)
         check((done.returncode, done.stdout), (1, "sent 1 pieces: revision 1, published 0\n"))
         assert "a/1/key.raw" in done.stderr
 
 
-def shown_sheet_can_be_sent_back():
+def test_shown_sheet_can_be_sent_back():
     for shot, text in [
         ("shown", "passes key\nhold a/1 2\nhold b/1 1\n"),
         ("awkward", "\n# END\npasses  END ERR\n\n\thold END/1 3  # café\u2028END \n"),
@@ -495,18 +415,18 @@ def shown_sheet_can_be_sent_back():
     check((done.returncode, done.stdout, done.stderr), (1, "", "client.py: ERR unknown\n"))
 
 
-def editing_a_held_frame():
+def test_editing_a_held_frame():
     submit("held", "passes key rim\nhold a/1 2\n")
     upload("held", {"a/1/key.txt": "A", "a/1/rim.txt": "A"})
     requests = []
-    done = watched("compositor", requests.append, client.fetch, "held", "comp", "txt")
+    done = watched("compositor", "fetch", "held", "comp", "txt", watch=requests.append)
     check(done.stdout, "comp/held-r1: 2 frames of key rim, from 1 pictures\n")
     check([request[0] for request in requests].count("GET"), 1)
     Path("comp/held-r1/key/0001.txt").write_text("painted over")
     check([file.read_text() for file in sorted(Path("comp/held-r1").glob("*/*"))], ["painted over", "A", "A", "A"])
 
 
-def every_frame_is_its_own_file():
+def test_every_frame_is_its_own_file():
     """However frames come to share a picture, and however many do, it's downloaded once."""
     passes = ["key", "rim", "fill", "matte", "sky", "fog", "glow"]
     long = "l" * PIECE_SIZE + "tail"
@@ -520,7 +440,7 @@ def every_frame_is_its_own_file():
         revise("own", at + 1, passes, cues)
         upload("own", pictures)
         requests = []
-        watched("compositor", requests.append, client.fetch, "own", "comp", "raw")
+        watched("compositor", "fetch", "own", "comp", "raw", watch=requests.append)
         check([request[0] for request in requests].count("GET"), piece_count)
         for lighting, (position, take) in product(passes, enumerate(takes)):
             file = Path(f"comp/own-r{at + 1}/{lighting}/{position + 1:04}.raw")
@@ -528,7 +448,7 @@ def every_frame_is_its_own_file():
             assert file.read_text() == pictures[f"{take}/{lighting}.raw"], file
 
 
-def pins_and_prunes():
+def test_pins_and_prunes():
     files = {"a/1/key.txt": "A" * 10, "b/1/key.txt": "B" * 200, "c/1/key.txt": "C" * 3000}
     for at, cues in enumerate([["hold a/1 2", "hold b/1 1"], ["hold b/1 4"], ["hold c/1 5"]]):
         revise("old", at + 1, ["key"], cues)
@@ -564,7 +484,7 @@ def advice_on(shot, revision):
     return dict(line.split(": ERR damaged. ") for line in lines)
 
 
-def lost_picture_that_the_sheet_has_dropped():
+def test_lost_picture_that_the_sheet_has_dropped():
     files = {"a/1/key.txt": "pinned a", "b/1/key.txt": "pinned b"}
     submit("kept", "passes key\nhold a/1 1\nhold b/1 1\n")
     upload("kept", files)
@@ -602,7 +522,7 @@ def random_sheet(random, takes, passes):
     return "".join(line.replace(" ", random.choice([" ", " \t"])) + random.choice(ends) for line in ["", *lines])
 
 
-def advice_to_upload_is_given_just_when_it_works():
+def test_advice_to_upload_is_given_just_when_it_works():
     """Every picture of revision 1 is lost, under one current sheet after another."""
     takes, passes = ["a/1", "a/10", "hold/0", "passes/1"], ["key", "hold"]
     pictures = {f"{take} {lighting}": f"advice {take} {lighting}" for take, lighting in product(takes, passes)}
@@ -621,7 +541,7 @@ def advice_to_upload_is_given_just_when_it_works():
         check((text, advice), (text, {name: UPLOAD if is_mended[name] else BACKUP for name in pictures}))
 
 
-def revision_retired_partway_through_a_fetch():
+def test_revision_retired_partway_through_a_fetch():
     """The prune comes just before one of the fetch's requests. Revision 2 keeps one picture or both."""
     for at, (prune_before, keeps_both, is_damaged) in enumerate(product(range(3), [False, True], [False, True])):
         shot, folder = f"cut{at}", f"comp{at}"
@@ -630,62 +550,23 @@ def revision_retired_partway_through_a_fetch():
         upload(shot, files)
         if is_damaged:
             file_of(digest_of(f"{shot} a".encode())).unlink()
-        compositor, requests = connect("compositor"), []
+        requests = []
 
-        def ask(request):
+        def watch(request):
             requests.append(request)
             if len(requests) == prune_before + 2:  # The first is a WAIT.
                 revise(shot, 2, ["key"], ["hold a/1 2"] + ["hold b/1 1"] * keeps_both)
                 upload(shot, files)
                 check(connect("animator").ask(f"PRUNE {shot} 2")[:2], ["OK", "1"])
-            return client.Connection.ask(compositor, request)
 
-        compositor.ask = ask
-        is_whole = keeps_both and prune_before > 0 and not is_damaged
-        try:
-            with redirect_stdout(StringIO()), redirect_stderr(StringIO()):
-                client.fetch(compositor, shot, folder, "raw")
-        except client.Refused as refusal:
-            assert not is_whole and "retired" in str(refusal), (at, refusal)
-            check(list(Path(folder).glob("*")), [])
-        else:
-            assert is_whole, at
+        done = watched("compositor", "fetch", shot, folder, "raw", watch=watch)
+        if keeps_both and prune_before > 0 and not is_damaged:
+            check((at, done.returncode), (at, 0))
             check([file.read_text() for file in sorted(Path(folder).glob("*/key/*"))], list(files.values()))
+        else:
+            retired = f"client.py: {folder}/{shot}-r1 wasn't saved, since that revision was retired meanwhile\n"
+            check((at, done.returncode, done.stderr), (at, 1, retired))
+            check(list(Path(folder).glob("*")), [])
 
 
-with running_server():
-    sheet_with_an_end_line()
-    pass_called_err()
-    protocol_words_as_names()
-    protocol_words_as_lines()
-    preview_beside_a_picture()
-    two_files_for_one_picture()
-    same_bytes_under_another_name()
-    every_piece_that_the_folder_has_is_sent()
-    one_fetch_finds_all_the_damage()
-    each_piece_of_a_damaged_picture_is_tried()
-    two_damaged_pictures()
-    no_bad_file_stops_the_good_ones()
-    conflict_stops_just_its_take()
-    full_shot_is_still_pulled()
-    file_that_goes_bad_after_its_offer()
-    picture_offered_while_it_was_being_written()
-    half_written_picture_is_withdrawn()
-    shown_sheet_can_be_sent_back()
-    pins_and_prunes()
-    revision_retired_partway_through_a_fetch()
-    reshoot_with_a_new_pass()
-    new_pass_whose_bytes_have_arrived()
-    takes_are_never_mixed()
-    conflict_from_an_upload_that_overlaps()
-    folder_named_nearly_like_a_take()
-    numbers_are_ascii_digits()
-    revisions_are_ascii_digits()
-    editing_a_held_frame()
-    every_frame_is_its_own_file()
-    mistyped_folder()
-    folder_that_is_partly_unreadable()
-    nothing_is_asked_without_a_folder()
-    nothing_unread_goes_unnamed()
-    lost_picture_that_the_sheet_has_dropped()
-    advice_to_upload_is_given_just_when_it_works()
+run_tests(globals())
