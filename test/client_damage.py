@@ -1,12 +1,15 @@
 #!/usr/bin/env python3
 """Tests how the example client's `fetch` reports damaged pieces, and that its advice mends them."""
 import os
+import shutil
 from itertools import combinations, product
 from pathlib import Path
 from random import Random
 
-from client_harness import check, fetch, folder_of, outcome, run, run_tests, submit, upload
-from harness import PIECE_SIZE, connect, digest_of, file_of, revise
+from client_harness import (
+    USUAL_FILES, check, fetch, folder_of, frames_in, outcome, publish_usual_shot, run, run_tests, submit, upload,
+)
+from harness import PIECE_SIZE, connect, digest_of, file_of, kill_and_restart, revise
 
 UPLOAD = "Have the stage upload the shot, and fetch it again"
 BACKUP = (
@@ -89,6 +92,18 @@ def test_each_piece_of_a_damaged_picture_is_tried():
     check(run("stage", "status", "long"), "revision 1, published 1\na/1 key 0/2")
 
 
+def test_upload_mends_a_shot_after_all_pieces_are_removed():
+    publish_usual_shot()
+    shutil.rmtree("data/pieces")
+    check(advice_on("walk", "1"), {"a/1 key": UPLOAD, "b/1 key": UPLOAD})
+    check(upload("walk", USUAL_FILES), "sent 2 pieces: revision 1, published 1")
+    check(outcome("compositor", "fetch", "walk", "mended", "txt").returncode, 0)
+    kill_and_restart()
+    check(outcome("compositor", "fetch", "walk", "restarted", "txt").returncode, 0)
+    for folder in ["mended", "restarted"]:
+        check(frames_in(f"{folder}/walk-r1/key"), ["A", "A", "B"])
+
+
 def test_lost_picture_that_the_sheet_has_dropped():
     files = {"a/1/key.txt": "pinned a", "b/1/key.txt": "pinned b"}
     submit("kept", "passes key\nhold a/1 1\nhold b/1 1\n")
@@ -102,7 +117,7 @@ def test_lost_picture_that_the_sheet_has_dropped():
     check(advice_on("kept", "1"), {"a/1 key": UPLOAD})
     check(upload("kept", files), "sent 1 pieces: revision 3, published 3")
     check(run("compositor", "fetch", "kept", "comp", "txt", "1"), "comp/kept-r1: 2 frames of key, from 2 pictures")
-    check([file.read_text() for file in sorted(Path("comp/kept-r1/key").iterdir())], list(files.values()))
+    check(frames_in("comp/kept-r1/key"), list(files.values()))
 
 
 def test_advice_to_upload_is_given_just_when_it_works():

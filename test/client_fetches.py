@@ -4,7 +4,7 @@ import os
 from itertools import product
 from pathlib import Path
 
-from client_harness import check, folder_of, outcome, run, run_tests, submit, upload, watched
+from client_harness import check, folder_of, frames_in, outcome, run, run_tests, submit, upload, watched
 from harness import PIECE_SIZE, connect, digest_of, file_of, revise
 
 
@@ -53,7 +53,7 @@ def test_pins_and_prunes():
     check(run("animator", "prune", "old", "3"), "retired 1 revisions, dropped 0 pieces and freed 0 bytes")
     check(run("stage", "history", "old"), "1 3 pinned\n3 5")
     check(run("compositor", "fetch", "old", "older", "txt", "1"), "older/old-r1: 3 frames of key, from 2 pictures")
-    check([file.read_text() for file in sorted(Path("older/old-r1/key").iterdir())], ["A" * 10, "A" * 10, "B" * 200])
+    check(frames_in("older/old-r1/key"), ["A" * 10, "A" * 10, "B" * 200])
     done = outcome("compositor", "fetch", "old", "older", "txt", "2")
     check((done.returncode, done.stderr, os.listdir("older")), (1, "client.py: ERR unknown\n", ["old-r1"]))
     check(run("compositor", "unpin", "old", "1"), "unpinned revision 1")

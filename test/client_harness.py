@@ -14,6 +14,9 @@ import client  # from examples/, which harness has put on the path
 
 CLIENT = Path(client.__file__)
 
+USUAL_SHEET = "passes key\nhold a/1 2\nhold b/1 1\n"
+USUAL_FILES = {"a/1/key.txt": "A", "b/1/key.txt": "B"}
+
 
 def run_tests(names):
     """Runs each function whose name begins with test_, in an empty folder and with a server of its own."""
@@ -111,6 +114,15 @@ def fetch(shot):
     assert not reply.startswith("failed"), reply
     folder = Path("comp", f"{shot}-r1")
     return {str(file.relative_to(folder)): file.read_text() for file in folder.glob("*/*")}
+
+
+def publish_usual_shot():
+    check(submit("walk", USUAL_SHEET), "revision 1 has 3 frames")
+    check(upload("walk", USUAL_FILES), "sent 2 pieces: revision 1, published 1")
+
+
+def frames_in(folder):
+    return [file.read_text() for file in sorted(Path(folder).iterdir())]
 
 
 # The stage's files

@@ -14,18 +14,30 @@ TOKENS = ",".join(f"{role}:{role}-secret-token" for role in ["animator", "stage"
 # As many passes as a sheet can have, with the longest names.
 PASSES = [f"{number:064}" for number in range(16)]
 
+server = None  # A script has one port, and so one server at a time.
+
+
+def start_server(command, settings):
+    global server
+    server = subprocess.Popen(command, env={**os.environ, "TOKENS": TOKENS, **settings}, stdout=subprocess.PIPE)
+    assert server.stdout.readline().startswith(b"listening on")
+
 
 @contextmanager
 def running_server(data="data", **settings):
-    command = [os.environ["PROGRAM"], "--listen", SERVER, "--data", data]
-    server = subprocess.Popen(command, env={**os.environ, "TOKENS": TOKENS, **settings}, stdout=subprocess.PIPE)
     try:
-        assert server.stdout.readline().startswith(b"listening on")
+        start_server([os.environ["PROGRAM"], "--listen", SERVER, "--data", data], settings)
         yield
     finally:
         server.terminate()
         code = server.wait()
     assert code == 0
+
+
+def kill_and_restart(**settings):
+    server.kill()
+    server.wait()
+    start_server(server.args, settings)
 
 
 def file_of(digest, data="data"):

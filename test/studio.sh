@@ -1,6 +1,6 @@
 #!/bin/bash
-# Takes a shot from the stage to a compositor with the example client, across a kill, a new
-# revision and the loss of pieces/, and compares the files. The test runner sets PROGRAM and PORT.
+# Takes a shot from the stage to a compositor with the example client, across a kill and a new
+# revision, and compares the files. The test runner sets PROGRAM and PORT.
 set -e
 trap 'kill "$server" 2> /dev/null || true' EXIT
 client="$(dirname "$0")/../examples/client.py"
@@ -56,21 +56,6 @@ for pass in key rim; do
     cmp "stage/$take/$pass.raw" "comp/sc1-r2/$pass/000$number.raw"
   done
 done
-
-# An upload mends a shot whose pieces/ has been removed, and that lasts.
-printf 'passes key\nhold a/1 2\nhold b/1 1\n' > sheet
-for pose in a b; do mkdir -p "small/$pose/1" && echo "$pose" > "small/$pose/1/key.txt"; done
-check "$(as animator sheet walk 1 sheet)" "revision 1 has 3 frames"
-check "$(as stage upload walk small)" "sent 2 pieces: revision 1, published 1"
-rm -r data/pieces
-as compositor fetch walk mended txt 2> problems && exit 1
-check "$? $(echo $(grep -o '[ab]/1 key' problems))" "1 a/1 key b/1 key"
-as stage upload walk small > uploaded
-check "$(cat uploaded)" "sent 2 pieces: revision 1, published 1"
-as compositor fetch walk mended txt
-kill_and_restart
-as compositor fetch walk restarted txt
-for folder in mended restarted; do check "$(echo $(cat $folder/walk-r1/key/*))" "a a b"; done
 
 kill "$server"
 wait "$server"
