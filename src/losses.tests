@@ -2,9 +2,9 @@
 import tasks
 import server/scenarios { power_loss, send_sigterm, write_bytes, write_file }
 import ./helpers {
-  digests, ends_with_reply, fetch, file_of, get, prune, publish_usual_shot, pull_pieces, receive,
-  remove_pieces_folder, restart, revise, say, send, send_piece, sign_in, status, usual_sheet, want,
-  with_usual_shot,
+  digests, ends_with_reply, fetch, file_of, get, offer_pieces, prune, publish_usual_shot,
+  pull_pieces, receive, remove_pieces_folder, restart, revise, say, send, send_piece, sign_in,
+  status, usual_sheet, want, with_usual_shot,
 }
 
 with scenarios
@@ -140,6 +140,24 @@ test "with the whole folder removed, a prune drops what it would have, and frees
     expect get("walk", "A") == "ERR unknown"
     expect get("walk", "B") == "ERR damaged"
     expect pull_pieces("walk", ["B"]) == "OK 2 2"
+  })
+}
+
+test "if the data folder is removed, it isn't made again, and no piece is confirmed" {
+  with_usual_shot(() => {
+    expect revise("run", 1, "passes key, hold a/1 1") == "OK 1"
+    offer_pieces("run", ["A"])
+    expect send("stage", "PULL run") == want("A")
+    scenarios.main_host().edit_disk(disk => {
+      disk.files.retain((path, _) => not path.starts_with("data/"))
+      disk.folders.retain((path, _) => not path.starts_with("data"))
+    })
+
+    reply = write_bytes("stage", "PIECE 1\nA", 10s)
+    expect reply.bytes() == "ERR down\n" and reply.is_closed()
+    scenarios.main_host().edit_disk(disk => {
+      expect not (disk.files.keys() + disk.folders.keys()).any(path => path.starts_with("data"))
+    })
   })
 }
 

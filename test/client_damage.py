@@ -5,11 +5,14 @@ import shutil
 from itertools import combinations, product
 from pathlib import Path
 from random import Random
+from unittest.mock import Mock, patch
 
 from client_harness import (
     USUAL_FILES, check, fetch, folder_of, frames_in, outcome, publish_usual_shot, run, run_tests, submit, upload,
+    watched,
 )
 from harness import PIECE_SIZE, connect, digest_of, file_of, kill_and_restart, revise
+import client  # from examples/, which harness has put on the path
 
 UPLOAD = "Have the stage upload the shot, and fetch it again"
 BACKUP = (
@@ -102,6 +105,35 @@ def test_upload_mends_a_shot_after_all_pieces_are_removed():
     check(outcome("compositor", "fetch", "walk", "restarted", "txt").returncode, 0)
     for folder in ["mended", "restarted"]:
         check(frames_in(f"{folder}/walk-r1/key"), ["A", "A", "B"])
+
+
+def test_upload_mends_a_shot_that_was_pruned_with_no_pieces():
+    publish_usual_shot()
+    revise("walk", 2, ["key"], ["hold b/1 1"])
+    shutil.rmtree("data/pieces")
+    check(run("animator", "prune", "walk", "2"), "retired 1 revisions, dropped 1 pieces and freed 0 bytes")
+    check(advice_on("walk", "2"), {"b/1 key": UPLOAD})
+    check(upload("walk", USUAL_FILES), "sent 1 pieces: revision 2, published 2")
+
+
+def test_piece_that_is_damaged_on_its_way_to_the_compositor():
+    class Noisy(client.Connection):
+        def __init__(self, *arguments):
+            super().__init__(*arguments)
+            sound = self.input
+            self.input = Mock(readline=sound.readline, read=lambda size: sound.read(size).replace(b"A", b"X"))
+
+    publish_usual_shot()
+    with patch.object(client, "Connection", Noisy):
+        done = watched("compositor", "fetch", "walk", "comp", "txt")
+    check(done.stderr.splitlines(), [
+        f"client.py: a/1 key: piece {digest_of(b'A')} was damaged on its way. {UPLOAD}",
+        "client.py: comp/walk-r1 wasn't saved",
+    ])
+    check((done.returncode, os.listdir("comp")), (1, []))
+    check(run("stage", "status", "walk"), "revision 1, published 1")
+    check(outcome("compositor", "fetch", "walk", "comp", "txt").returncode, 0)
+    check(frames_in("comp/walk-r1/key"), ["A", "A", "B"])
 
 
 def test_lost_picture_that_the_sheet_has_dropped():

@@ -4,7 +4,9 @@ import os
 from itertools import product
 from pathlib import Path
 
-from client_harness import check, folder_of, frames_in, outcome, run, run_tests, submit, upload, watched
+from client_harness import (
+    check, folder_of, frames_in, outcome, publish_usual_shot, run, run_tests, submit, upload, watched,
+)
 from harness import PIECE_SIZE, connect, digest_of, file_of, revise
 
 
@@ -17,6 +19,15 @@ def test_editing_a_held_frame():
     check([request[0] for request in requests].count("GET"), 1)
     Path("comp/held-r1/key/0001.txt").write_text("painted over")
     check([file.read_text() for file in sorted(Path("comp/held-r1").glob("*/*"))], ["painted over", "A", "A", "A"])
+
+
+def test_fetching_again_overwrites_nothing():
+    publish_usual_shot()
+    check(outcome("compositor", "fetch", "walk", "comp", "txt").returncode, 0)
+    Path("comp/walk-r1/key/0001.txt").write_text("painted")
+    done = outcome("compositor", "fetch", "walk", "comp", "txt")
+    check((done.returncode, done.stdout, done.stderr), (1, "", "client.py: comp/walk-r1 is already there\n"))
+    check(frames_in("comp/walk-r1/key"), ["painted", "A", "B"])
 
 
 def test_every_frame_is_its_own_file():

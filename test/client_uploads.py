@@ -5,7 +5,8 @@ from itertools import product
 from pathlib import Path
 
 from client_harness import (
-    check, fetch, folder_of, problems_in, run, run_tests, sized, submit, upload, upload_with_problems, watched,
+    USUAL_FILES, USUAL_SHEET, check, fetch, folder_of, problems_in, run, run_tests, sized, submit, upload,
+    upload_with_problems, watched,
 )
 from harness import PIECE_SIZE, connect, digest_of, revise
 
@@ -57,6 +58,21 @@ def test_file_that_goes_bad_after_its_offer():
         done = watched("stage", "upload", shot, folder, watch=watch)
         check((done.returncode, done.stdout), (1, "sent 1 pieces: revision 1, published 0\n"))
         assert "a/1/key.raw" in done.stderr
+
+
+def test_file_that_changes_after_its_offer():
+    submit("walk", USUAL_SHEET)
+    folder = folder_of(USUAL_FILES)
+
+    def watch(request):
+        if request[0] == "PULL":
+            Path(folder, "a/1/key.txt").write_text("X")
+
+    done = watched("stage", "upload", "walk", folder, watch=watch)
+    check(done.stderr, f"piece {digest_of(b'A')} was damaged, so upload again\n")
+    check((done.returncode, done.stdout), (0, "sent 2 pieces: revision 1, published 0\n"))
+    check(run("stage", "status", "walk"), "revision 1, published 0\na/1 key 0/1")
+    check(upload("walk", USUAL_FILES), "sent 1 pieces: revision 1, published 1")
 
 
 def test_picture_offered_while_it_was_being_written():
