@@ -82,7 +82,7 @@ pub fn load(folder: pieces.Folder, shot: Name, digest: Digest) -> List<u8>? {
   claim never uses State.keep_piece except [State.bring_back]
 
   // There's usually nothing to record, and then readers needn't take turns.
-  if database.state().has_piece(shot, digest) and folder.load(digest) is some((bytes, _)) {
+  if database.state().is_piece_in_hand(shot, digest) and folder.load(digest) is some((bytes, _)) {
     return bytes
   }
 
@@ -97,7 +97,8 @@ fn load_and_record(folder: pieces.Folder, shot: Name, digest: Digest) -> List<u8
     }
   }
 
-  if not database.state().has_received(shot, digest) { fail Refusal.unknown }  // It's been dropped.
+  // It's been dropped.
+  if not database.state().is_piece_on_record(shot, digest) { fail Refusal.unknown }
   (bytes, saved) = folder.load(digest) else {
     record_losses([(shot, digest)])
     return none

@@ -5,18 +5,18 @@ part of state
 // ## What every change has to keep
 
 // The sheet of a revision that has been published, and hasn't been retired.
-spec fn State.fetchable(self, name: Name, revision: Size) -> Frozen<Sheet>? {
+spec fn State.fetchable_spec(self, name: Name, revision: Size) -> Frozen<Sheet>? {
   shot = @shot(name)
-  is_spared = @pins.row((name, revision)) is some(pin)
+  has_pin_in_force = @pins.row((name, revision)) is some(pin)
     and not (pin.cleared_for is some(number) and number <= shot.prunes)
-  if revision >= shot.retired_below or is_spared {
+  if revision >= shot.retired_below or has_pin_in_force {
     @publications.row((name, revision))
   } else {
     none
   }
 }
 
-spec fn State.has_pin(self, name: Name, revision: Size) -> Bool {
+spec fn State.is_pinned_spec(self, name: Name, revision: Size) -> Bool {
   @pins.row((name, revision)) == some(Pin { cleared_for: none })
 }
 
@@ -34,14 +34,14 @@ spec fn State.counts_prunes(self, name: Name) -> Bool {
 spec fn State.keeps_publications_of(self, earlier: State) -> Bool {
   every name: Name {
     every revision: Size {
-      if earlier.fetchable(name, revision) is none {
-        @fetchable(name, revision) is none or revision > earlier.shot(name).published
+      if earlier.fetchable_spec(name, revision) is none {
+        @fetchable_spec(name, revision) is none or revision > earlier.shot(name).published
       } else {
-        @fetchable(name, revision) == earlier.fetchable(name, revision)
-          or (@fetchable(name, revision) is none
+        @fetchable_spec(name, revision) == earlier.fetchable_spec(name, revision)
+          or (@fetchable_spec(name, revision) is none
             and @shot(name).prunes > earlier.shot(name).prunes
             and revision != earlier.shot(name).published
-            and not earlier.has_pin(name, revision))
+            and not earlier.is_pinned_spec(name, revision))
       }
     }
   }
@@ -52,7 +52,8 @@ spec fn State.keeps_publications_of(self, earlier: State) -> Bool {
 spec fn State.keeps_pieces_of(self, earlier: State) -> Bool {
   every name: Name {
     every digest: Digest {
-      if earlier.counts_as_arrived(name, digest) and not @counts_as_arrived(name, digest) {
+      if earlier.is_piece_on_record_spec(name, digest)
+          and not @is_piece_on_record_spec(name, digest) {
         @shot(name).prunes > earlier.shot(name).prunes
           and not (@sheets.row(name) is some(current) and @sheet_uses(name, current, digest))
       }
@@ -78,7 +79,7 @@ spec fn State.needs(self, name: Name, digest: Digest) -> Bool {
 }
 
 spec fn State.kept_sheet_uses(self, name: Name, revision: Size, digest: Digest) -> Bool {
-  (revision >= @shot(name).published or @has_pin(name, revision))
+  (revision >= @shot(name).published or @is_pinned_spec(name, revision))
     and @publications.row((name, revision)) is some(sheet)
     and @sheet_uses(name, sheet, digest)
 }
@@ -87,12 +88,17 @@ spec fn State.kept_sheet_uses(self, name: Name, revision: Size, digest: Digest) 
 
 // Marks a publication to be kept, or clears the mark.
 pub fn State.set_pin(edit self, name: Name, revision: Size, is_pinned: Bool) {
-  claim succeeds == ((old self).fetchable(name, revision) is not none)
-  claim if succeeds { @has_pin(name, revision) == is_pinned } else { identical(self, old self) }
+  claim succeeds == ((old self).fetchable_spec(name, revision) is not none)
+  claim if succeeds {
+    @is_pinned_spec(name, revision) == is_pinned
+  } else {
+    identical(self, old self)
+  }
+
   claim identical(self, State { ..old self, pins: @pins })
   claim identical(@pins, old @pins) or @pins.differs_only_at(old @pins, (name, revision))
 
-  if @publication(name, revision) is none { fail Refusal.unknown }
+  if @fetchable(name, revision) is none { fail Refusal.unknown }
   if is_pinned == @is_pinned(name, revision) { return }
   cleared_for: Size? = if is_pinned { none } else { @shot(name).prunes + 1 }
   @pins.put((name, revision), Pin { cleared_for })
@@ -184,19 +190,19 @@ pub fn State.prune(edit self, name: Name, revision: Size) -> (Size, Size) {
   // **Retired.** Just the latest and the pinned publications remain.
   claim if succeeds and (old self).is_valid() {
     every number: Size {
-      (@fetchable(name, number) is not none)
-        == ((old self).fetchable(name, number) is not none
-          and (number == old @shot(name).published or (old self).has_pin(name, number)))
+      (@fetchable_spec(name, number) is not none)
+        == ((old self).fetchable_spec(name, number) is not none
+          and (number == old @shot(name).published or (old self).is_pinned_spec(name, number)))
     }
   }
 
   // **Dropped.** Just the pieces that are needed remain, and each is lost only if it was before.
   claim if succeeds {
     every digest: Digest {
-      @counts_as_arrived(name, digest)
-          == ((old self).counts_as_arrived(name, digest) and (old self).needs(name, digest))
-        and @holds(name, digest)
-          == ((old self).holds(name, digest) and (old self).needs(name, digest))
+      @is_piece_on_record_spec(name, digest)
+          == ((old self).is_piece_on_record_spec(name, digest) and (old self).needs(name, digest))
+        and @is_piece_in_hand_spec(name, digest)
+          == ((old self).is_piece_in_hand_spec(name, digest) and (old self).needs(name, digest))
     }
   }
 
@@ -243,11 +249,11 @@ fn State.count_to_retire(self, name: Name) -> Size {
 pub fn State.unused_pieces(self, name: Name, span: Span) -> Set<Digest> {
   claim every digest: Digest {
     result.has(digest)
-      == (span.has(digest) and @counts_as_arrived(name, digest) and not @needs(name, digest))
+      == (span.has(digest) and @is_piece_on_record_spec(name, digest) and not @needs(name, digest))
   }
 
   current = @sheet(name) else panic("a shot that's being pruned has a sheet")
-  var unused = @arrived_pieces(name, span)
+  var unused = @pieces_on_record(name, span)
 
   // Revisions mostly show the same takes, so each is looked up once for as long as the passes stay.
   var seen = Set<TakeId>(), passes = copy current.passes
@@ -256,7 +262,7 @@ pub fn State.unused_pieces(self, name: Name, span: Span) -> Set<Digest> {
     invariant every digest: Digest {
       unused.has(digest)
         == (span.has(digest)
-          and @counts_as_arrived(name, digest)
+          and @is_piece_on_record_spec(name, digest)
           and not @sheet_uses(name, current, digest)
           and every revision: Size {
             _rest.rows_left().has((name, revision)) or not @kept_sheet_uses(name, revision, digest)
@@ -276,28 +282,28 @@ pub fn State.unused_pieces(self, name: Name, span: Span) -> Set<Digest> {
   unused
 }
 
-fn State.arrived_pieces(self, name: Name, span: Span) -> Set<Digest> {
+fn State.pieces_on_record(self, name: Name, span: Span) -> Set<Digest> {
   claim every digest: Digest {
-    result.has(digest) == (span.has(digest) and @counts_as_arrived(name, digest))
+    result.has(digest) == (span.has(digest) and @is_piece_on_record_spec(name, digest))
   }
 
-  var arrived = Set<Digest>()
+  var found = Set<Digest>()
   for row in @received.all().under(name) {
     invariant every digest: Digest {
-      arrived.has(digest)
+      found.has(digest)
         == (span.has(digest)
-          and @counts_as_arrived(name, digest)
+          and @is_piece_on_record_spec(name, digest)
           and not _rest.rows_left().has((name, digest)))
     }
 
     (_, piece) = row.key()
-    if span.has(piece) and not @has_had_prune(name, row.value().dropped_by) { arrived.add(piece) }
+    if span.has(piece) and not @has_had_prune(name, row.value().dropped_by) { found.add(piece) }
   }
 
-  arrived
+  found
 }
 
-spec fn State.is_spared(
+spec fn State.takes_use_none_of(
   self,
   name: Name,
   takes: Set<TakeId>,
@@ -311,14 +317,14 @@ spec fn State.is_spared(
 
 // Takes the pieces that the sheet uses out of `unused`. That's been done for the takes in `seen`.
 fn State.spare(self, name: Name, sheet: Sheet, edit unused: Set<Digest>, edit seen: Set<TakeId>) {
-  proved require @is_spared(name, seen, sheet.passes, unused)
-  claim @is_spared(name, seen, sheet.passes, unused)
+  proved require @takes_use_none_of(name, seen, sheet.passes, unused)
+  claim @takes_use_none_of(name, seen, sheet.passes, unused)
   claim every digest: Digest {
     unused.has(digest) == ((old unused).has(digest) and not @sheet_uses(name, sheet, digest))
   }
 
   for take_id in sheet.frames {
-    invariant @is_spared(name, seen, sheet.passes, unused)
+    invariant @takes_use_none_of(name, seen, sheet.passes, unused)
 
     if seen.add(take_id) { @spare_take(name, take_id, sheet.passes, edit unused) }
   }
@@ -349,7 +355,7 @@ fn State.mark_for(self, name: Name, unused: Set<Digest>, digest: Digest) -> Size
 
 // Whether the piece is marked for the next prune if it's unused, and has no mark if it isn't.
 spec fn State.is_marked_if(self, is_unused: Bool, name: Name, digest: Digest) -> Bool {
-  if @counts_as_arrived(name, digest) and @received.row((name, digest)) is some(row) {
+  if @is_piece_on_record_spec(name, digest) and @received.row((name, digest)) is some(row) {
     match row.dropped_by {
       some(number) => is_unused and number == @shot(name).prunes + 1
       none => not is_unused
@@ -411,7 +417,7 @@ pub fn State.mark(edit self, name: Name, unused: Set<Digest>, digests: [Digest])
     invariant every piece in digests[..done] { @is_marked_if(unused.has(piece), name, piece) }
     invariant @has_only_marked(old self, name)
 
-    row = @arrival(name, digest) else continue
+    row = @record_of(name, digest) else continue
     @received.put((name, digest), Received { ..row, dropped_by: @mark_for(name, unused, digest) })
   }
 }
@@ -421,9 +427,9 @@ spec fn State.has_only_marked(self, earlier: State, name: Name) -> Bool {
   identical(self, State { ..earlier, received: @received }) and every key: (Name, Digest) {
     identical(@received.row(key), earlier.received.row(key))
       or (key.0 == name
-        and earlier.counts_as_arrived(name, key.1)
-        and @counts_as_arrived(name, key.1)
-        and @holds(name, key.1) == earlier.holds(name, key.1))
+        and earlier.is_piece_on_record_spec(name, key.1)
+        and @is_piece_on_record_spec(name, key.1)
+        and @is_piece_in_hand_spec(name, key.1) == earlier.is_piece_in_hand_spec(name, key.1))
   }
 }
 
@@ -500,7 +506,7 @@ pub fn State.dropped_pieces(
 pub fn State.unclaimed(self, digests: [Digest], except: Name?) -> Set<Digest> {
   claim every piece in result {
     digests.has(piece) and every other: Name {
-      other == except or @shots.row(other) is none or not @counts_as_arrived(other, piece)
+      other == except or @shots.row(other) is none or not @is_piece_on_record_spec(other, piece)
     }
   }
 
@@ -514,7 +520,7 @@ pub fn State.unclaimed(self, digests: [Digest], except: Name?) -> Set<Digest> {
       digests.has(piece) and every other: Name {
         other == except
           or @shots.row(other) is none
-          or not @counts_as_arrived(other, piece)
+          or not @is_piece_on_record_spec(other, piece)
           or _rest.rows_left().has(other)
       }
     }
@@ -534,13 +540,15 @@ pub fn State.unclaimed(self, digests: [Digest], except: Name?) -> Set<Digest> {
     for row in @received.all().from((name, least)).through((name, greatest)) {
       invariant every piece in unclaimed {
         before.has(piece)
-          and (not @counts_as_arrived(name, piece) or _rest.rows_left().has((name, piece)))
+          and (not @is_piece_on_record_spec(name, piece) or _rest.rows_left().has((name, piece)))
       }
 
       invariant every piece in digests { unclaimed.has(piece) or @is_claimed(piece, except) }
 
       (_, digest) = row.key()
-      if unclaimed.has(digest) and @has_received(name, digest) { unclaimed.swap_remove(digest) }
+      if unclaimed.has(digest) and @is_piece_on_record(name, digest) {
+        unclaimed.swap_remove(digest)
+      }
     }
   }
 
@@ -548,7 +556,7 @@ pub fn State.unclaimed(self, digests: [Digest], except: Name?) -> Set<Digest> {
 }
 
 spec fn State.is_claimed(self, digest: Digest, except: Name?) -> Bool {
-  any other: Name { other != except and @counts_as_arrived(other, digest) }
+  any other: Name { other != except and @is_piece_on_record_spec(other, digest) }
 }
 
 // Whether a walk `from` the first key reaches the second.
@@ -585,11 +593,11 @@ pub fn State.forget_dropped(edit self, name: Name, digests: [Digest]) {
   claim every key: (Name, Digest) {
     identical(@received.row(key), (old @received).row(key))
       or (key.0 == name
-        and not (old self).counts_as_arrived(name, key.1)
+        and not (old self).is_piece_on_record_spec(name, key.1)
         and @received.row(key) is none)
   }
 
   for digest in digests {
-    if not @has_received(name, digest) { @received.remove((name, digest)) }
+    if not @is_piece_on_record(name, digest) { @received.remove((name, digest)) }
   }
 }

@@ -1,4 +1,10 @@
 // The saved state, and the rules that every change to it has to follow.
+//
+// A piece is *on record* for a shot from when it arrives until a prune drops it. It's *in hand*
+// while it's on record and isn't lost. A sheet is *whole* when all of its pieces are in hand.
+//
+// A function whose name ends in `_spec` defines, for the claims, what the one without that ending
+// works out. They're kept apart so that one slip can't change both.
 part retention, withdrawals
 
 import system
@@ -23,7 +29,7 @@ pub Exposure is Ordered
 pub data Picture { pieces: List<Digest> } where 1 <= pieces.size <= max_pieces_per_picture
 
 // A piece is lost from when its file is found missing or changed, until it's found sound again.
-// Meanwhile it counts as not having arrived.
+// Meanwhile it's on record, but not in hand.
 //
 // A prune marks the pieces that it's about to drop with its own number. A mark means nothing until
 // the shot has had that many prunes, and from then on the piece counts as never having arrived.
@@ -129,9 +135,9 @@ pub State is saved_state.Stored {
 
 fn pieces_are_kept(before: State, after: State) -> Bool {
   after.received.all_changes(before.received, ((name, digest), _, later) => {
-    had_arrived = before.has_received(name, digest)
-    row = later else return not had_arrived
-    not before.has_had_prune(name, row.dropped_by) and (had_arrived or not row.is_lost)
+    was_on_record = before.is_piece_on_record(name, digest)
+    row = later else return not was_on_record
+    not before.has_had_prune(name, row.dropped_by) and (was_on_record or not row.is_lost)
   })
 }
 
@@ -142,7 +148,7 @@ fn retiring_is_sound(before: State, after: State) -> Bool {
       or (later.prunes == earlier.prunes + 1 and later.retired_below == earlier.published)
   })
     and after.pins.all_changes(before.pins, ((name, revision), _, _) => {
-      if before.publication(name, revision) is none {
+      if before.fetchable(name, revision) is none {
         not after.publications.has((name, revision)) and not after.pins.has((name, revision))
       } else {
         not after.is_retired(name, revision)
@@ -177,24 +183,24 @@ fn is_revised(before: State, after: State, name: Name) -> Bool {
 spec fn State.is_valid(self) -> Bool {
   every name: Name {
     @is_up_to_date(name)
-      and @has_complete_publications(name)
+      and @has_publications_on_record(name)
       and @knows_latest_publication(name)
       and @counts_prunes(name)
   }
 }
 
-spec fn State.has_complete_publications(self, name: Name) -> Bool {
+spec fn State.has_publications_on_record(self, name: Name) -> Bool {
   every revision: Size {
-    if @fetchable(name, revision) is some(sheet) { @is_complete(name, sheet) }
+    if @fetchable_spec(name, revision) is some(sheet) { @is_sheet_on_record(name, sheet) }
   }
 }
 
-// Like `is_whole`, but pieces may have been lost since they arrived.
-spec fn State.is_complete(self, name: Name, sheet: Sheet) -> Bool {
+// Whether every piece of every pass of every frame is on record. Some may be lost.
+spec fn State.is_sheet_on_record(self, name: Name, sheet: Sheet) -> Bool {
   every take_id in sheet.frames {
     every pass in sheet.passes {
       @pictures.row(Exposure { shot: name, take_id, pass }) is some(picture)
-        and every digest in picture.pieces { @counts_as_arrived(name, digest) }
+        and every digest in picture.pieces { @is_piece_on_record_spec(name, digest) }
     }
   }
 }
@@ -203,7 +209,7 @@ spec fn State.is_complete(self, name: Name, sheet: Sheet) -> Bool {
 spec fn State.knows_latest_publication(self, name: Name) -> Bool {
   shot = @shot(name)
   shot.published <= shot.revision
-    and (shot.published == 0 or @fetchable(name, shot.published) is not none)
+    and (shot.published == 0 or @fetchable_spec(name, shot.published) is not none)
     and (shot.revision == 0) == (@sheets.row(name) is none)
     and every revision: Size {
       if @publications.row((name, revision)) is not none { 1 <= revision <= shot.published }
@@ -299,7 +305,7 @@ pub fn State.offered(self, exposure: Exposure) -> Frozen<Picture>? {
 // A piece is kept even if the sheet dropped it while it was on its way, since a later revision may
 // bring it back.
 pub fn State.keep_piece(edit self, name: Name, saved: pieces.Saved) {
-  claim @holds(name, saved.digest)
+  claim @is_piece_in_hand_spec(name, saved.digest)
   claim @received.differs_only_at(old @received, (name, saved.digest))
   claim identical(@pictures, old @pictures) and @has_same_sheets(old self)
   claim @is_up_to_date(name)
@@ -313,52 +319,60 @@ pub fn State.keep_piece(edit self, name: Name, saved: pieces.Saved) {
 
 // Records that a lost piece's file is sound again, unless the piece has been dropped meanwhile.
 pub fn State.bring_back(edit self, name: Name, saved: pieces.Saved) {
-  claim if (old self).counts_as_arrived(name, saved.digest) {
-    @holds(name, saved.digest)
+  claim if (old self).is_piece_on_record_spec(name, saved.digest) {
+    @is_piece_in_hand_spec(name, saved.digest)
   } else {
     identical(self, old self)
   }
 
-  if @has_received(name, saved.digest) { @keep_piece(name, saved) }
+  if @is_piece_on_record(name, saved.digest) { @keep_piece(name, saved) }
 }
 
 pub fn State.lose_pieces(edit self, lost: [(Name, Digest)]) {
-  claim every key in lost { not @holds(key.0, key.1) }
+  claim every key in lost { not @is_piece_in_hand_spec(key.0, key.1) }
   claim @has_only_lost(old self, lost)
 
   for done, (name, digest) in lost {
-    invariant every key in lost[..done] { not @holds(key.0, key.1) }
+    invariant every key in lost[..done] { not @is_piece_in_hand_spec(key.0, key.1) }
     invariant @has_only_lost(old self, lost)
 
-    if @has_piece(name, digest) { @received.put((name, digest), Received { is_lost: true }) }
+    if @is_piece_in_hand(name, digest) { @received.put((name, digest), Received { is_lost: true }) }
   }
 }
 
-// Whether all that's different is that some of these pieces had arrived, and are now lost. So no
+// Whether all that's different is that some of these pieces were in hand, and are now lost. So no
 // sheet or publication has changed, and nor has anything that a WAIT watches.
 spec fn State.has_only_lost(self, earlier: State, lost: [(Name, Digest)]) -> Bool {
   identical(self, State { ..earlier, received: @received }) and every key: (Name, Digest) {
     identical(@received.row(key), earlier.received.row(key))
       or (lost.has(key)
-        and earlier.holds(key.0, key.1)
+        and earlier.is_piece_in_hand_spec(key.0, key.1)
         and @received.row(key) == some(Received { is_lost: true }))
   }
 }
 
-pub fn State.has_piece(self, name: Name, digest: Digest) -> Bool {
-  claim result == @holds(name, digest)
+pub fn State.is_piece_in_hand(self, name: Name, digest: Digest) -> Bool {
+  claim result == @is_piece_in_hand_spec(name, digest)
 
-  @arrival(name, digest) is some(row) and not row.is_lost
+  @record_of(name, digest) is some(row) and not row.is_lost
 }
 
-// Whether the piece has arrived for the shot, lost or not, and hasn't been dropped since.
-pub fn State.has_received(self, name: Name, digest: Digest) -> Bool {
-  claim result == @counts_as_arrived(name, digest)
-
-  @arrival(name, digest) is not none
+spec fn State.is_piece_in_hand_spec(self, name: Name, digest: Digest) -> Bool {
+  @is_piece_on_record_spec(name, digest) and @received.row((name, digest))?.is_lost == false
 }
 
-fn State.arrival(self, name: Name, digest: Digest) -> Received? {
+pub fn State.is_piece_on_record(self, name: Name, digest: Digest) -> Bool {
+  claim result == @is_piece_on_record_spec(name, digest)
+
+  @record_of(name, digest) is not none
+}
+
+pub spec fn State.is_piece_on_record_spec(self, name: Name, digest: Digest) -> Bool {
+  row = @received.row((name, digest)) else return false
+  not (row.dropped_by is some(number) and number <= @shot(name).prunes)
+}
+
+fn State.record_of(self, name: Name, digest: Digest) -> Received? {
   row = try @received.get((name, digest))
   if @has_had_prune(name, row.dropped_by) { none } else { row }
 }
@@ -366,17 +380,6 @@ fn State.arrival(self, name: Name, digest: Digest) -> Received? {
 // Returns the next of the pieces that have a row, for any shot.
 pub fn State.pieces_after(self, last: (Name, Digest)?, limit: Size) -> List<(Name, Digest)> {
   @received.all().after(last).limit(limit).keys()
-}
-
-// Whether the piece has arrived for the shot, and hasn't been dropped since. It may be lost.
-pub spec fn State.counts_as_arrived(self, name: Name, digest: Digest) -> Bool {
-  row = @received.row((name, digest)) else return false
-  not (row.dropped_by is some(number) and number <= @shot(name).prunes)
-}
-
-// The same, and it isn't lost.
-spec fn State.holds(self, name: Name, digest: Digest) -> Bool {
-  @counts_as_arrived(name, digest) and @received.row((name, digest))?.is_lost == false
 }
 
 // Whether every shot has the sheet and the revision that it had in `earlier`.
@@ -434,8 +437,8 @@ pub fn State.next_want(self, name: Name, start: Size, passed_over: Set<Digest>) 
   // has been dropped.
   claim if result is some(want) {
     not passed_over.has(want.digest)
-      and not @holds(name, want.digest)
-      and want.is_lost == @counts_as_arrived(name, want.digest)
+      and not @is_piece_in_hand_spec(name, want.digest)
+      and want.is_lost == @is_piece_on_record_spec(name, want.digest)
   }
 
   // **Nothing is missed.** There's an answer as long as the sheet needs anything that's on offer.
@@ -457,7 +460,7 @@ pub fn State.next_want(self, name: Name, start: Size, passed_over: Set<Digest>) 
   take_id = sheet.frames[position]
   for pass in sheet.passes {
     if @first_wanted(Exposure { shot: name, take_id, pass }, passed_over) is some((index, digest)) {
-      is_lost = @has_received(name, digest)
+      is_lost = @is_piece_on_record(name, digest)
       return Want { position, take_id, pass, index, digest, is_lost }
     }
   }
@@ -470,7 +473,7 @@ fn State.first_wanted(self, exposure: Exposure, passed_over: Set<Digest>) -> (Si
 
   picture = try @pictures.get(exposure)
   index = try picture.pieces.find_where(digest => {
-    not @has_piece(exposure.shot, digest) and not passed_over.has(digest)
+    not @is_piece_in_hand(exposure.shot, digest) and not passed_over.has(digest)
   })
 
   (index, picture.pieces[index])
@@ -479,20 +482,22 @@ fn State.first_wanted(self, exposure: Exposure, passed_over: Set<Digest>) -> (Si
 // Whether there's nothing to ask the stage for in this exposure.
 spec fn State.is_settled(self, exposure: Exposure, passed_over: Set<Digest>) -> Bool {
   picture = @pictures.row(exposure) else return true
-  every digest in picture.pieces { @holds(exposure.shot, digest) or passed_over.has(digest) }
+  every digest in picture.pieces {
+    @is_piece_in_hand_spec(exposure.shot, digest) or passed_over.has(digest)
+  }
 }
 
 // ## Publishing
 
-// Whether every piece of every pass of every frame has arrived, and none is lost.
+// Whether every piece of every pass of every frame is in hand.
 spec fn State.is_whole(self, name: Name, sheet: Sheet) -> Bool {
-  every take_id in sheet.frames { @has_passes(name, take_id, sheet.passes) }
+  every take_id in sheet.frames { @is_take_in_hand(name, take_id, sheet.passes) }
 }
 
-spec fn State.has_passes(self, name: Name, take_id: TakeId, passes: [Name]) -> Bool {
+spec fn State.is_take_in_hand(self, name: Name, take_id: TakeId, passes: [Name]) -> Bool {
   every pass in passes {
     @pictures.row(Exposure { shot: name, take_id, pass }) is some(picture)
-      and every digest in picture.pieces { @holds(name, digest) }
+      and every digest in picture.pieces { @is_piece_in_hand_spec(name, digest) }
   }
 }
 
@@ -524,17 +529,17 @@ fn State.find_gap(self, name: Name, sheet: Sheet, start: Size) -> Size? {
   claim (result is none) == @is_whole(name, sheet)
 
   sheet.find_frame(start, take_id => {
-    not sheet.passes.all(pass => @has_arrived(Exposure { shot: name, take_id, pass }))
+    not sheet.passes.all(pass => @is_picture_in_hand(Exposure { shot: name, take_id, pass }))
   })
 }
 
-fn State.has_arrived(self, exposure: Exposure) -> Bool {
+fn State.is_picture_in_hand(self, exposure: Exposure) -> Bool {
   picture = @pictures.get(exposure) else return false
-  picture.pieces.all(digest => @has_piece(exposure.shot, digest))
+  picture.pieces.all(digest => @is_piece_in_hand(exposure.shot, digest))
 }
 
-fn State.publication(self, name: Name, revision: Size) -> Frozen<Sheet>? {
-  claim identical(result, @fetchable(name, revision))
+fn State.fetchable(self, name: Name, revision: Size) -> Frozen<Sheet>? {
+  claim identical(result, @fetchable_spec(name, revision))
 
   if @is_retired(name, revision) { none } else { @publications.get((name, revision)) }
 }
@@ -552,12 +557,12 @@ pub fn State.sequences(self, name: Name, revision: Size) -> Sequences? {
   // **One moment.** It has the publication's sheet, and the pictures that were on offer with it.
   claim match result {
     some(found) => found.shot == name
-      and identical(some(found.sheet), @fetchable(name, revision))
+      and identical(some(found.sheet), @fetchable_spec(name, revision))
       and identical(found.pictures, @pictures)
-    none => @fetchable(name, revision) is none
+    none => @fetchable_spec(name, revision) is none
   }
 
-  Sequences { shot: name, sheet: try @publication(name, revision), pictures: copy @pictures }
+  Sequences { shot: name, sheet: try @fetchable(name, revision), pictures: copy @pictures }
 }
 
 pub data Frame { number: Size, take_id: TakeId, picture: Frozen<Picture> }
@@ -608,21 +613,23 @@ pub fn State.lacks(self, name: Name) -> List<Lack> {
     // A frame is skipped only if its take has already been looked at.
     invariant every shown in sheet.frames[..position] { seen.has(shown) }
     invariant if lacks.is_empty() {
-      every shown in seen { @has_passes(name, shown, sheet.passes) }
+      every shown in seen { @is_take_in_hand(name, shown, sheet.passes) }
     }
 
     if not seen.add(take_id) { continue }
     frame = u16(position)
     spec was_empty = lacks.is_empty()
     for at, pass in sheet.passes {
-      invariant if lacks.is_empty() { was_empty and @has_passes(name, take_id, sheet.passes[..at]) }
+      invariant if lacks.is_empty() {
+        was_empty and @is_take_in_hand(name, take_id, sheet.passes[..at])
+      }
 
       picture = @pictures.get(Exposure { shot: name, take_id, pass }) else {
         lacks.push(Lack { frame, pass: u8(at), progress: :unoffered })
         continue
       }
 
-      arrived = picture.pieces.count(digest => @has_piece(name, digest))
+      arrived = picture.pieces.count(digest => @is_piece_in_hand(name, digest))
       total = picture.pieces.size
       if arrived < total {
         lacks.push(Lack { frame, pass: u8(at), progress: :partial(u8(arrived), u8(total)) })

@@ -160,7 +160,7 @@ test "a prune goes by what's in use, whatever marks it finds" {
   state.received.put(("sc1", other), Received {})
   state.revise("sc1", 1, sheet_of("hold a/1 1"))
   expect state.prune("sc1", 1) == (0, 1)
-  expect state.has_piece("sc1", digest) and not state.has_received("sc1", other)
+  expect state.is_piece_in_hand("sc1", digest) and not state.is_piece_on_record("sc1", other)
 }
 
 test "however many pieces a shot has, each is in just one span, and none is crowded" {
@@ -183,5 +183,5 @@ test "a prune of more pieces than one span holds drops and counts them all" {
 
   expect state.prune("sc1", 1) == (0, 130_000)
   expect state.dropped_pieces("sc1", every_digest, Set(), none, 200_000).size == 130_000
-  expect state.has_piece("sc1", digest)
+  expect state.is_piece_in_hand("sc1", digest)
 }

@@ -302,7 +302,9 @@ fn send_piece(
   digest: Digest,
 ) {
   // **Its own shot.** Nothing is sent unless the piece has arrived for the shot that was named.
-  claim before listener.Connection.send(_, _) { State.has_received(_, shot, digest) returned true }
+  claim before listener.Connection.send(_, _) {
+    State.is_piece_on_record(_, shot, digest) returned true
+  }
 
   claim before arrivals.load(_, name, asked) { name == shot and asked == digest }
 
@@ -313,7 +315,7 @@ fn send_piece(
 
   claim if succeeds { listener.Connection.send.calls.size == 2 }
 
-  if not database.state().has_received(shot, digest) { fail Refusal.unknown }
+  if not database.state().is_piece_on_record(shot, digest) { fail Refusal.unknown }
   connection.reserve_memory(pieces.max_piece_size)
   bytes = arrivals.load(folder, shot, digest) else {
     Log.line("the file of piece {codec.hex(digest)} is damaged or missing")

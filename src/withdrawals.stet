@@ -5,7 +5,7 @@ part of state
 // Removes the offers of every pass of a take, and returns how many there were. Its pieces stay.
 pub fn State.withdraw(edit self, name: Name, take_id: TakeId) -> Size {
   spec is_found = (old self).first_offer(name, take_id) is not none
-  claim fails == (is_found and (old self).is_shown(name, take_id))
+  claim fails == (is_found and (old self).is_take_published_spec(name, take_id))
   claim if fails or not is_found { identical(self, old self) }
 
   // **All of it, and nothing else.**
@@ -21,7 +21,7 @@ pub fn State.withdraw(edit self, name: Name, take_id: TakeId) -> Size {
     == some(@shot(name).offered_pieces - old @shot(name).offered_pieces)
 
   if @first_offer(name, take_id) is none { return 0 }
-  if @has_published(name, take_id) { fail Refusal.published }
+  if @is_take_published(name, take_id) { fail Refusal.published }
 
   var passes: Size = 0, freed: Size = 0
   while @first_offer(name, take_id) is some((exposure, picture)) {
@@ -37,9 +37,9 @@ pub fn State.withdraw(edit self, name: Name, take_id: TakeId) -> Size {
 
 spec fn piece_count(picture: Frozen<Picture>) -> Int { picture.pieces.size }
 
-spec fn State.is_shown(self, name: Name, take_id: TakeId) -> Bool {
+spec fn State.is_take_published_spec(self, name: Name, take_id: TakeId) -> Bool {
   any revision: Size {
-    @fetchable(name, revision) is some(sheet) and sheet.frames.has(take_id)
+    @fetchable_spec(name, revision) is some(sheet) and sheet.frames.has(take_id)
   }
 }
 
@@ -73,13 +73,13 @@ fn State.first_offer(self, name: Name, take_id: TakeId) -> (Exposure, Frozen<Pic
 }
 
 // Whether a revision that can be fetched shows the take.
-fn State.has_published(self, name: Name, take_id: TakeId) -> Bool {
-  claim result == @is_shown(name, take_id)
+fn State.is_take_published(self, name: Name, take_id: TakeId) -> Bool {
+  claim result == @is_take_published_spec(name, take_id)
 
   for row in @publications.all().under(name) {
     invariant every revision: Size {
       _rest.rows_left().has((name, revision))
-        or not (@fetchable(name, revision) is some(sheet) and sheet.frames.has(take_id))
+        or not (@fetchable_spec(name, revision) is some(sheet) and sheet.frames.has(take_id))
     }
 
     if row.value().frames.has(take_id) and not @is_retired(name, row.key().1) { return true }
@@ -96,6 +96,6 @@ fn only_withdrawn_pictures_go(before: State, after: State) -> Bool {
     // The publications are searched just once for a take, however many passes it has.
     is_first = before.first_offer(name, take_id)?.0 == exposure
     after.first_offer(name, take_id) is none
-      and not (is_first and before.has_published(name, take_id))
+      and not (is_first and before.is_take_published(name, take_id))
   })
 }
