@@ -1,5 +1,5 @@
-// Carries out a prune. It takes effect in one small change. The marking before that and the
-// sweeping after it go in batches, so that any prune fits in the memory that's left when it's full.
+// Carries out a prune, in the steps that retention.stet describes. The marking and the sweeping go
+// in batches, so that any prune fits in the memory that's left when it's full.
 import cores
 import error
 import tasks

@@ -5,11 +5,12 @@
 //
 // A function whose name ends in `_spec` defines, for the claims, what the one without that ending
 // works out. They're kept apart so that one slip can't change both.
-part retention, withdrawals
+part history, marking, pins, planning, retention, sweeping, withdrawals
 
 import system
 import server/saved_state
 import server/store
+import ./key_order
 import ./names { Digest, Name, TakeId }
 import ./pieces
 import ./refusal { Refusal }
@@ -29,17 +30,11 @@ pub Exposure is Ordered
 pub data Picture { pieces: List<Digest> } where 1 <= pieces.size <= max_pieces_per_picture
 
 // A piece is lost from when its file is found missing or changed, until it's found sound again.
-// Meanwhile it's on record, but not in hand.
-//
-// A prune marks the pieces that it's about to drop with its own number. A mark means nothing until
-// the shot has had that many prunes, and from then on the piece counts as never having arrived.
+// Meanwhile it's on record, but not in hand. retention.stet explains `dropped_by`.
 pub data Received { is_lost: Bool = false, dropped_by: Size? = none }
 
-// A compositor's mark on a publication that has to be kept. Clearing it gives it the number of the
-// shot's next prune, and the publication stays at least until then.
-data Pin { cleared_for: Size? = none }
-
-// The counters are kept apart from the sheet, which is large and seldom changes.
+// The counters are kept apart from the sheet, which is large and seldom changes. retention.stet
+// explains the last two.
 pub data Shot {
   revision: Size = 0,   // the current revision, or 0 if there's no sheet yet
   published: Size = 0,  // the latest revision to be published, or 0
@@ -131,29 +126,6 @@ pub State is saved_state.Stored {
       proved require if before.is_valid() { after.keeps_pieces_of(before) }
     }
   }
-}
-
-fn pieces_are_kept(before: State, after: State) -> Bool {
-  after.received.all_changes(before.received, ((name, digest), _, later) => {
-    was_on_record = before.is_piece_on_record(name, digest)
-    row = later else return not was_on_record
-    not before.has_had_prune(name, row.dropped_by) and (was_on_record or not row.is_lost)
-  })
-}
-
-fn retiring_is_sound(before: State, after: State) -> Bool {
-  after.shots.all_changes(before.shots, (name, _, _) => {
-    (earlier, later) = (before.shot(name), after.shot(name))
-    (later.prunes == earlier.prunes and later.retired_below == earlier.retired_below)
-      or (later.prunes == earlier.prunes + 1 and later.retired_below == earlier.published)
-  })
-    and after.pins.all_changes(before.pins, ((name, revision), _, _) => {
-      if before.fetchable(name, revision) is none {
-        not after.publications.has((name, revision)) and not after.pins.has((name, revision))
-      } else {
-        not after.is_retired(name, revision)
-      }
-    })
 }
 
 fn published_follows_publications(before: State, after: State) -> Bool {
@@ -361,22 +333,6 @@ spec fn State.is_piece_in_hand_spec(self, name: Name, digest: Digest) -> Bool {
   @is_piece_on_record_spec(name, digest) and @received.row((name, digest))?.is_lost == false
 }
 
-pub fn State.is_piece_on_record(self, name: Name, digest: Digest) -> Bool {
-  claim result == @is_piece_on_record_spec(name, digest)
-
-  @record_of(name, digest) is not none
-}
-
-pub spec fn State.is_piece_on_record_spec(self, name: Name, digest: Digest) -> Bool {
-  row = @received.row((name, digest)) else return false
-  not (row.dropped_by is some(number) and number <= @shot(name).prunes)
-}
-
-fn State.record_of(self, name: Name, digest: Digest) -> Received? {
-  row = try @received.get((name, digest))
-  if @has_had_prune(name, row.dropped_by) { none } else { row }
-}
-
 // Returns the next of the pieces that have a row, for any shot.
 pub fn State.pieces_after(self, last: (Name, Digest)?, limit: Size) -> List<(Name, Digest)> {
   @received.all().after(last).limit(limit).keys()
@@ -536,12 +492,6 @@ fn State.find_gap(self, name: Name, sheet: Sheet, start: Size) -> Size? {
 fn State.is_picture_in_hand(self, exposure: Exposure) -> Bool {
   picture = @pictures.get(exposure) else return false
   picture.pieces.all(digest => @is_piece_in_hand(exposure.shot, digest))
-}
-
-fn State.fetchable(self, name: Name, revision: Size) -> Frozen<Sheet>? {
-  claim identical(result, @fetchable_spec(name, revision))
-
-  if @is_retired(name, revision) { none } else { @publications.get((name, revision)) }
 }
 
 // All that a FETCH reads. It can still be sent whole after its revision has been retired and its
