@@ -7,8 +7,6 @@ const pieces_per_span = 125_000
 // The digests whose first byte is at least `from`, and less than `to`.
 pub data Span { from: Int, to: Int }
 
-pub const every_digest: Span = Span { from: 0, to: 256 }
-
 fn Span.has(self, digest: Digest) -> Bool { @from <= digest[0] < @to }
 
 // How many publications a prune would retire, and the spans in which to go through the pieces.
@@ -16,7 +14,7 @@ pub data Plan { retired: Size, spans: List<Span> }
 
 pub fn State.plan_prune(self, name: Name, revision: Size) -> Plan {
   claim succeeds == (@sheets.row(name) is not none and revision == @shot(name).revision)
-  claim if succeeds { cover(result.spans, 256) }
+  claim if succeeds { cover_every_digest(result.spans) }
 
   if not @sheets.has(name) { fail Refusal.unknown }
   if revision != @shot(name).revision { fail Refusal.stale }
@@ -25,11 +23,15 @@ pub fn State.plan_prune(self, name: Name, revision: Size) -> Plan {
 
 // Digests are spread evenly, so a span's share of the pieces goes by its width.
 fn spans_for(piece_count: Size) -> List<Span> {
-  claim cover(result, 256)
+  claim cover_every_digest(result)
 
   width = max(256 * pieces_per_span / max(piece_count, 1), 1)
   var spans = List<Span>(), from = 0
   while from < 256 {
+    invariant every digest: Digest {
+      digest[0] >= from or any span in spans { span.has(digest) }
+    }
+
     spans.push(Span { from, to: from + width })
     from += width
   }
@@ -37,10 +39,9 @@ fn spans_for(piece_count: Size) -> List<Span> {
   spans
 }
 
-// Whether each first byte below `end` is in one of the spans.
-spec fn cover(spans: [Span], end: Int) -> Bool {
+spec fn cover_every_digest(spans: [Span]) -> Bool {
   every digest: Digest {
-    digest[0] >= end or any span in spans { span.has(digest) }
+    any span in spans { span.has(digest) }
   }
 }
 

@@ -48,7 +48,8 @@ pub fn rehearse(folder: pieces.Folder, shot: Name, revision: Size) -> Report {
 fn bytes_to_remove(folder: pieces.Folder, shot: Name, span: Span, unused: Set<Digest>) -> Int {
   var last: Digest? = none, bytes = 0
   loop {
-    batch = database.state().dropped_pieces(shot, span, unused, last, rows_per_batch)
+    batch =
+      database.state().pieces_to_sweep_after_dropping(shot, span, unused, last, rows_per_batch)
     if batch.is_empty() { return bytes }
     last = batch.last()
     for digest in read_unshared(shot, batch) {
@@ -104,7 +105,7 @@ fn sweep(folder: pieces.Folder, shot: Name) -> Int {
 
   var last: Digest? = none, bytes = 0, is_clean = true
   loop {
-    batch = database.state().dropped_pieces(shot, state.every_digest, Set(), last, rows_per_batch)
+    batch = database.state().dropped_pieces(shot, last, rows_per_batch)
     if batch.is_empty() { break }
     last = batch.last()
     stuck = arrivals.with_files_to_itself(() => remove_unclaimed(folder, batch, edit bytes))

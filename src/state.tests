@@ -182,6 +182,6 @@ test "a prune of more pieces than one span holds drops and counts them all" {
   }
 
   expect state.prune("sc1", 1) == (0, 130_000)
-  expect state.dropped_pieces("sc1", every_digest, Set(), none, 200_000).size == 130_000
+  expect state.dropped_pieces("sc1", none, 200_000).size == 130_000
   expect state.is_piece_in_hand("sc1", digest)
 }

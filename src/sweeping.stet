@@ -45,9 +45,13 @@ spec fn State.has_only_forgotten(self, earlier: State, name: Name) -> Bool {
     }
 }
 
-// Returns the span's next pieces after `last` that are yet to be swept, as if those in `unused` had
-// been dropped too.
-pub fn State.dropped_pieces(
+// Returns the next pieces after `last` that have been dropped, and are yet to be swept.
+pub fn State.dropped_pieces(self, name: Name, last: Digest?, limit: Size) -> List<Digest> {
+  @pieces_where(name, last, limit, (_, row) => @has_had_prune(name, row.dropped_by))
+}
+
+// For a dry run, returns what `dropped_pieces` would of this span, after a prune of `unused`.
+pub fn State.pieces_to_sweep_after_dropping(
   self,
   name: Name,
   span: Span,
@@ -55,12 +59,23 @@ pub fn State.dropped_pieces(
   last: Digest?,
   limit: Size,
 ) -> List<Digest> {
+  @pieces_where(name, last, limit, (digest, row) => {
+    span.has(digest) and (@has_had_prune(name, row.dropped_by) or unused.has(digest))
+  })
+}
+
+fn State.pieces_where(
+  self,
+  name: Name,
+  last: Digest?,
+  limit: Size,
+  test: pure fn(Digest, Received) -> Bool,
+) -> List<Digest> {
   var found = List<Digest>()
   for row in @received.all().under(name).after(last.map(digest => (name, digest))) {
     if found.size == limit { break }
     (_, digest) = row.key()
-    if not span.has(digest) { continue }
-    if @has_had_prune(name, row.value().dropped_by) or unused.has(digest) { found.push(digest) }
+    if test(digest, row.value()) { found.push(digest) }
   }
 
   found
