@@ -5,14 +5,12 @@ import server/listener
 import server/rules
 import server/saved_state
 import server/slots
+import ./batches
 import ./memory
 import ./names { Digest, Name }
 import ./pieces
 import ./refusal { Refusal }
 import ./state { State, database }
-
-// This keeps the search for missing files within what memory is left when it's full.
-const pieces_per_batch = 1_000
 
 // Any number of tasks can be using pieces' files, each with one share of this lock, unless a prune
 // has taken every share.
@@ -21,29 +19,31 @@ const all_shares = 1 << 40
 
 // Records which pieces have no file. Call this before serving anyone, since it doesn't take turns.
 pub fn find_missing(folder: pieces.Folder) {
-  var last: (Name, Digest)? = none, count = 0
-  loop {
-    batch = database.state().pieces_after(last, pieces_per_batch)
-    if batch.is_empty() { break }
-    last = batch.last()
-
-    var missing = List<(Name, Digest)>()
-    for (shot, digest) in batch {
-      invariant every key in missing { pieces.Folder.is_missing(digest: key.1) returned true }
-
-      is_missing = folder.is_missing(digest) catch e {
-        Log.line("can't use a piece's file: {e}")
-        continue
-      }
-
-      if is_missing { missing.push((shot, digest)) }
-    }
-
-    if not missing.is_empty() { record_losses(missing) }
-    count += missing.size
-  }
+  var count = 0
+  batches.for_each<(Name, Digest)>(
+    (last, limit) => database.state().pieces_after(last, limit),
+    batch => count += find_missing_among(folder, batch),
+  )
 
   if count > 0 { Log.line("pieces whose files are missing: {count}") }
+}
+
+// Returns how many of these pieces have no file, once that's been recorded.
+fn find_missing_among(folder: pieces.Folder, batch: [(Name, Digest)]) -> Size {
+  var missing = List<(Name, Digest)>()
+  for (shot, digest) in batch {
+    invariant every key in missing { pieces.Folder.is_missing(digest: key.1) returned true }
+
+    is_missing = folder.is_missing(digest) catch e {
+      Log.line("can't use a piece's file: {e}")
+      continue
+    }
+
+    if is_missing { missing.push((shot, digest)) }
+  }
+
+  if not missing.is_empty() { record_losses(missing) }
+  missing.size
 }
 
 // Saves a piece that the stage has sent. Returns false if the bytes don't match the digest.

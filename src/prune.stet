@@ -8,11 +8,10 @@ import server/rules
 import server/saved_state
 import server/slots
 import ./arrivals
+import ./batches
 import ./names { Digest, Name }
 import ./pieces
 import ./state { Span, State, database }
-
-const rows_per_batch = 1_000
 
 pub data Report { retired: Size, dropped: Size, bytes: Int }
 
@@ -46,17 +45,19 @@ pub fn rehearse(folder: pieces.Folder, shot: Name, revision: Size) -> Report {
 }
 
 fn bytes_to_remove(folder: pieces.Folder, shot: Name, span: Span, unused: Set<Digest>) -> Int {
-  var last: Digest? = none, bytes = 0
-  loop {
-    batch =
-      database.state().pieces_to_sweep_after_dropping(shot, span, unused, last, rows_per_batch)
-    if batch.is_empty() { return bytes }
-    last = batch.last()
-    for digest in read_unshared(shot, batch) {
-      give_way()
-      bytes += folder.size_of(digest)
-    }
-  }
+  var bytes = 0
+  batches.for_each<Digest>(
+    (last, limit) => database.state()
+      .pieces_to_sweep_after_dropping(shot, span, unused, last, limit),
+    batch => {
+      for digest in read_unshared(shot, batch) {
+        give_way()
+        bytes += folder.size_of(digest)
+      }
+    },
+  )
+
+  bytes
 }
 
 fn read_unshared(shot: Name, digests: [Digest]) -> Set<Digest> {
@@ -68,13 +69,10 @@ fn read_unshared(shot: Name, digests: [Digest]) -> Set<Digest> {
 fn mark_ahead(shot: Name, revision: Size) {
   for span in read_plan(shot, revision).spans {
     unused = read_unused(shot, span)
-    var last: Digest? = none
-    loop {
-      batch = database.state().mismarked(shot, span, unused, last, rows_per_batch)
-      if batch.is_empty() { break }
-      last = batch.last()
-      change(draft => draft.mark(shot, unused, batch))
-    }
+    batches.for_each<Digest>(
+      (last, limit) => database.state().mismarked(shot, span, unused, last, limit),
+      batch => change(draft => draft.mark(shot, unused, batch)),
+    )
   }
 }
 
@@ -97,25 +95,24 @@ pub fn finish_all(folder: pieces.Folder) {
 
 // Returns the total size of the files that it removed.
 fn sweep(folder: pieces.Folder, shot: Name) -> Int {
-  loop {
-    revisions = database.state().retired_revisions(shot, rows_per_batch)
-    if revisions.is_empty() { break }
-    change(draft => draft.forget_retired(shot, revisions))
-  }
+  batches.for_each<Size>(
+    (last, limit) => database.state().retired_revisions(shot, last, limit),
+    revisions => change(draft => draft.forget_retired(shot, revisions)),
+  )
 
-  var last: Digest? = none, bytes = 0, is_clean = true
-  loop {
-    batch = database.state().dropped_pieces(shot, last, rows_per_batch)
-    if batch.is_empty() { break }
-    last = batch.last()
-    stuck = arrivals.with_files_to_itself(() => remove_unclaimed(folder, batch, edit bytes))
-    if not stuck.is_empty() { is_clean = false }
+  var bytes = 0, is_clean = true
+  batches.for_each<Digest>(
+    (last, limit) => database.state().dropped_pieces(shot, last, limit),
+    batch => {
+      stuck = arrivals.with_files_to_itself(() => remove_unclaimed(folder, batch, edit bytes))
+      if not stuck.is_empty() { is_clean = false }
 
-    // A row is all that says that a file has to go, so it stays until the file is gone for good.
-    folder.sync()
-    swept = batch.filter(digest => not stuck.has(digest))
-    change(draft => draft.forget_dropped(shot, swept))
-  }
+      // A row is all that says that a file has to go, so it stays until the file is gone for good.
+      folder.sync()
+      swept = batch.filter(digest => not stuck.has(digest))
+      change(draft => draft.forget_dropped(shot, swept))
+    },
+  )
 
   if not is_clean {
     fail error.new(500, "some dropped pieces' files couldn't be removed")

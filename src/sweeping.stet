@@ -10,10 +10,10 @@ pub fn State.pruned_shots(self) -> List<Name> {
   names
 }
 
-// Returns some of the shot's retired revisions whose sheets still take up memory.
-pub fn State.retired_revisions(self, name: Name, limit: Size) -> List<Size> {
+// Returns the next retired revisions after `last` whose sheets still take up memory.
+pub fn State.retired_revisions(self, name: Name, last: Size?, limit: Size) -> List<Size> {
   var revisions = List<Size>()
-  for row in @publications.all().under(name) {
+  for row in @publications.all().under(name).after(last.map(revision => (name, revision))) {
     if revisions.size == limit { break }
     (_, revision) = row.key()
     if @is_retired(name, revision) { revisions.push(revision) }
