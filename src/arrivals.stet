@@ -2,14 +2,13 @@
 import codec
 import sha256
 import server/listener
-import server/rules
 import server/saved_state
 import server/slots
 import ./batches
-import ./memory
 import ./names { Digest, Name }
 import ./pieces
 import ./refusal { Refusal }
+import ./saving
 import ./state { State, database }
 
 // Any number of tasks can be using pieces' files, each with one share of this lock, unless a prune
@@ -134,31 +133,24 @@ fn record(shot: Name, saved: pieces.Saved) {
     saved_state.Database.change returned _ and State.keep_piece returned _
   }
 
-  memory.check_room_to_save()
-  database.change(rules.no_caller(), (draft, _) => draft.keep_piece(shot, saved))
+  saving.change(:piece, draft => draft.keep_piece(shot, saved))
 }
 
 fn record_return(shot: Name, saved: pieces.Saved) {
   claim before State.bring_back(_, name, kept) { name == shot and kept.digest == saved.digest }
 
-  memory.check_room_to_save()
-  database.change(rules.no_caller(), (draft, _) => draft.bring_back(shot, saved))
+  saving.change(:piece, draft => draft.bring_back(shot, saved))
 }
 
-// Losses are saved even when memory is full, so that they're known once there's more. Each adds 3
-// bytes to a row, which is too little to use up what `memory` keeps spare.
 fn record_losses(lost: [(Name, Digest)]) {
   claim if succeeds {
     (saved_state.Database.change returned _ and State.lose_pieces returned _)
-      or memory.is_full returned true
+      or saving.is_memory_full returned true
   }
 
-  database.change(rules.no_caller(), (draft, tx) => {
-    tx.allow_when_full()
-    draft.lose_pieces(lost)
-  }) catch e {
+  saving.change(:loss, draft => draft.lose_pieces(lost)) catch e {
     // Going on is safe only while nothing can be published.
-    if not memory.is_full() { fail e }
+    if not saving.is_memory_full() { fail e }
     Log.line("can't record that a piece is lost: {e}")
   }
 }

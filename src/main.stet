@@ -15,6 +15,7 @@ import ./pieces
 import ./protocol
 import ./prune
 import ./roles
+import ./saving
 import ./state { database }
 import ./talk
 
@@ -51,7 +52,8 @@ claim never uses store.Table.update
 
 // **Room to read.** Nothing goes until it's pruned, so no sheet, offer or piece may take the memory
 // that a `GET` needs, and a withdrawal is refused with them. A loss, a pin and a prune have to be
-// saved regardless, and are let off.
+// saved regardless, and are let off. This goes by what led to each write, and not by the table in
+// saving.stet, so that it checks that table.
 claim before saved_state.Database.change(_, _, _) inside talk.receive_sheet,
     talk.receive_offer,
     talk.receive_withdrawal,
@@ -62,11 +64,18 @@ claim before saved_state.Database.change(_, _, _) inside talk.receive_sheet,
     talk.serve_request,
     prune.finish_all {
   (last config.has_memory_for_growth(spare) returned true and spare >= 2 * pieces.max_piece_size)
+    // A loss, which is found by a GET or as the server starts.
     or last pieces.Folder.load returned none
     or pieces.Folder.is_missing called
+    // A pin or a prune that a client has asked for.
     or last protocol.parse_request returned some(:pin(_, _, _) | :prune(_, _, _))
+    // The rest of a prune that was cut short. No request asks for that, so it's known by the call
+    // with which `finish_all` begins, and which nothing else makes.
     or state.State.pruned_shots called
 }
+
+claim never uses state.State.pruned_shots except [prune.finish_all]
+claim never uses saved_state.Database.change except [saving.change]
 
 // Nothing gets round the checks of `save` and `load`, and only `remove` removes a piece's file.
 claim never uses files except [

@@ -4,13 +4,13 @@ import cores
 import error
 import tasks
 import server/listener
-import server/rules
 import server/saved_state
 import server/slots
 import ./arrivals
 import ./batches
 import ./names { Digest, Name }
 import ./pieces
+import ./saving
 import ./state { Span, State, database }
 
 pub data Report { retired: Size, dropped: Size, bytes: Int }
@@ -21,7 +21,7 @@ pub fn run(folder: pieces.Folder, shot: Name, revision: Size) -> Report {
 
   one_at_a_time(() => {
     mark_ahead(shot, revision)
-    (retired, dropped) = change(draft => draft.prune(shot, revision))
+    (retired, dropped) = saving.change(:prune, draft => draft.prune(shot, revision))
     Report { retired, dropped, bytes: sweep(folder, shot) }
   })
 }
@@ -71,7 +71,7 @@ fn mark_ahead(shot: Name, revision: Size) {
     unused = read_unused(shot, span)
     batches.for_each<Digest>(
       (last, limit) => database.state().mismarked(shot, span, unused, last, limit),
-      batch => change(draft => draft.mark(shot, unused, batch)),
+      batch => saving.change(:prune, draft => draft.mark(shot, unused, batch)),
     )
   }
 }
@@ -97,7 +97,7 @@ pub fn finish_all(folder: pieces.Folder) {
 fn sweep(folder: pieces.Folder, shot: Name) -> Int {
   batches.for_each<Size>(
     (last, limit) => database.state().retired_revisions(shot, last, limit),
-    revisions => change(draft => draft.forget_retired(shot, revisions)),
+    revisions => saving.change(:prune, draft => draft.forget_retired(shot, revisions)),
   )
 
   var bytes = 0, is_clean = true
@@ -110,7 +110,7 @@ fn sweep(folder: pieces.Folder, shot: Name) -> Int {
       // A row is all that says that a file has to go, so it stays until the file is gone for good.
       folder.sync()
       swept = batch.filter(digest => not stuck.has(digest))
-      change(draft => draft.forget_dropped(shot, swept))
+      saving.change(:prune, draft => draft.forget_dropped(shot, swept))
     },
   )
 
@@ -132,7 +132,7 @@ fn remove_unclaimed(folder: pieces.Folder, dropped: [Digest], edit bytes: Int) -
   }
 
   // Asking in a change puts this after any arrival that's been written but not yet confirmed.
-  unclaimed = change(draft => draft.unclaimed(dropped, none))
+  unclaimed = saving.change(:prune, draft => draft.unclaimed(dropped, none))
   var stuck = Set<Digest>()
   for digest in unclaimed {
     give_way()
@@ -152,13 +152,4 @@ fn give_way() {
 
 fn one_at_a_time<R, E>(work: fn() -> R fails E) -> R fails E | listener.EndReason {
   slots.run_when_free("prune", () => 1, forever, work) else fail listener.EndReason.aborted
-}
-
-inline fn change<R: Copy + Owned, E: Copy + Owned>(
-  make_edit: pure fn(edit State) -> R fails E,
-) -> R {
-  database.change(rules.no_caller(), (draft, tx) => {
-    tx.allow_when_full()
-    make_edit(edit draft)
-  })
 }

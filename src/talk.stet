@@ -7,10 +7,8 @@ import net
 import sha256
 import server/config
 import server/listener
-import server/rules
 import server/saved_state
 import ./arrivals
-import ./memory
 import ./names { Digest, Name, TakeId }
 import ./pieces
 import ./protocol
@@ -18,6 +16,7 @@ import ./prune
 import ./pull
 import ./refusal { Refusal }
 import ./roles { Role }
+import ./saving
 import ./sheets { Sheet }
 import ./state { Exposure, Frame, Picture, Sequences, State, database }
 
@@ -146,8 +145,7 @@ fn receive_sheet(edit connection: listener.Connection, shot: Name, revision: Siz
 
   // Every `replace` visits every frame, so a long sheet is expanded off the main thread.
   sheet = cores.compute(() => Frozen.of(sheets.parse(text))) else fail listener.EndReason.aborted
-  memory.check_room_to_save()
-  database.change(rules.no_caller(), (draft, _) => draft.revise(shot, revision, sheet))
+  saving.change(:sheet, draft => draft.revise(shot, revision, sheet))
   connection.send("OK {sheet.frames.size}\n")
 }
 
@@ -158,8 +156,7 @@ fn receive_offer(edit connection: listener.Connection, exposure: Exposure, pictu
     saved_state.Database.change returned _ and State.offer returned _
   }
 
-  memory.check_room_to_save()
-  database.change(rules.no_caller(), (draft, _) => draft.offer(exposure, picture))
+  saving.change(:offer, draft => draft.offer(exposure, picture))
   connection.send("OK\n")
 }
 
@@ -178,12 +175,10 @@ fn receive_withdrawal(edit connection: listener.Connection, shot: Name, take_id:
     saved_state.Database.change returned _ and State.withdraw returned _
   }
 
-  memory.check_room_to_save()
-  passes = database.change(rules.no_caller(), (draft, _) => draft.withdraw(shot, take_id))
+  passes = saving.change(:withdrawal, draft => draft.withdraw(shot, take_id))
   connection.send("OK {passes}\n")
 }
 
-// A pin is saved even when memory is full, since that's when a prune is likeliest to follow.
 fn receive_pin(edit connection: listener.Connection, shot: Name, revision: Size, is_pinned: Bool) {
   claim before State.set_pin(_, name, number, mark) {
     name == shot and number == revision and mark == is_pinned
@@ -193,11 +188,7 @@ fn receive_pin(edit connection: listener.Connection, shot: Name, revision: Size,
     saved_state.Database.change returned _ and State.set_pin returned _
   }
 
-  database.change(rules.no_caller(), (draft, tx) => {
-    tx.allow_when_full()
-    draft.set_pin(shot, revision, is_pinned)
-  })
-
+  saving.change(:pin, draft => draft.set_pin(shot, revision, is_pinned))
   connection.send("OK\n")
 }
 
