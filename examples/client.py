@@ -30,20 +30,31 @@ MAX_PIECES = 64
 MAX_TAKE = 1 << 56
 
 
-class Refused(Exception):
+class Failure(Exception):
+    """Ends the command with this message, unless it's caught. The kinds that a command handles have classes below."""
+
+
+class Conflict(Failure):
     pass
 
 
-class Damaged(Refused):
+class Damaged(Failure):
     pass
 
 
-class Unknown(Refused):
+class Full(Failure):
     pass
+
+
+class Unknown(Failure):
+    pass
+
+
+REFUSALS = {"conflict": Conflict, "damaged": Damaged, "full": Full, "unknown": Unknown}
 
 
 class BadFile(Exception):
-    pass
+    """Says why one of the stage's files can't be offered or sent. The others still can."""
 
 
 class Connection:
@@ -57,7 +68,7 @@ class Connection:
     def read_line(self):
         line = self.input.readline()
         if not line.endswith(b"\n"):
-            raise Refused("the server closed the connection")
+            raise Failure("the server closed the connection")
         return line
 
     def read(self):
@@ -68,7 +79,7 @@ class Connection:
         """Like `read`, for a line that may be a refusal. One in a listing may just be a pass called ERR."""
         words = self.read()
         if words[0] == "ERR":
-            raise {"damaged": Damaged, "unknown": Unknown}.get(words[1], Refused)(" ".join(words))
+            raise REFUSALS.get(words[1], Failure)(" ".join(words))
         return words
 
     def ask(self, request, body=b""):
@@ -91,8 +102,13 @@ def is_number(word):
 
 def parse_revision(word):
     if not is_number(word):
-        raise Refused(f"{word!r} isn't a revision's number")
+        raise Failure(f"{word!r} isn't a revision's number")
     return int(word)
+
+
+def take_name(pose, number):
+    """Writes a take as the server does. A sheet's number can have more leading zeros than `int` will read."""
+    return f"{pose}/{number.lstrip('0') or 0}"
 
 
 def sheet(connection, shot, revision, file):
@@ -123,7 +139,7 @@ def exposure_of(file):
             raise BadFile(f"{name!r} isn't 1 to 64 ASCII letters, digits, _ or -")
     if not is_number(number) or int(number) > MAX_TAKE:
         raise BadFile(f"{number!r} isn't a take's number")
-    return f"{pose}/{int(number)}", lighting
+    return take_name(pose, number), lighting
 
 
 def is_hidden(path):
@@ -147,7 +163,7 @@ def find_files(folder, leave_out):
     try:
         poses = sorted(os.listdir(folder))
     except OSError as failure:
-        raise Refused(f"{folder}: {failure.strerror}")
+        raise Failure(f"{folder}: {failure.strerror}")
     for pose in [Path(folder, name) for name in poses]:
         for take in list_folder(pose, leave_out) or []:
             files = list_folder(take, leave_out)
@@ -168,7 +184,7 @@ def find_pictures(folder, leave_out):
             continue
         files = takes.setdefault(take, {})
         if lighting in files:
-            raise Refused(f"{files[lighting]} and {file} are both {take} {lighting}")
+            raise Failure(f"{files[lighting]} and {file} are both {take} {lighting}")
         files[lighting] = file
     return takes
 
@@ -205,12 +221,12 @@ def offer_take(connection, shot, take, files, pictures, leave_out):
     for lighting, digests in pictures.items():
         try:
             connection.ask(f"OFFER {shot} {take} {lighting} {' '.join(digests)}")
-        except Refused as refusal:
-            if str(refusal) == "ERR conflict":
-                return {lighting}  # Another upload has offered it meanwhile.
-            if str(refusal) != "ERR full":
-                raise Refused(f"{files[lighting]}: {refusal}")  # The others close the connection.
+        except Conflict:
+            return {lighting}  # Another upload has offered it meanwhile.
+        except Full as refusal:
             leave_out(files[lighting], refusal)
+        except Failure as failure:  # The connection has been closed.
+            raise Failure(f"{files[lighting]}: {failure}")
     return set()
 
 
@@ -299,7 +315,7 @@ def unpin(connection, shot, revision):
 
 def prune(connection, shot, revision, mode=None):
     if mode not in [None, "dry"]:
-        raise Refused(f"prune can end with 'dry', but not with {mode!r}")
+        raise Failure(f"prune can end with 'dry', but not with {mode!r}")
     _, retired, dropped, size = connection.ask(f"PRUNE {shot} {parse_revision(revision)}{' DRY' if mode else ''}")
     if mode:
         print(f"would retire {retired} revisions, drop {dropped} pieces and free {size} bytes")
@@ -335,24 +351,21 @@ def wait_until_published(connection, shot):
 
 
 def retired_meanwhile(target):
-    return Refused(f"{target} wasn't saved, since that revision was retired meanwhile")
+    return Failure(f"{target} wasn't saved, since that revision was retired meanwhile")
 
 
 def read_shown(connection, shot):
     """Returns each take and pass that the current sheet shows. The server has checked its cues."""
-    def take_of(word):
-        pose, number = word.split("/")
-        return f"{pose}/{number.lstrip('0') or 0}"
-
     _, lines = read_sheet(connection, shot)
     (_, *passes), *cues = filter(None, (line.decode().partition("#")[0].split() for line in lines))
     takes = set()
     for cue, *words in cues:
+        # A `repeat` only copies frames that are there, so it shows no other take.
         if cue == "hold":
-            takes.add(take_of(words[0]))
+            takes.add(take_name(*words[0].split("/")))
         elif cue == "replace":
-            takes.remove(take_of(words[0]))
-            takes.add(take_of(words[1]))
+            takes.remove(take_name(*words[0].split("/")))
+            takes.add(take_name(*words[1].split("/")))
     return set(product(takes, passes))
 
 
@@ -374,7 +387,7 @@ def fetch(connection, shot, folder, extension, asked_for=None):
     revision = wait_until_published(connection, shot) if asked_for is None else str(parse_revision(asked_for))
     target = Path(folder, f"{shot}-r{revision}")
     if target.exists():
-        raise Refused(f"{target} is already there")
+        raise Failure(f"{target} is already there")
     try:
         _, count, *passes = connection.ask(f"FETCH {shot} {revision}")
     except Unknown as refusal:
@@ -405,7 +418,7 @@ def fetch(connection, shot, folder, extension, asked_for=None):
             raise retired_meanwhile(target)
         if damaged:
             advise(connection, shot, damaged)
-            raise Refused(f"{target} wasn't saved")
+            raise Failure(f"{target} wasn't saved")
         draft.rename(target)
     print(f"{target}: {count} frames of {' '.join(passes)}, from {len(saved)} pictures")
 
@@ -431,7 +444,7 @@ def main():
         sys.exit(__doc__)
     try:
         sys.exit(command(Connection(os.environ["SERVER"], os.environ["TOKEN"]), *arguments))
-    except (Refused, OSError, ValueError) as failure:
+    except (Failure, OSError, ValueError) as failure:
         sys.exit(f"client.py: {failure}")
 
 

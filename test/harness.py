@@ -6,7 +6,7 @@ from contextlib import contextmanager
 from pathlib import Path
 
 sys.path.insert(0, str(Path(__file__).resolve().parent.parent / "examples"))
-from client import PIECE_SIZE, Connection, Refused, digest_of, get_piece
+from client import PIECE_SIZE, Connection, Failure, digest_of, get_piece
 
 SERVER = f"127.0.0.1:{os.environ['PORT']}"
 TOKENS = ",".join(f"{role}:{role}-secret-token" for role in ["animator", "stage", "compositor"])
@@ -53,7 +53,7 @@ def refused(reply):
     """Fails unless the block is ended by this refusal."""
     try:
         yield
-    except Refused as refusal:
+    except Failure as refusal:
         assert str(refusal) == reply, refusal
     else:
         raise AssertionError(f"expected {reply}, but nothing was refused")
