@@ -23,11 +23,14 @@ import sys
 import tempfile
 from itertools import islice, product
 from pathlib import Path
-from stat import S_ISDIR, S_ISREG
+from stat import S_ISREG
 
 PIECE_SIZE = 8 << 20
 MAX_PIECES = 64
 MAX_TAKE = 1 << 56
+
+# The levels of the stage's folder.
+POSE, TAKE, PICTURE = range(3)
 
 
 class Failure(Exception):
@@ -142,51 +145,47 @@ def exposure_of(file):
     return take_name(pose, number), lighting
 
 
-def is_hidden(path):
-    return path.name.startswith(".")
+def is_passed_over(entry, level):
+    """Whether to say nothing of an entry that isn't a pose's or take's folder."""
+    if entry.name.startswith("."):
+        return True
+
+    # A file that's in no pose's folder can't be a picture. A broken link there might have been a folder of them.
+    is_outside_poses = level == POSE or (level == TAKE and entry.parent.name.startswith("."))
+    return is_outside_poses and os.path.exists(entry)
 
 
-def list_folder(path, leave_out):
-    """Returns what's in a pose's or take's folder, or None if it's a file."""
+def why_not_a_folder(entry):
     try:
-        return sorted(path.iterdir()) if S_ISDIR(path.stat().st_mode) else None
+        entry.stat()
     except OSError as failure:
-        is_folder = os.path.isdir(path)
-        if is_folder or not is_hidden(path):
-            problem = "it's a broken link" if os.path.islink(path) and not is_folder else "it can't be listed"
-            leave_out(path, f"{problem} ({failure.strerror})")
-        return []
+        problem = "it's a broken link" if os.path.islink(entry) else "it can't be listed"
+        return f"{problem} ({failure.strerror})"
+    return "it isn't in a take's folder"
 
 
-def find_files(folder, leave_out):
-    """Yields the files in the takes' folders. `glob` would hide the folders that it can't read."""
+def walk(entries, level):
+    """Yields each file of each take with None, and each other entry to name with its problem.
+
+    `glob` would hide the folders that it can't read."""
+    for entry in entries:
+        if level != PICTURE and os.path.isdir(entry):
+            try:
+                inside = sorted(entry.iterdir())
+            except OSError as failure:
+                yield entry, f"it can't be listed ({failure.strerror})"
+            else:
+                yield from walk(inside, level + 1)
+        elif not is_passed_over(entry, level):
+            yield entry, None if level == PICTURE else why_not_a_folder(entry)
+
+
+def find_files(folder):
     try:
-        poses = sorted(os.listdir(folder))
+        names = sorted(os.listdir(folder))
     except OSError as failure:
         raise Failure(f"{folder}: {failure.strerror}")
-    for pose in [Path(folder, name) for name in poses]:
-        for take in list_folder(pose, leave_out) or []:
-            files = list_folder(take, leave_out)
-            if files is not None:
-                yield from (file for file in files if not is_hidden(file))
-            elif not is_hidden(pose) and not is_hidden(take):
-                leave_out(take, "it isn't in a take's folder")
-
-
-def find_pictures(folder, leave_out):
-    """Returns each take's files, by pass. A wrong offer could be published, so this doesn't choose between two."""
-    takes = {}
-    for file in find_files(folder, leave_out):
-        try:
-            take, lighting = exposure_of(file)
-        except BadFile as problem:
-            leave_out(file, problem)
-            continue
-        files = takes.setdefault(take, {})
-        if lighting in files:
-            raise Failure(f"{files[lighting]} and {file} are both {take} {lighting}")
-        files[lighting] = file
-    return takes
+    return walk([Path(folder, name) for name in names], POSE)
 
 
 def read_pieces(file, start=0):
@@ -210,75 +209,108 @@ def read_digests(file):
     return digests
 
 
-def offer_take(connection, shot, take, files, pictures, leave_out):
-    """Offers nothing if a pass conflicts, and returns those that do. `pictures` has each good file's digests."""
-    offered = {lighting: connection.ask(f"OFFERED {shot} {take} {lighting}")[1:] for lighting in files}
+class Upload:
+    """One upload of a shot. It carries on past the files that it has to leave out, and names each of them once."""
 
-    # A bad file conflicts with any offer, since it may be a new picture that's still being written.
-    conflicts = {lighting for lighting, digests in offered.items() if digests and digests != pictures.get(lighting)}
-    if conflicts:
-        return conflicts
-    for lighting, digests in pictures.items():
-        try:
-            connection.ask(f"OFFER {shot} {take} {lighting} {' '.join(digests)}")
-        except Conflict:
-            return {lighting}  # Another upload has offered it meanwhile.
-        except Full as refusal:
-            leave_out(files[lighting], refusal)
-        except Failure as failure:  # The connection has been closed.
-            raise Failure(f"{files[lighting]}: {failure}")
-    return set()
+    def __init__(self, connection, shot):
+        self.connection, self.shot = connection, shot
+        self.left_out = set()
+        self.places = {}  # Where each piece is, by digest. The server may ask for it under another picture's name.
+        self.sent = 0
 
+    def leave_out(self, file, reason):
+        if file not in self.left_out:
+            complain(f"{file}: {reason}")
+        self.left_out.add(file)
 
-def offer_pictures(connection, shot, folder, leave_out):
-    """Returns where each piece is, by digest, since the server may ask for it under another picture's name."""
-    places = {}
-    for take, files in find_pictures(folder, leave_out).items():
+    def find_takes(self, folder):
+        """Returns each take's files, by pass. A wrong offer could be published, so this doesn't choose between two."""
+        takes = {}
+        for file, problem in find_files(folder):
+            if problem:
+                self.leave_out(file, problem)
+                continue
+            try:
+                take, lighting = exposure_of(file)
+            except BadFile as bad_name:
+                self.leave_out(file, bad_name)
+                continue
+            files = takes.setdefault(take, {})
+            if lighting in files:
+                raise Failure(f"{files[lighting]} and {file} are both {take} {lighting}")
+            files[lighting] = file
+        return takes
+
+    def read_pictures(self, files):
+        """Returns each good file's digests, by pass."""
         pictures = {}
         for lighting, file in files.items():
             try:
                 pictures[lighting] = read_digests(file)
-                places.update({digest: (file, at) for at, digest in enumerate(pictures[lighting])})
+                self.places.update({digest: (file, at) for at, digest in enumerate(pictures[lighting])})
             except BadFile as problem:
-                leave_out(file, problem)
-        if conflicts := offer_take(connection, shot, take, files, pictures, leave_out):
+                self.leave_out(file, problem)
+        return pictures
+
+    def find_conflicts(self, take, files, pictures):
+        """A bad file conflicts with any offer, since it may be a new picture that's still being written."""
+        offered = {lighting: self.connection.ask(f"OFFERED {self.shot} {take} {lighting}")[1:] for lighting in files}
+        return {lighting for lighting, digests in offered.items() if digests and digests != pictures.get(lighting)}
+
+    def offer_until_conflict(self, take, files, pictures):
+        """Returns the conflicts, as `find_conflicts` does. There's one only if another upload has come between."""
+        for lighting, digests in pictures.items():
+            try:
+                self.connection.ask(f"OFFER {self.shot} {take} {lighting} {' '.join(digests)}")
+            except Conflict:
+                return {lighting}
+            except Full as refusal:
+                self.leave_out(files[lighting], refusal)
+            except Failure as failure:  # The connection has been closed.
+                raise Failure(f"{files[lighting]}: {failure}")
+        return set()
+
+    def offer_take(self, take, files):
+        """Adds no pass to a take once it has found a conflict there."""
+        pictures = self.read_pictures(files)
+        conflicts = self.find_conflicts(take, files, pictures) or self.offer_until_conflict(take, files, pictures)
+        if conflicts:
             reshot = f"{take} has a conflict, so it may have been shot again"
             for lighting, file in files.items():
-                leave_out(file, "ERR conflict" if lighting in conflicts else reshot)
-    return places
+                self.leave_out(file, "ERR conflict" if lighting in conflicts else reshot)
 
-
-def upload(connection, shot, folder):
-    left_out = set()
-
-    def leave_out(file, reason):
-        if file not in left_out:
-            complain(f"{file}: {reason}")
-        left_out.add(file)
-
-    places = offer_pictures(connection, shot, folder, leave_out)
-    sent = 0
-    line = connection.ask(f"PULL {shot}")
-    while line[0] != "OK":
-        if line[0] == "DAMAGED":
-            print(f"piece {line[1]} was damaged, so upload again", file=sys.stderr)
-            line = connection.read_reply()
-            continue
-        digest = line[4]
-        if digest not in places:
-            line = connection.ask("SKIP")
-            continue
-        file, at = places[digest]
+    def send_piece(self, digest):
+        """Answers a WANT, and returns the server's next line."""
+        if digest not in self.places:
+            return self.connection.ask("SKIP")
+        file, at = self.places[digest]
         try:
             piece = next(read_pieces(file, at))
         except BadFile as problem:
-            leave_out(file, problem)
-            line = connection.ask("SKIP")
-            continue
-        line = connection.ask(f"PIECE {len(piece)}", piece)
-        sent += 1
-    print(f"sent {sent} pieces: revision {line[1]}, published {line[2]}")
-    return 1 if left_out else 0
+            self.leave_out(file, problem)
+            return self.connection.ask("SKIP")
+        self.sent += 1
+        return self.connection.ask(f"PIECE {len(piece)}", piece)
+
+    def pull(self):
+        """Returns the shot's current and published revisions, once the server wants no more."""
+        line = self.connection.ask(f"PULL {self.shot}")
+        while line[0] != "OK":
+            if line[0] == "DAMAGED":
+                print(f"piece {line[1]} was damaged, so upload again", file=sys.stderr)
+                line = self.connection.read_reply()
+            else:
+                line = self.send_piece(line[4])
+        return line[1], line[2]
+
+
+def upload(connection, shot, folder):
+    job = Upload(connection, shot)
+    for take, files in job.find_takes(folder).items():
+        job.offer_take(take, files)
+    revision, published = job.pull()
+    print(f"sent {job.sent} pieces: revision {revision}, published {published}")
+    return 1 if job.left_out else 0
 
 
 def withdraw(connection, shot, take):
