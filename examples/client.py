@@ -21,6 +21,7 @@ import shutil
 import socket
 import sys
 import tempfile
+from collections import namedtuple
 from itertools import islice, product
 from pathlib import Path
 from stat import S_ISREG
@@ -31,6 +32,8 @@ MAX_TAKE = 1 << 56
 
 # The levels of the stage's folder.
 POSE, TAKE, PICTURE = range(3)
+
+Frame = namedtuple("Frame", "lighting number take digests")
 
 
 class Failure(Exception):
@@ -415,44 +418,71 @@ def advise(connection, shot, damaged):
         complain(f"{take} {lighting}: {damage}. {advice}")
 
 
+def read_frames(connection, shot, revision):
+    """Returns the number of frames in a pass, the passes, and every frame of every pass."""
+    _, count, *passes = connection.ask(f"FETCH {shot} {revision}")
+    lines = (connection.read() for _ in range(int(count) * len(passes)))
+    return count, passes, [Frame(lighting, number, take, tuple(digests)) for lighting, number, take, *digests in lines]
+
+
+def files_by_picture(frames, folder, extension):
+    """Returns the files that each picture has to be saved as, by its digests, and makes their folders."""
+    pictures = {}
+    for frame in frames:
+        file = Path(folder, frame.lighting, f"{frame.number}.{extension}")
+        file.parent.mkdir(parents=True, exist_ok=True)
+        pictures.setdefault(frame.digests, []).append(file)
+    return pictures
+
+
+def download(connection, shot, frames, pictures):
+    """Saves each picture as its first file. Returns why each damaged one is, by take and pass."""
+    damage = {digests: save_picture(connection, shot, digests, files[0]) for digests, files in pictures.items()}
+    return {(frame.take, frame.lighting): damage[frame.digests] for frame in frames if damage[frame.digests]}
+
+
+def copy_to_other_frames(pictures):
+    for first, *others in pictures.values():
+        for file in others:
+            shutil.copyfile(first, file)
+
+
+def is_fetchable(connection, shot, revision):
+    return any(number == revision for number, *_ in read_history(connection, shot))
+
+
+def save_sequences(connection, shot, revision, frames, pictures, target):
+    """Fills in the pictures' files, or fails with the reason that `target` can't be saved."""
+    try:
+        damaged = download(connection, shot, frames, pictures)
+    except Unknown:
+        raise retired_meanwhile(target)
+    if damaged:
+        if not is_fetchable(connection, shot, revision):  # Mending its pieces wouldn't bring it back.
+            raise retired_meanwhile(target)
+        advise(connection, shot, damaged)
+        raise Failure(f"{target} wasn't saved")
+    copy_to_other_frames(pictures)
+
+
 def fetch(connection, shot, folder, extension, asked_for=None):
     revision = wait_until_published(connection, shot) if asked_for is None else str(parse_revision(asked_for))
     target = Path(folder, f"{shot}-r{revision}")
     if target.exists():
         raise Failure(f"{target} is already there")
     try:
-        _, count, *passes = connection.ask(f"FETCH {shot} {revision}")
+        count, passes, frames = read_frames(connection, shot, revision)
     except Unknown as refusal:
         raise retired_meanwhile(target) if asked_for is None else refusal
-    frames = [connection.read() for _ in range(int(count) * len(passes))]
 
     # The sequences get their real name only once they're complete.
     os.makedirs(folder, exist_ok=True)
     with tempfile.TemporaryDirectory(dir=folder, prefix=".") as scratch:
         draft = Path(scratch, shot)
-        saved, damaged = {}, {}
-        for lighting, number, take, *digests in frames:
-            file = draft / lighting / f"{number}.{extension}"
-            file.parent.mkdir(parents=True, exist_ok=True)
-            if tuple(digests) in saved:
-                first, damage = saved[tuple(digests)]
-                if not damaged:  # Otherwise nothing will be kept.
-                    shutil.copyfile(first, file)
-            else:
-                try:
-                    damage = save_picture(connection, shot, digests, file)
-                except Unknown:
-                    raise retired_meanwhile(target)
-                saved[tuple(digests)] = file, damage
-            if damage:
-                damaged[take, lighting] = damage
-        if damaged and not any(number == revision for number, *_ in read_history(connection, shot)):
-            raise retired_meanwhile(target)
-        if damaged:
-            advise(connection, shot, damaged)
-            raise Failure(f"{target} wasn't saved")
+        pictures = files_by_picture(frames, draft, extension)
+        save_sequences(connection, shot, revision, frames, pictures, target)
         draft.rename(target)
-    print(f"{target}: {count} frames of {' '.join(passes)}, from {len(saved)} pictures")
+    print(f"{target}: {count} frames of {' '.join(passes)}, from {len(pictures)} pictures")
 
 
 def main():
